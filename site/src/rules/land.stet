@@ -1,0 +1,55 @@
+// The land is a flower of seven districts, each of 37 six-sided plots. Grandmother's hamlet is in
+// the middle, and each of the six generations after her has a petal.
+
+const district_radius = 3
+
+// These are axial coordinates: q grows to the east, and r to the southeast.
+pub data Plot { q: i32, r: i32 }
+
+pub fn Plot.new(q: Int, r: Int) -> Plot { Plot { q: i32(q), r: i32(r) } }
+
+// The hamlet comes first, and then the petals, clockwise from the east.
+pub const district_centers: List<Plot> = [
+  Plot(0, 0), Plot(7, -3), Plot(3, 4), Plot(-4, 7), Plot(-7, 3), Plot(-3, -4), Plot(4, -7),
+]
+
+pub const all_plots: List<Plot> = plots_within(10).filter(plot => plot.district() is not none)
+
+// Lists the plots near the middle of the land, a row at a time from the north.
+pub fn plots_within(radius: Int) -> List<Plot> {
+  var plots = List<Plot>()
+  for r in -radius..=radius {
+    for q in -radius..=radius {
+      if Plot(q, r).distance_to(Plot(0, 0)) <= radius { plots.push(Plot(q, r)) }
+    }
+  }
+
+  plots
+}
+
+pub fn Plot.distance_to(self, other: Plot) -> Int {
+  (across, down) = (Int(other.q) - @q, Int(other.r) - @r)
+  max(max(across.abs(), down.abs()), (across + down).abs())
+}
+
+pub fn Plot.is_beside(self, other: Plot) -> Bool { @distance_to(other) == 1 }
+
+// Lists the six plots that share a side with this one, clockwise from the east.
+pub fn Plot.neighbors(self) -> List<Plot> {
+  claim every other: Plot { result.has(other) == @is_beside(other) }
+
+  [
+    Plot(@q + 1, @r), Plot(@q, @r + 1), Plot(@q - 1, @r + 1),
+    Plot(@q - 1, @r), Plot(@q, @r - 1), Plot(@q + 1, @r - 1),
+  ]
+}
+
+// Returns none for a plot in the countryside, where nobody builds.
+pub fn Plot.district(self) -> Int? {
+  district_centers.find_where(center => @distance_to(center) <= district_radius)
+}
+
+// A generation may work in its own district, and in those of the generations before it.
+pub fn Plot.is_open_to(self, generation: Int) -> Bool {
+  @district() is some(district) and district <= generation
+}
