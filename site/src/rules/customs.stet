@@ -1,0 +1,86 @@
+// What the builders learn from examples, and how they choose a tile by it.
+import ./land { Plot }
+import ./tile { Tile }
+
+// One of the player's tiles, and a tile that stood beside it when the builders studied it.
+pub data Example { plot: Plot, tile: Tile, neighbor_plot: Plot, neighbor: Tile, generation: Int }
+
+// A pairing has no direction, so a lane beside a cottage is also a cottage beside a lane.
+pub fn Example.shows(self, a: Tile, b: Tile) -> Bool {
+  (@tile == a and @neighbor == b) or (@tile == b and @neighbor == a)
+}
+
+pub fn times_seen(examples: [Example], a: Tile, b: Tile) -> Int {
+  examples.count(example => example.shows(a, b))
+}
+
+pub fn is_custom(examples: [Example], a: Tile, b: Tile) -> Bool {
+  examples.any(example => example.shows(a, b))
+}
+
+pub fn fits(examples: [Example], tile: Tile, around: [Tile]) -> Bool {
+  around.all(neighbor => is_custom(examples, tile, neighbor))
+}
+
+// A tile that a builder might lay, and the example that suggested it.
+pub data Idea { tile: Tile, example: Example }
+
+// The builders draw their next tile from a hat. Each neighbor of the plot puts in an idea for every
+// example that shows a tile beside its kind, as long as that tile suits the other neighbors too.
+pub fn fill_hat(examples: [Example], around: [Tile]) -> List<Idea> {
+  claim every idea in result { is_sound(idea, examples, around) }
+
+  claim result.is_empty() == every tile: Tile { share(examples, tile, around) == 0 }
+
+  // So a tile's chance is in proportion to how often its pairings have been seen.
+  claim every tile: Tile {
+    result.count(idea => idea.tile == tile) == share(examples, tile, around)
+  }
+
+  var hat = List<Idea>()
+  for at, tile in Tile.all {
+    invariant every kind: Tile {
+      hat.count(idea => idea.tile == kind)
+        == if Int(kind) < at { share(examples, kind, around) } else { 0 }
+    }
+
+    ideas = ideas_for(examples, tile, around)
+    prove every kind: Tile {
+      ideas.count(idea => idea.tile == kind) == if kind == tile { ideas.size } else { 0 }
+    }
+
+    hat += ideas
+  }
+
+  hat
+}
+
+pub spec fn is_sound(idea: Idea, examples: [Example], around: [Tile]) -> Bool {
+  fits(examples, idea.tile, around)
+    and examples.has(idea.example)
+    and prompts(around).any(prompt => idea.example.shows(idea.tile, prompt))
+}
+
+spec fn share(examples: [Example], tile: Tile, around: [Tile]) -> Int {
+  if around.any(neighbor => times_seen(examples, tile, neighbor) == 0) { return 0 }
+  prompts(around).sum(prompt => times_seen(examples, tile, prompt))
+}
+
+// With nothing standing beside a plot, any example may come to mind.
+fn prompts(around: [Tile]) -> List<Tile> {
+  if around.is_empty() { Tile.all } else { around }
+}
+
+fn ideas_for(examples: [Example], tile: Tile, around: [Tile]) -> List<Idea> {
+  claim result.size == share(examples, tile, around)
+  claim every idea in result { idea.tile == tile and is_sound(idea, examples, around) }
+
+  var ideas = List<Idea>()
+  if not fits(examples, tile, around) { return ideas }
+  for prompt in prompts(around) {
+    sources = examples.filter(example => example.shows(tile, prompt))
+    ideas += sources.map(example => Idea { tile, example })
+  }
+
+  ideas
+}
