@@ -1,0 +1,58 @@
+// Reading the ground: what stands around a plot, and which examples the player has set.
+import ./customs { Example }
+import ./land { Plot }
+import ./piece { Piece }
+import ./tile { Tile }
+
+pub type Ground = Map<Plot, Piece>
+
+pub fn tile_at(ground: Ground, plot: Plot) -> Tile? { (try ground.get(plot)).tile() }
+
+pub fn tiles_around(ground: Ground, plot: Plot) -> List<Tile> {
+  claim every other, piece in ground {
+    if plot.is_beside(other) and piece.tile() is some(tile) { result.has(tile) }
+  }
+
+  claim every tile in result {
+    any other in plot.neighbors() { tile_at(ground, other) == tile }
+  }
+
+  plot.neighbors().filter_map(other => tile_at(ground, other))
+}
+
+// Finds an example on each side where a tile that the player placed in this generation meets
+// another tile.
+pub fn study(ground: Ground, generation: Int) -> List<Example> {
+  claim every example in result { is_set(example, ground, generation) }
+
+  var examples = List<Example>()
+  for plot, _ in ground {
+    for other in plot.neighbors() {
+      if example_between(ground, plot, other, generation) is some(example) {
+        examples.push(example)
+      }
+    }
+  }
+
+  examples
+}
+
+// Whether an example is really there on the ground, and the player set it in this generation.
+pub spec fn is_set(example: Example, ground: Ground, generation: Int) -> Bool {
+  example.generation == generation
+    and ground.get(example.plot) == Piece { work: :placed(example.tile), generation }
+    and example.plot.is_beside(example.neighbor_plot)
+    and tile_at(ground, example.neighbor_plot) == example.neighbor
+}
+
+fn example_between(ground: Ground, plot: Plot, neighbor_plot: Plot, generation: Int) -> Example? {
+  (piece, other) = (try ground.get(plot), try ground.get(neighbor_plot))
+  if not piece.is_lesson_of(generation) { return none }
+
+  // Two new tiles would each report the side that they share, so one of them leaves it out.
+  if other.is_lesson_of(generation) and (neighbor_plot.r, neighbor_plot.q) < (plot.r, plot.q) {
+    return none
+  }
+
+  Example { plot, tile: try piece.tile(), neighbor_plot, neighbor: try other.tile(), generation }
+}

@@ -1,0 +1,42 @@
+import ./customs { times_seen }
+
+// A cottage has two lanes to its south, which also touch each other, and a garden to its north.
+fn small_hamlet() -> Town {
+  var town = Town()
+  town.lay_out(Plot(0, 0), :cottage)
+  town.lay_out(Plot(0, 1), :lane)
+  town.lay_out(Plot(-1, 1), :lane)
+  town.lay_out(Plot(0, -1), :garden)
+  town
+}
+
+test "the children count each shared side once" {
+  var town = small_hamlet()
+  town.hand_on()
+  expect town.examples.size == 4
+  expect times_seen(town.examples, :cottage, :lane) == 2
+  expect times_seen(town.examples, :lane, :lane) == 1
+  expect times_seen(town.examples, :cottage, :garden) == 1
+}
+
+test "a tile that was replaced or cleared teaches nothing" {
+  var town = small_hamlet()
+  town.lay_out(Plot(0, -1), :pond)
+  town.lay_out(Plot(0, 1), none)
+  town.hand_on()
+  expect town.examples.size == 2
+  expect is_custom(town.examples, :cottage, :pond) and is_custom(town.examples, :cottage, :lane)
+}
+
+test "a hamlet can't be handed on until two tiles touch" {
+  var town = Town()
+  expect town.hand_on() fails Refusal.nothing_to_study
+  town.lay_out(Plot(0, 0), :cottage)
+  town.lay_out(Plot(2, 0), :cottage)
+  expect town.hand_on() fails Refusal.nothing_to_study
+}
+
+test "Grandmother builds only in her own district" {
+  var town = Town()
+  expect town.lay_out(Plot(4, 0), :cottage) fails Refusal.not_our_land
+}
