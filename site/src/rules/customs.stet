@@ -10,6 +10,8 @@ pub fn Example.shows(self, a: Tile, b: Tile) -> Bool {
   (@tile == a and @neighbor == b) or (@tile == b and @neighbor == a)
 }
 
+pub fn Example.has(self, tile: Tile) -> Bool { @tile == tile or @neighbor == tile }
+
 pub fn times_seen(examples: [Example], a: Tile, b: Tile) -> Int {
   examples.count(example => example.shows(a, b))
 }
@@ -18,8 +20,10 @@ pub fn is_custom(examples: [Example], a: Tile, b: Tile) -> Bool {
   examples.any(example => example.shows(a, b))
 }
 
+// A tile fits if the builders know of it, and have seen it beside each of the tiles around.
 pub fn fits(examples: [Example], tile: Tile, around: [Tile]) -> Bool {
-  around.all(neighbor => is_custom(examples, tile, neighbor))
+  examples.any(example => example.has(tile))
+    and around.all(neighbor => is_custom(examples, tile, neighbor))
 }
 
 // A tile that a builder might lay, and the example that suggested it.
@@ -29,8 +33,9 @@ pub data Idea { tile: Tile, example: Example }
 // example that shows a tile beside its kind, as long as that tile suits the other neighbors too.
 pub fn fill_hat(examples: [Example], around: [Tile]) -> List<Idea> {
   claim every idea in result { is_sound(idea, examples, around) }
-
-  claim result.is_empty() == every tile: Tile { share(examples, tile, around) == 0 }
+  claim if result.is_empty() {
+    every tile: Tile { not fits(examples, tile, around) }
+  }
 
   // So a tile's chance is in proportion to how often its pairings have been seen.
   claim every tile: Tile {
@@ -52,7 +57,17 @@ pub fn fill_hat(examples: [Example], around: [Tile]) -> List<Idea> {
     hat += ideas
   }
 
+  prove every tile: Tile {
+    if fits(examples, tile, around) { share(examples, tile, around) > 0 }
+  } by {
+    fitting_tile_has_share(examples, tile, around)
+  }
+
   hat
+}
+
+proof fn fitting_tile_has_share(examples: [Example], tile: Tile, around: [Tile]) {
+  claim if fits(examples, tile, around) { share(examples, tile, around) > 0 }
 }
 
 pub spec fn is_sound(idea: Idea, examples: [Example], around: [Tile]) -> Bool {

@@ -1,8 +1,8 @@
 // The town, and every way in which it can change.
-import ./customs { Example, is_custom }
-import ./ground { Ground, is_set, study }
-import ./land { Plot }
-import ./piece { Piece }
+import ./customs { Example, fill_hat, fits, is_custom, is_sound }
+import ./ground { Ground, study, tile_at, tiles_around }
+import ./land { Plot, all_plots }
+import ./piece { Piece, Work }
 import ./tile { Tile }
 
 pub const last_generation = 6
@@ -10,7 +10,7 @@ pub const last_generation = 6
 // The generation after the last builds nothing, and only admires the town.
 pub type Generation = Int where 0 <= it <= last_generation + 1
 
-pub type Refusal = not_our_land | nothing_to_study
+pub type Refusal = not_our_land | nothing_to_study | occupied | still_building | finished
 
 pub type Town {
   pub readonly ground: Ground = Map(),
@@ -25,16 +25,44 @@ pub type Town {
       and @ground.get(example.plot)
         == Piece { work: :placed(example.tile), generation: example.generation }
   }
+  claim every _, piece in @ground { 0 <= piece.generation <= @generation }
+  // Every tile that the builders laid can be traced to an example that has a tile of its kind.
+  claim every _, piece in @ground {
+    if piece.work is :built(idea) { @examples.has(idea.example) and idea.example.has(idea.tile) }
+  }
+  // Wherever a builder's tile meets one that was there no later, the pairing has an example.
+  claim every plot, piece in @ground {
+    every other_plot, other in @ground {
+      if plot.is_beside(other_plot)
+          and piece.work is :built(idea)
+          and other.tile() is some(neighbor) {
+        is_custom(@examples, idea.tile, neighbor)
+          or (other.is_players() and other.generation >= piece.generation)
+      }
+    }
+  }
 
 pub fn Town.new() -> Town { Town {} }
 
 pub fn Town.is_founding(self) -> Bool { @generation == 0 }
 
+pub fn Town.is_finished(self) -> Bool { @generation > last_generation }
+
+// Lists the plots that this generation has yet to build on. The first builders also fill in
+// whatever Grandmother left bare.
+pub fn Town.bare_plots(self) -> List<Plot> {
+  all_plots.filter(plot => not @ground.has(plot) and plot.is_open_to(@generation))
+}
+
+pub fn Town.is_building(self) -> Bool {
+  not @is_founding() and not @is_finished() and not @bare_plots().is_empty()
+}
+
 // Puts a tile in the hamlet, or clears the plot if `tile` is none. Until the hamlet is handed on,
 // the player may rearrange it freely.
 pub fn Town.lay_out(edit self, plot: Plot, tile: Tile?) {
   claim succeeds == (old @generation == 0 and plot.is_open_to(0))
-  claim if fails { identical(self, old self) } else { ground.tile_at(@ground, plot) == tile }
+  claim if fails { identical(self, old self) } else { tile_at(@ground, plot) == tile }
   claim every other: Plot {
     other == plot or @ground.get(other) == (old @ground).get(other)
   }
@@ -45,6 +73,42 @@ pub fn Town.lay_out(edit self, plot: Plot, tile: Tile?) {
   } else {
     _ = @ground.swap_remove(plot)
   }
+}
+
+// Has the builders lay one piece. `luck` decides which idea they draw from the hat.
+pub fn Town.build(edit self, plot: Plot, luck: Size) {
+  spec around = tiles_around(old @ground, plot)
+  spec hat = fill_hat(old @examples, around)
+  claim succeeds
+    == (1 <= old @generation <= last_generation
+      and plot.is_open_to(old @generation)
+      and not (old @ground).has(plot))
+  claim if fails { identical(self, old self) } else { @ground.has(plot) }
+
+  // Builders change nothing that already stands, and don't learn from their own work.
+  claim every other, piece in old @ground { @ground.get(other) == piece }
+  claim every other, _ in @ground { other == plot or (old @ground).has(other) }
+  claim @examples == old @examples and @generation == old @generation
+
+  // They leave a green exactly when nothing fits.
+  claim if succeeds and @ground.get(plot) is some(piece) {
+    match piece.work {
+      :built(idea) => is_sound(idea, @examples, around) and idea == hat[luck % hat.size]
+      :green(_) => every tile: Tile { not fits(@examples, tile, around) }
+      :placed(_) => false
+    }
+  }
+
+  if @is_finished() { fail Refusal.finished }
+  if @is_founding() or not plot.is_open_to(@generation) { fail Refusal.not_our_land }
+  if @ground.has(plot) { fail Refusal.occupied }
+  work = choose_work(@examples, tiles_around(@ground, plot), luck)
+  @ground[plot] = Piece { work, generation: @generation }
+}
+
+fn choose_work(examples: [Example], around: [Tile], luck: Size) -> Work {
+  hat = fill_hat(examples, around)
+  if hat.is_empty() { :green(around) } else { :built(hat[luck % hat.size]) }
 }
 
 // Lists the examples that the player has set in this generation, which the next will inherit.
@@ -58,6 +122,8 @@ pub fn Town.hand_on(edit self) {
     @generation == old @generation + 1 and @examples == old @examples + old @new_examples()
   }
 
+  if @is_finished() { fail Refusal.finished }
+  if @is_building() { fail Refusal.still_building }
   lessons = @new_examples()
   if @is_founding() and lessons.is_empty() { fail Refusal.nothing_to_study }
   @examples += lessons

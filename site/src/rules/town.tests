@@ -40,3 +40,36 @@ test "Grandmother builds only in her own district" {
   var town = Town()
   expect town.lay_out(Plot(4, 0), :cottage) fails Refusal.not_our_land
 }
+
+test "between the garden and the cottage, nothing that the children know will fit" {
+  var town = small_hamlet()
+  town.hand_on()
+  town.build(Plot(1, -1), 0)
+  expect town.ground.get(Plot(1, -1))?.work == :green([:cottage, :garden])
+}
+
+test "beside a lane, they build two cottages for each lane, and remember why" {
+  var town = small_hamlet()
+  town.hand_on()
+  luck = each(0..3)
+  town.build(Plot(0, 2), luck)
+  some(:built(idea)) = town.ground.get(Plot(0, 2))?.work else panic("nothing was built")
+  expect idea.tile == [Tile.cottage, Tile.cottage, Tile.lane][luck]
+  expect idea.example.shows(idea.tile, :lane)
+}
+
+test "a green doesn't limit what is built beside it" {
+  var town = small_hamlet()
+  town.hand_on()
+  town.build(Plot(1, -1), 0)
+  town.build(Plot(2, -1), 0)
+  expect tile_at(town.ground, Plot(2, -1)) == :cottage
+}
+
+test "builders keep off the player's tiles and later districts, and finish before they hand on" {
+  var town = small_hamlet()
+  town.hand_on()
+  expect town.build(Plot(0, 0), 0) fails Refusal.occupied
+  expect town.build(Plot(3, 4), 0) fails Refusal.not_our_land
+  expect town.hand_on() fails Refusal.still_building
+}
