@@ -1,5 +1,5 @@
 // Reading the ground: what stands around a plot, and which examples the player has set.
-import ./customs { Example }
+import ./customs { Example, is_custom }
 import ./land { Plot }
 import ./piece { Piece }
 import ./tile { Tile }
@@ -24,17 +24,35 @@ pub fn tiles_around(ground: Ground, plot: Plot) -> List<Tile> {
 // another tile.
 pub fn study(ground: Ground, generation: Int) -> List<Example> {
   claim every example in result { is_set(example, ground, generation) }
+  claim is_learned(result, ground, generation)
 
   var examples = List<Example>()
   for plot, _ in ground {
-    for other in plot.neighbors() {
-      if example_between(ground, plot, other, generation) is some(example) {
-        examples.push(example)
+    invariant every seen, _ in ground {
+      every other: Plot {
+        if not _rest.has(seen)
+            and seen.is_beside(other)
+            and example_between(ground, seen, other, generation) is some(example) {
+          examples.has(example)
+        }
       }
     }
+
+    examples += examples_around(ground, plot, generation)
   }
 
   examples
+}
+
+fn examples_around(ground: Ground, plot: Plot, generation: Int) -> List<Example> {
+  claim every example in result { is_set(example, ground, generation) }
+  claim every other: Plot {
+    if plot.is_beside(other) and example_between(ground, plot, other, generation) is some(example) {
+      result.has(example)
+    }
+  }
+
+  plot.neighbors().filter_map(other => example_between(ground, plot, other, generation))
 }
 
 // Whether an example is really there on the ground, and the player set it in this generation.
@@ -43,6 +61,20 @@ pub spec fn is_set(example: Example, ground: Ground, generation: Int) -> Bool {
     and ground.get(example.plot) == Piece { work: :placed(example.tile), generation }
     and example.plot.is_beside(example.neighbor_plot)
     and tile_at(ground, example.neighbor_plot) == example.neighbor
+}
+
+// Whether the examples have every pairing that the player made in this generation.
+pub spec fn is_learned(examples: [Example], ground: Ground, generation: Int) -> Bool {
+  every plot, piece in ground {
+    every other_plot, other in ground {
+      if piece.is_lesson_of(generation)
+          and plot.is_beside(other_plot)
+          and piece.tile() is some(tile)
+          and other.tile() is some(neighbor) {
+        is_custom(examples, tile, neighbor)
+      }
+    }
+  }
 }
 
 fn example_between(ground: Ground, plot: Plot, neighbor_plot: Plot, generation: Int) -> Example? {

@@ -1,6 +1,6 @@
 // The town, and every way in which it can change.
 import ./customs { Example, fill_hat, fits, is_custom, is_sound }
-import ./ground { Ground, study, tile_at, tiles_around }
+import ./ground { Ground, is_learned, study, tile_at, tiles_around }
 import ./land { Plot, all_plots }
 import ./piece { Piece, Work }
 import ./tile { Tile }
@@ -10,11 +10,22 @@ pub const last_generation = 6
 // The generation after the last builds nothing, and only admires the town.
 pub type Generation = Int where 0 <= it <= last_generation + 1
 
-pub type Refusal = not_our_land | nothing_to_study | occupied | still_building | finished
+pub type Refusal =
+  | not_our_land
+  | nothing_to_study
+  | occupied
+  | players_tile
+  | already_so
+  | still_building
+  | finished
+
+// A correction, as it's noted on the card. `replaced` is none where the player filled a green.
+pub data Amendment { plot: Plot, tile: Tile, replaced: Tile?, generation: Int }
 
 pub type Town {
   pub readonly ground: Ground = Map(),
   pub readonly examples: List<Example> = [],
+  pub readonly amendments: List<Amendment> = [],
   pub readonly generation: Generation = 0,
 }
   // Every example was set by the player in an earlier generation, and the player's tile still
@@ -88,7 +99,7 @@ pub fn Town.build(edit self, plot: Plot, luck: Size) {
   // Builders change nothing that already stands, and don't learn from their own work.
   claim every other, piece in old @ground { @ground.get(other) == piece }
   claim every other, _ in @ground { other == plot or (old @ground).has(other) }
-  claim @examples == old @examples and @generation == old @generation
+  claim identical(self, Town { ..old self, ground: @ground })
 
   // They leave a green exactly when nothing fits.
   claim if succeeds and @ground.get(plot) is some(piece) {
@@ -111,10 +122,53 @@ fn choose_work(examples: [Example], around: [Tile], luck: Size) -> Work {
   if hat.is_empty() { :green(around) } else { :built(hat[luck % hat.size]) }
 }
 
+// Says why the player can't put this tile in place of what's on the plot, or none if they can.
+pub fn Town.objection(self, plot: Plot, tile: Tile) -> Refusal? {
+  if @is_finished() { return :finished }
+  if @is_building() { return :still_building }
+  piece = @ground.get(plot) else return :not_our_land
+  if piece.is_players() { return :players_tile }
+  if piece.tile() == tile { :already_so } else { none }
+}
+
+// Replaces a piece of the builders' work with the player's tile, which then stays for good.
+pub fn Town.correct(edit self, plot: Plot, tile: Tile) {
+  spec before = (old @ground).get(plot)
+  spec is_our_turn = not (old @is_building() or old @is_finished())
+  claim succeeds
+    == (is_our_turn and before is some(piece) and not piece.is_players() and piece.tile() != tile)
+  claim if fails { identical(self, old self) }
+  claim if succeeds {
+    @ground.get(plot) == Piece { work: :placed(tile), generation: @generation }
+      and @amendments
+        == old @amendments + [
+          Amendment { plot, tile, replaced: tile_at(old @ground, plot), generation: @generation },
+        ]
+  }
+
+  claim every other: Plot {
+    other == plot or @ground.get(other) == (old @ground).get(other)
+  }
+
+  claim every other, piece in old @ground {
+    if piece.is_players() { @ground.get(other) == piece }
+  }
+
+  claim @examples == old @examples and @generation == old @generation
+
+  if @objection(plot, tile) is some(refusal) { fail refusal }
+  replaced = tile_at(@ground, plot)
+  @amendments.push(Amendment { plot, tile, replaced, generation: @generation })
+  @ground[plot] = Piece { work: :placed(tile), generation: @generation }
+}
+
 // Lists the examples that the player has set in this generation, which the next will inherit.
 pub fn Town.new_examples(self) -> List<Example> { study(@ground, @generation) }
 
+// Passes the town to the next generation. They study the player's new tiles as those stand now, so
+// a pairing that only lasted from one correction to the next teaches nothing.
 pub fn Town.hand_on(edit self) {
+  claim if succeeds { is_learned(@examples, @ground, old @generation) }
   claim identical(@ground, old @ground)
   claim if fails {
     identical(self, old self)

@@ -73,3 +73,37 @@ test "builders keep off the player's tiles and later districts, and finish befor
   expect town.build(Plot(3, 4), 0) fails Refusal.not_our_land
   expect town.hand_on() fails Refusal.still_building
 }
+
+// The first district is built, and has a green between the cottage and the garden.
+fn first_district() -> Town {
+  var town = small_hamlet()
+  town.hand_on()
+  town.build(Plot(1, -1), 0)
+  for plot in town.bare_plots() { town.build(plot, 0) }
+  town
+}
+
+test "a correction is noted at once, and the next generation inherits it" {
+  var town = first_district()
+  town.correct(Plot(1, -1), :well)
+  expect town.amendments
+    == [Amendment { plot: Plot(1, -1), tile: :well, replaced: none, generation: 1 }]
+  expect not is_custom(town.examples, :well, :garden)
+  town.hand_on()
+  expect is_custom(town.examples, :well, :garden) and is_custom(town.examples, :well, :cottage)
+}
+
+test "not even the player can change a tile of their own once the hamlet is handed on" {
+  var town = first_district()
+  town.correct(Plot(1, -1), :well)
+  expect town.correct(Plot(1, -1), :pond) fails Refusal.players_tile
+  expect town.correct(Plot(0, 0), :pond) fails Refusal.players_tile
+  expect town.lay_out(Plot(0, 0), none) fails Refusal.not_our_land
+}
+
+test "corrections wait until the builders are done" {
+  var town = small_hamlet()
+  town.hand_on()
+  town.build(Plot(1, -1), 0)
+  expect town.correct(Plot(1, -1), :well) fails Refusal.still_building
+}
