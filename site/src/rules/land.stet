@@ -1,7 +1,7 @@
 // The land is a flower of seven districts, each of 37 six-sided plots. Grandmother's hamlet is in
 // the middle, and each of the six generations after her has a petal.
 
-const district_radius = 3
+pub const district_radius = 3
 
 // These are axial coordinates: q grows to the east, and r to the southeast.
 pub data Plot { q: i32, r: i32 }

@@ -1,0 +1,81 @@
+import random
+import ./customs { times_seen }
+import ./ground { tile_at }
+import ./helpers { grown }
+import ./land { plots_within }
+import ./sketch { Sketch, hamlet_from }
+import ./tile { Tile }
+
+test "six generations fill the land, and need help now and then" {
+  start = each(Sketch.mill_pond, Sketch.high_street, Sketch.cider_farm)
+  town = grown(hamlet_from(start.plan), 1)
+  expect town.ground.size == 259
+  expect 0 < town.ground.count((_, piece) => piece.is_green()) < 40
+}
+
+// This model shares no code with the rules. It keeps its own tally of the sides that it was shown.
+type Model { tiles: Map<Plot, Tile> = Map(), tally: Map<(Tile, Tile), Int> = Map() }
+
+fn Model.around(self, plot: Plot) -> List<(Plot, Tile)> {
+  [(1, 0), (-1, 0), (0, 1), (0, -1), (1, -1), (-1, 1)].filter_map(((across, down)) => {
+    other = Plot(plot.q + across, plot.r + down)
+    some((other, try @tiles.get(other)))
+  })
+}
+
+fn Model.learn(edit self, plots: [Plot]) {
+  for at, plot in plots {
+    tile = @tiles.get(plot) else panic("the plot is bare")
+    for (other, neighbor) in @around(plot) {
+      if plots[..at].has(plot) or plots[..at].has(other) { continue }
+      @tally.get_or_insert((tile, neighbor), 0) += 1
+      if tile != neighbor { @tally.get_or_insert((neighbor, tile), 0) += 1 }
+    }
+  }
+}
+
+fn Model.allows(self, plot: Plot, tile: Tile) -> Bool {
+  @around(plot).all(((_, neighbor)) => @tally.has((tile, neighbor)))
+}
+
+test "whatever the player does, the builders agree with a plain model" (
+  hamlet: List<(u8, Tile)>,
+  corrections: List<(u8, Tile)>,
+  seed: Int,
+) {
+  var town = Town(), model = Model {}, taught = List<Plot>(), luck = random.new(seed)
+  for (at, tile) in [(u8(17), Tile.cottage), (u8(18), Tile.lane)] + hamlet {
+    plot = plots_within(3)[at % 37]
+    town.lay_out(plot, tile)
+    model.tiles[plot] = tile
+    taught.push(plot)
+  }
+
+  for _ in 1..=3 {
+    town.hand_on()
+    model.learn(replace(edit taught, []))
+    for a in Tile.all {
+      for b in Tile.all {
+        expect times_seen(town.examples, a, b) == (model.tally.get((a, b)) else 0)
+      }
+    }
+
+    while next_plot(town, luck.below(1000)) is some(plot) {
+      town.build(plot, luck.below(1000))
+      if tile_at(town.ground, plot) is some(tile) {
+        expect model.allows(plot, tile) and not model.tiles.has(plot)
+        model.tiles[plot] = tile
+      } else {
+        expect not Tile.all.any(tile => model.allows(plot, tile))
+      }
+    }
+
+    for (at, tile) in corrections {
+      plot = town.ground.keys()[at % town.ground.size]
+      if town.objection(plot, tile) is not none { continue }
+      town.correct(plot, tile)
+      model.tiles[plot] = tile
+      taught.push(plot)
+    }
+  }
+}
