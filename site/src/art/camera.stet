@@ -1,0 +1,27 @@
+// Which part of the picture is on the screen.
+import ../rules/land { Plot }
+import ./geometry { Point, center_of }
+
+// `size` is the screen's, in pixels, and `scale` is how many of those there are to a unit.
+pub data Camera { center: Point, scale: F64, size: Point }
+
+// Frames these plots, with room round them for roofs and a little countryside.
+pub fn Camera.framing(plots: [Plot], size: Point) -> Camera {
+  xs = plots.map(plot => center_of(plot).x)
+  ys = plots.map(plot => center_of(plot).y)
+  low = Point(xs.min() else 0.0, ys.min() else 0.0) - Point(70.0, 130.0)
+  high = Point(xs.max() else 0.0, ys.max() else 0.0) + Point(70.0, 110.0)
+  scale = min(size.x / (high.x - low.x), size.y / (high.y - low.y))
+  Camera { center: low.toward(high, 0.5), scale, size }
+}
+
+pub fn Camera.to_screen(self, point: Point) -> Point { (point - @center) * @scale + @size / 2.0 }
+
+pub fn Camera.to_picture(self, pixel: Point) -> Point { (pixel - @size / 2.0) / @scale + @center }
+
+// Whether anything that stands on this plot could be on the screen.
+pub fn Camera.sees(self, plot: Plot) -> Bool {
+  offset = center_of(plot) - @center
+  reach = @size / (2.0 * @scale)
+  offset.x.abs() < reach.x + 110.0 and offset.y.abs() < reach.y + 110.0
+}

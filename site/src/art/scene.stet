@@ -1,0 +1,59 @@
+// The still picture of the town, which is only repainted when it or the camera changes.
+import browser
+import ../rules/ground { tile_at }
+import ../rules/land { Plot, all_plots }
+import ../rules/tile { Tile }
+import ../rules/town { Town }
+import ./brush { Pen, dashes, hexagon, stamp, wash }
+import ./buildings
+import ./camera { Camera }
+import ./geometry { Point, center_of }
+import ./plants
+import ./terrain { draw_terrain }
+
+pub fn draw_town(pen: Pen, town: Town, camera: Camera) {
+  for plot in town.bare_plots() { draw_bare_plot(pen, plot) }
+
+  // Plots are listed from north to south, so nearer things are painted over farther ones.
+  plots = all_plots.filter(plot => town.ground.has(plot) and camera.sees(plot))
+  draw_terrain(pen, town.ground, plots)
+  for plot in plots {
+    stamp(pen, center_of(plot), () => draw_standing(pen, tile_at(town.ground, plot), plot))
+  }
+}
+
+fn draw_bare_plot(pen: Pen, plot: Plot) {
+  stamp(pen, center_of(plot), () => {
+    wash(pen, hexagon, "#f3efd3")
+    dashes(pen, hexagon, "#b3aa7c", 1.4, 5.0)
+  }, size: 0.92)
+}
+
+// Draws whatever rises above the terrain.
+fn draw_standing(pen: Pen, tile: Tile?, plot: Plot) {
+  match tile {
+    none => plants.draw_green(pen, plot)
+    some(:cottage) => buildings.draw_cottage(pen, plot)
+    some(:townhouse) => buildings.draw_townhouse(pen, plot)
+    some(:well) => buildings.draw_well(pen)
+    some(:windmill) => buildings.draw_windmill(pen)
+    some(:garden) => plants.draw_garden(pen, plot)
+    some(:orchard) => plants.draw_orchard(pen, plot)
+    some(:lane | :field | :pond) => {}
+  }
+}
+
+// Wipes a canvas, and has `draw` paint on it in the picture's units.
+pub fn repaint(canvas: HTMLCanvasElement, camera: Camera, draw: fn(Pen)) {
+  pen = canvas.get_context("2d") else return
+  density = window.device_pixel_ratio
+  (width, height) = ((camera.size.x * density).round(), (camera.size.y * density).round())
+  if F64(canvas.width) != width or F64(canvas.height) != height {
+    canvas.width = width
+    canvas.height = height
+  }
+
+  pen.clear_rect(0, 0, width, height)
+  origin = camera.to_screen(Point(0.0, 0.0))
+  stamp(pen, origin * density, () => draw(pen), size: camera.scale * density)
+}
