@@ -1,19 +1,14 @@
-import browser
-import ./art/camera { Camera }
-import ./art/geometry { Point }
-import ./art/scene { draw_town, repaint }
-import ./rules/sketch { Sketch, hamlet_from }
-
-fn draw_sketch(canvas: HTMLCanvasElement, start: Sketch) {
-  town = hamlet_from(start.plan)
-  camera = Camera.framing(town.ground.keys() + town.bare_plots(), Point(620.0, 520.0))
-  repaint(canvas, camera, pen => draw_town(pen, town, camera))
-}
+import ./views/map { TownMap }
+import ./views/story { Story }
+import ./views/toolbox { Toolbox }
 
 view Page() {
-  <main class="row">
-    for start in Sketch.all {
-      <canvas role="img" aria-label={start.label} on.mount={draw_sketch(element, start)}></canvas>
-    }
+  <main class="page light">
+    <header class="masthead"><h1>"The Way Grandmother Built"</h1></header>
+    <div class="board">
+      <div class="land"><TownMap/></div>
+      <Toolbox/>
+    </div>
+    <aside class="desk"><Story/></aside>
   </main>
 }

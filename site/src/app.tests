@@ -1,7 +1,44 @@
-import test_tabs { TestColor, open_tab, role }
+import test_tabs { css }
+import ./player { bare, click_plot, color_of, gravel, open_page, pixel_of, point_at, water }
+import ./rules/land { Plot }
 
-test "the high street runs through the middle of its hamlet" with test_tabs {
-  tab = open_tab("/")
-  expect tab.color_at(role(:img, "High street"), 350.0, 260.0)
-    == TestColor { r: 240, g: 222, b: 180, a: 255 }
+with test_tabs
+
+test "a tile goes where it's clicked, and can be replaced or cleared" {
+  tab = open_page()
+  for (tool, color) in [("Pond", water), ("Lane", gravel), ("Clear", bare)] {
+    tab.click(tool)
+    click_plot(tab, Plot(-1, 3))
+    expect color_of(tab, Plot(-1, 3)) == color
+    expect color_of(tab, Plot(0, 3)) == bare
+  }
+}
+
+test "a quick drag paints each plot that it crosses, as far as the edge of the hamlet" {
+  tab = open_page()
+  tab.click("Lane")
+  point_at(tab, Plot(-2, 3))
+  tab.pointer_down()
+  point_at(tab, Plot(2, 3))
+  tab.pointer_up()
+  expect [-3, -2, -1, 0].map(q => color_of(tab, Plot(q, 3))) == [bare, gravel, gravel, gravel]
+  expect color_of(tab, Plot(1, 3)) != gravel
+}
+
+test "a touch that's interrupted builds nothing, and nor does a right click" {
+  tab = open_page()
+  pixel = pixel_of(tab, Plot(0, 3))
+  tab.finger_down(css(".map"), pixel.x, pixel.y)
+  tab.cancel_touch()
+  point_at(tab, Plot(0, 3))
+  tab.right_click(css(".map"))
+  expect color_of(tab, Plot(0, 3)) == bare
+}
+
+test "a sketch replaces the hamlet" {
+  tab = open_page()
+  tab.click("High street")
+  expect color_of(tab, Plot(0, 0)) == gravel
+  tab.click("Bare ground")
+  expect color_of(tab, Plot(0, 0)) == bare
 }

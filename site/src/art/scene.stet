@@ -1,6 +1,6 @@
 // The still picture of the town, which is only repainted when it or the camera changes.
 import browser
-import ../rules/ground { tile_at }
+import ../rules/ground { Ground, tile_at }
 import ../rules/land { Plot, all_plots }
 import ../rules/tile { Tile }
 import ../rules/town { Town }
@@ -13,12 +13,15 @@ import ./terrain { draw_terrain }
 
 pub fn draw_town(pen: Pen, town: Town, camera: Camera) {
   for plot in town.bare_plots() { draw_bare_plot(pen, plot) }
+  draw_ground(pen, town.ground, camera)
+}
 
+pub fn draw_ground(pen: Pen, ground: Ground, camera: Camera) {
   // Plots are listed from north to south, so nearer things are painted over farther ones.
-  plots = all_plots.filter(plot => town.ground.has(plot) and camera.sees(plot))
-  draw_terrain(pen, town.ground, plots)
+  plots = all_plots.filter(plot => ground.has(plot) and camera.sees(plot))
+  draw_terrain(pen, ground, plots)
   for plot in plots {
-    stamp(pen, center_of(plot), () => draw_standing(pen, tile_at(town.ground, plot), plot))
+    stamp(pen, center_of(plot), () => draw_standing(pen, tile_at(ground, plot), plot))
   }
 }
 

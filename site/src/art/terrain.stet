@@ -62,7 +62,7 @@ fn draw_ponds(pen: Pen, ground: Ground, ponds: [Plot]) {
 }
 
 fn draw_lanes(pen: Pen, ground: Ground, lanes: [Plot]) {
-  roads = lanes.map(lane => links(lane, onward_lanes(ground, lane))).join(" ")
+  roads = lanes.map(lane => road(ground, lane)).join(" ")
   footpaths = lanes.map(lane => links(lane, doors_served(ground, lane))).join(" ")
   draw_bands(pen, roads, [(verge, 42.0)])
   draw_bands(pen, footpaths, [(verge, 17.0), (gravel, 13.0)])
@@ -76,6 +76,17 @@ fn draw_lanes(pen: Pen, ground: Ground, lanes: [Plot]) {
       is_mirrored: quirk(lane, 1) < 0.5,
     )
   }
+}
+
+fn road(ground: Ground, lane: Plot) -> Text {
+  center = unslanted(center_of(lane))
+  is_alone =
+    neighbors_of_kind(ground, lane, :lane).is_empty() and doors_served(ground, lane).is_empty()
+  if is_alone {
+    return segment(center - Point(28.0, 0.0), center + Point(28.0, 0.0))
+  }
+
+  links(lane, onward_lanes(ground, lane))
 }
 
 // Lists the lanes to the east and south that a road runs to. Where three lanes touch, the road to

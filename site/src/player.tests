@@ -1,0 +1,43 @@
+// Steps that a player takes, for the page tests.
+import test_tabs { BrowserTab, css, open_tab, wait }
+import ./art/camera { Camera }
+import ./art/geometry { Point, center_of }
+import ./rules/land { Plot, all_plots }
+
+pub const gravel = "f0deb4"
+pub const water = "7cbbcd"
+pub const bare = "f3efd3"
+
+pub fn open_page() -> BrowserTab {
+  tab = open_tab("/")
+  tab.set_frame_rate(2)
+  tab
+}
+
+// Finds a plot on the screen, once the camera has come to rest on this generation's land.
+pub fn pixel_of(tab: BrowserTab, plot: Plot, generation: Int = 0) -> Point {
+  box = tab.bounding_box(css(".map"))
+  open_land = all_plots.filter(it => it.is_open_to(generation))
+  Camera.framing(open_land, Point(box.width, box.height)).to_screen(center_of(plot))
+}
+
+pub fn point_at(tab: BrowserTab, plot: Plot, generation: Int = 0) {
+  pixel = pixel_of(tab, plot, generation)
+  tab.point_at(css(".map"), pixel.x, pixel.y)
+}
+
+pub fn click_plot(tab: BrowserTab, plot: Plot, generation: Int = 0) {
+  point_at(tab, plot, generation)
+  tab.pointer_down()
+  tab.pointer_up()
+}
+
+pub fn color_at(tab: BrowserTab, canvas: Str, pixel: Point) -> Text {
+  color = tab.color_at(css(canvas), pixel.x, pixel.y)
+  "{color.r.hex(2)}{color.g.hex(2)}{color.b.hex(2)}"
+}
+
+// The color that's painted in the middle of a plot.
+pub fn color_of(tab: BrowserTab, plot: Plot, generation: Int = 0) -> Text {
+  color_at(tab, "#town", pixel_of(tab, plot, generation))
+}

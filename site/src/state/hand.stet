@@ -1,0 +1,22 @@
+// What the player is holding, and where they are pointing.
+import ../rules/land { Plot }
+import ../rules/tile { Tile }
+import ./game
+
+pub type Tool = place(Tile) | clear
+
+pub var tool = Tool.place(:cottage)
+pub var cursor: Plot? = none
+
+pub fn pick_up(chosen: Tool) { @tool = chosen }
+
+pub fn point_at(plot: Plot?) {
+  @cursor = if plot is some(it) and it.is_open_to(game.town.generation) { plot } else { none }
+}
+
+pub fn use_on(plot: Plot) {
+  match @tool {
+    :place(tile) => game.lay_out(plot, tile)
+    :clear => game.lay_out(plot, none)
+  }
+}

@@ -1,0 +1,32 @@
+// Turns presses and drags on the map into uses of the tool.
+import extra/gestures { Motion, Pointers }
+import ../art/geometry { Point }
+import ./hand
+import ./viewport
+
+var pointers = Pointers.new()
+
+pub fn press(event: PointerEvent) {
+  if event.button == 0 { @pointers.press(event) }
+}
+
+pub fn move(event: PointerEvent) {
+  if not event.touch { hand.point_at(viewport.plot_at(Point(event.x, event.y))) }
+  if @pointers.move(event) is some(motion) { paint_along(motion) }
+}
+
+pub fn lift(event: PointerEvent) {
+  if @pointers.lift(event) { hand.use_on(viewport.plot_at(Point(event.x, event.y))) }
+}
+
+pub fn cancel(event: PointerEvent) { @pointers.cancel(event) }
+
+// A quick drag crosses several plots between two events, so this visits every few pixels of it.
+fn paint_along(motion: Motion) {
+  end = Point(motion.x, motion.y)
+  start = end - Point(motion.dx, motion.dy)
+  steps = ((end - start).length() / 8.0).ceil().to_int_clamped(1, 500)
+  for step in 0..=steps {
+    hand.use_on(viewport.plot_at(start.toward(end, F64(step) / F64(steps))))
+  }
+}
