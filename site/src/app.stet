@@ -1,3 +1,4 @@
+import ./views/card { Card }
 import ./views/map { TownMap }
 import ./views/story { Story }
 import ./views/toolbox { Toolbox }
@@ -9,6 +10,6 @@ view Page() {
       <div class="land"><TownMap/></div>
       <Toolbox/>
     </div>
-    <aside class="desk"><Story/></aside>
+    <aside class="desk"><Story/><Card/></aside>
   </main>
 }

@@ -42,3 +42,16 @@ test "a sketch replaces the hamlet" {
   tab.click("Bare ground")
   expect color_of(tab, Plot(0, 0)) == bare
 }
+
+test "the card tallies the hamlet as it's laid out, with the commonest pairing first" {
+  tab = open_page()
+  tab.click("Bare ground")
+  expect tab.is_visible("Nothing yet. Put two tiles side by side.")
+  click_plot(tab, Plot(0, 0))
+  tab.click("Garden")
+  click_plot(tab, Plot(0, -1))
+  tab.click("Pond")
+  for plot in [Plot(1, 0), Plot(0, 1), Plot(-1, 1)] { click_plot(tab, plot) }
+  expect tab.texts(css(".custom"))
+    == ["Cottages beside ponds 3", "Ponds side by side 2", "Cottages beside gardens 1"]
+}
