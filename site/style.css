@@ -6,6 +6,7 @@
   --font-sans: "Iowan Old Style", "Palatino Linotype", Palatino, Georgia, "Liberation Serif", serif;
   --font-heading: var(--font-sans);
   --font-size: 1rem;
+  --muted-foreground: #5f5042;
   --secondary: #e6d6b2;
   --secondary-foreground: #40312a;
   --ink: #40312a;
@@ -37,7 +38,7 @@
   background: var(--paper);
 }
 
-.masthead h1 { flex: 1; font-size: 1.5rem; font-style: italic; font-weight: 500; }
+.masthead h1 { flex: 1; margin: 0; font-size: 1.5rem; font-style: italic; font-weight: 500; }
 
 .board {
   grid-area: board;

@@ -2,7 +2,7 @@
 import test_tabs { BrowserTab, css, open_tab, wait }
 import ./art/camera { Camera }
 import ./art/geometry { Point, center_of }
-import ./rules/land { Plot, all_plots }
+import ./rules/land { Plot }
 
 pub const gravel = "f0deb4"
 pub const water = "7cbbcd"
@@ -17,8 +17,7 @@ pub fn open_page() -> BrowserTab {
 // Finds a plot on the screen, once the camera has come to rest on this generation's land.
 pub fn pixel_of(tab: BrowserTab, plot: Plot, generation: Int = 0) -> Point {
   box = tab.bounding_box(css(".map"))
-  open_land = all_plots.filter(it => it.is_open_to(generation))
-  Camera.framing(open_land, Point(box.width, box.height)).to_screen(center_of(plot))
+  Camera.for_generation(generation, Point(box.width, box.height)).to_screen(center_of(plot))
 }
 
 pub fn point_at(tab: BrowserTab, plot: Plot, generation: Int = 0) {
@@ -40,4 +39,11 @@ pub fn color_at(tab: BrowserTab, canvas: Str, pixel: Point) -> Text {
 // The color that's painted in the middle of a plot.
 pub fn color_of(tab: BrowserTab, plot: Plot, generation: Int = 0) -> Text {
   color_at(tab, "#town", pixel_of(tab, plot, generation))
+}
+
+// Presses the button that starts a generation, and skips to the end of its work.
+pub fn build_district(tab: BrowserTab, button: Str) {
+  tab.click(button)
+  tab.click("Hurry them")
+  wait(3s)
 }

@@ -1,5 +1,6 @@
 // Which part of the picture is on the screen.
-import ../rules/land { Plot }
+import ../rules/land { Plot, all_plots }
+import ../rules/town { last_generation }
 import ./geometry { Point, center_of }
 
 // `size` is the screen's, in pixels, and `scale` is how many of those there are to a unit.
@@ -13,6 +14,23 @@ pub fn Camera.framing(plots: [Plot], size: Point) -> Camera {
   high = Point(xs.max() else 0.0, ys.max() else 0.0) + Point(70.0, 110.0)
   scale = min(size.x / (high.x - low.x), size.y / (high.y - low.y))
   Camera { center: low.toward(high, 0.5), scale, size }
+}
+
+// Frames a generation's district together with the hamlet, or the whole town once it's finished.
+pub fn Camera.for_generation(generation: Int, size: Point) -> Camera {
+  if generation > last_generation { return Camera.framing(all_plots, size) }
+  Camera.framing(
+    all_plots.filter(plot => plot.district() == generation or plot.district() == 0),
+    size,
+  )
+}
+
+// Goes a share of the way to the goal, or all of it once what's left is too little to see.
+pub fn Camera.toward(self, goal: Camera, share: F64) -> Camera {
+  center = @center.toward(goal.center, share)
+  scale = @scale + (goal.scale - @scale) * share
+  has_arrived = (goal.center - center).length() < 1.0 and (goal.scale - scale).abs() < 0.001
+  if has_arrived { goal } else { Camera { ..goal, center, scale } }
 }
 
 pub fn Camera.to_screen(self, point: Point) -> Point { (point - @center) * @scale + @size / 2.0 }

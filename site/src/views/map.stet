@@ -43,14 +43,20 @@ fn measure(element: HTMLElement) {
 }
 
 fn animate(canvas: HTMLCanvasElement) {
+  var last_frame = await Window.next_frame()
   loop {
     now = await Window.next_frame()
-    seconds = if Window.matches_media("(prefers-reduced-motion: reduce)") {
-      0.0
+
+    // For someone who asks for less motion, the clock stands still and every move ends at once.
+    is_still = Window.matches_media("(prefers-reduced-motion: reduce)")
+    (seconds, elapsed) = if is_still {
+      (0.0, 60.0)
     } else {
-      now / 1000.0
+      (now / 1000.0, (now - last_frame) / 1000.0)
     }
 
+    last_frame = now
+    viewport.glide(elapsed)
     repaint(canvas, viewport.camera, pen => draw_overlay(pen, seconds))
   }
 }

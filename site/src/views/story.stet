@@ -1,15 +1,68 @@
 // Tells the player where the story has got to, and what to do next.
+import ../chapters { Chapter, chapter_of }
 import ../rules/sketch { Sketch }
+import ../rules/town { last_generation }
 import ../state/game
 
 pub view Story() {
+  live chapter = chapter_of(game.town.generation)
+
   <section class="story">
-    <h2>"Grandmother’s hamlet"</h2>
-    <p>
-      "Pick a tile, then click or drag on the land. Build however you please. The children are watching what you put beside what."
-    </p>
-    <Sketches/>
+    <Progress/>
+    <h2>{@chapter.title}</h2>
+    <p aria-live="polite">{narration(@chapter)}</p>
+    if game.phase == :founding { <Sketches/> }
+    if game.phase != :finished { <Onward/> }
   </section>
+}
+
+fn narration(chapter: Chapter) -> Text {
+  match game.phase {
+    :founding => "Pick a tile, then click or drag on the land. Build however you please. The children are watching what you put beside what."
+    :building => "{chapter.builders} have studied the card. Now they are laying out {chapter.district}, one piece at a time."
+    :correcting =>
+      "{chapter.builders} have finished {chapter.district}. {plea(game.new_greens.size)}"
+    :finished => "Six generations have built the way you did."
+  }
+}
+
+fn plea(greens: Int) -> Text {
+  match greens {
+    0 => "They found something for every plot. Put a tile of your own over any that you’d have done differently."
+    1 => "Nothing fitted on one plot, so they left a green and ask for your help. Put a tile there, or over anything you dislike."
+    else => "Nothing fitted on {greens} plots, so they left greens and ask for your help. Put tiles there, or over anything you dislike."
+  }
+}
+
+view Progress() {
+  <ol class="generations" aria-label="Generations">
+    for generation in 0..=last_generation {
+      <li
+        class.past={generation < game.town.generation}
+        aria-current={if generation == game.town.generation { "step" } else { "false" }}
+      >
+        if generation == 0 { "G" } else { "{generation}" }
+      </li>
+    }
+  </ol>
+}
+
+// Hurrying has a button of its own, so that a late or double click can't skip a generation.
+view Onward() {
+  <div class="onward">
+    <button class="primary" disabled={not game.can_hand_on} on.click={game.hand_on()}>
+      if game.phase == :founding {
+        "Let the children build"
+      } else if game.town.generation == last_generation {
+        "See the family style"
+      } else {
+        "Hand down the card"
+      }
+    </button>
+    if game.phase != :founding {
+      <button disabled={game.phase != :building} on.click={game.hurry()}>"Hurry them"</button>
+    }
+  </div>
 }
 
 view Sketches() {

@@ -1,0 +1,50 @@
+import test_tabs { css, wait }
+import ./player { bare, build_district, click_plot, color_of, gravel, open_page }
+import ./rules/land { Plot, all_plots }
+
+with test_tabs
+
+test "the children can't start until they have a pairing to study" {
+  tab = open_page()
+  tab.click("Bare ground")
+  click_plot(tab, Plot(0, 0))
+  expect tab.is_disabled("Let the children build")
+  click_plot(tab, Plot(1, 0))
+  expect tab.is_enabled("Let the children build")
+}
+
+test "the children build a piece at a time, and only what they were shown" {
+  tab = open_page()
+  tab.click("Bare ground")
+  tab.click("Lane")
+  for plot in [Plot(2, 0), Plot(3, 0)] { click_plot(tab, plot) }
+  tab.click("Let the children build")
+  samples = all_plots.filter(plot => plot.is_open_to(1) and plot.r % 3 == 0)
+  wait(5s)
+  expect 0 < samples.count(plot => color_of(tab, plot, generation: 1) == bare) < samples.size
+  expect tab.is_disabled("Hand down the card")
+  wait(20s)
+  expect samples.all(plot => color_of(tab, plot, generation: 1) == gravel)
+  expect tab.has_text(css(".story p"), "They found something for every plot.")
+  expect tab.texts(css(".custom")) == ["Lanes side by side 1"]
+}
+
+test "a double click skips no generation" {
+  tab = open_page()
+  build_district(tab, "Let the children build")
+  tab.double_click("Hand down the card")
+  tab.double_click("Hurry them")
+  expect tab.texts(css(".story h2")) == ["The grandchildren"]
+}
+
+test "the story ends after six generations" {
+  tab = open_page()
+  build_district(tab, "Let the children build")
+  for generation in 2..=6 {
+    build_district(tab, "Hand down the card")
+    expect tab.texts(css("[aria-current=step]")) == ["{generation}"]
+  }
+
+  tab.click("See the family style")
+  expect tab.texts(css(".story h2")) == ["The family style"]
+}
