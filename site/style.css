@@ -62,6 +62,11 @@
   overflow-y: auto;
 }
 
+.ruled { margin: 0; padding: 0; list-style: none; }
+.ruled li { margin: 0; border-bottom: 1px solid #cddcec; }
+
+.aside { margin: 0.6rem 0; color: var(--faded); font-style: italic; }
+
 .tile-icon { flex: none; width: var(--tile-width, 1.6rem); aspect-ratio: 6 / 7; }
 
 @media (width < 860px) {

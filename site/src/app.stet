@@ -1,3 +1,4 @@
+import widgets/toasts
 import ./views/card { Card }
 import ./views/map { TownMap }
 import ./views/story { Story }
@@ -11,5 +12,6 @@ view Page() {
       <Toolbox/>
     </div>
     <aside class="desk"><Story/><Card/></aside>
+    <toasts.ToastList/>
   </main>
 }

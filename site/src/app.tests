@@ -1,5 +1,5 @@
 import test_tabs { css }
-import ./player { bare, click_plot, color_of, gravel, open_page, pixel_of, point_at, water }
+import ./player { bare, click_plot, color_of, drag, gravel, open_page, pixel_of, point_at, water }
 import ./rules/land { Plot }
 
 with test_tabs
@@ -17,10 +17,7 @@ test "a tile goes where it's clicked, and can be replaced or cleared" {
 test "a quick drag paints each plot that it crosses, as far as the edge of the hamlet" {
   tab = open_page()
   tab.click("Lane")
-  point_at(tab, Plot(-2, 3))
-  tab.pointer_down()
-  point_at(tab, Plot(2, 3))
-  tab.pointer_up()
+  drag(tab, Plot(-2, 3), Plot(2, 3))
   expect [-3, -2, -1, 0].map(q => color_of(tab, Plot(q, 3))) == [bare, gravel, gravel, gravel]
   expect color_of(tab, Plot(1, 3)) != gravel
 }

@@ -6,6 +6,7 @@ import ./rules/land { Plot }
 
 pub const gravel = "f0deb4"
 pub const water = "7cbbcd"
+pub const long_grass = "86bf68"
 pub const bare = "f3efd3"
 
 pub fn open_page() -> BrowserTab {
@@ -46,4 +47,27 @@ pub fn build_district(tab: BrowserTab, button: Str) {
   tab.click(button)
   tab.click("Hurry them")
   wait(3s)
+}
+
+// This is one of the riddle's gaps. It touches one pond, three lanes and two other gaps.
+pub const gap = Plot(2, 0)
+
+// Lays out a hamlet that leaves nothing to chance. Two ponds have a ring of eight gaps round them,
+// and the rest is lanes. So each gap has to be a green, and every district all lanes.
+pub fn lay_out_riddle(tab: BrowserTab) {
+  tab.click("Lane")
+  for r in -3..=3 { drag(tab, Plot(max(-3, -3 - r), r), Plot(min(3, 3 - r), r)) }
+  tab.click("Clear")
+  drag(tab, Plot(0, -1), Plot(2, -1))
+  drag(tab, Plot(-1, 0), Plot(2, 0))
+  drag(tab, Plot(-1, 1), Plot(1, 1))
+  tab.click("Pond")
+  drag(tab, Plot(0, 0), Plot(1, 0))
+}
+
+pub fn drag(tab: BrowserTab, from: Plot, to: Plot, generation: Int = 0) {
+  point_at(tab, from, generation)
+  tab.pointer_down()
+  point_at(tab, to, generation)
+  tab.pointer_up()
 }

@@ -1,9 +1,49 @@
 // The sentences that the page makes from the town.
+import ./rules/customs { Example }
 import ./rules/tile { Tile }
+import ./rules/town { Amendment, Refusal }
 
 pub fn capitalized(text: Str) -> Text { text[..1].upper_ascii() + text[1..] }
 
 pub fn pairing(first: Tile, second: Tile) -> Text {
   place = if first == second { "side by side" } else { "beside {second.plural}" }
   "{capitalized(first.plural)} {place}"
+}
+
+// Names each kind once, as in "cottages, lanes and ponds".
+pub fn kinds(tiles: [Tile]) -> Text {
+  names = Tile.all.filter(tile => tiles.has(tile)).map(tile => tile.plural)
+  if names.size < 2 { return names.join("") }
+  "{names[..names.size - 1].join(", ")} and {names[names.size - 1]}"
+}
+
+pub fn amendment(correction: Amendment, examples: [Example]) -> Text {
+  neighbors =
+    examples.filter(example => example.plot == correction.plot).map(example => example.neighbor)
+  if neighbors.is_empty() { return advice(correction) }
+  "{advice(correction)} It can go beside {kinds(neighbors)}."
+}
+
+// The wording varies with the plot, so that Grandmother doesn't always say the same thing.
+fn advice(correction: Amendment) -> Text {
+  wanted = correction.tile.one
+  is_even = (correction.plot.q + correction.plot.r) % 2 == 0
+  match correction.replaced {
+    some(wrong) if is_even => "No, dear. {capitalized(wanted)} here, not {wrong.one}."
+    some(wrong) => "Not {wrong.one}, my loves, but {wanted}."
+    none if is_even => "When nothing fits, try {wanted}."
+    none => "I would put {wanted} on that green."
+  }
+}
+
+pub fn refusal(reason: Refusal, tile: Tile) -> Text {
+  match reason {
+    :not_our_land => "That isn’t the family’s land."
+    :nothing_to_study => "Put two tiles side by side first."
+    :occupied => "Something stands there already."
+    :players_tile => "You placed that one yourself, so it stays for good."
+    :already_so => "That’s {tile.one} already."
+    :still_building => "Let them finish first, or hurry them along."
+    :finished => "The town is finished."
+  }
 }

@@ -42,6 +42,8 @@ pub fn lay_out(plot: Plot, tile: Tile?) {
 
 pub fn start_from(start: Sketch) { @town = hamlet_from(start.plan) }
 
+pub fn correct(plot: Plot, tile: Tile) { @town.correct(plot, tile) }
+
 pub fn hand_on() {
   if @can_hand_on { @town.hand_on() }
 }

@@ -1,6 +1,8 @@
 // What the player is holding, and where they are pointing.
+import widgets/toasts
 import ../rules/land { Plot }
 import ../rules/tile { Tile }
+import ../words
 import ./game
 
 pub type Tool = place(Tile) | clear
@@ -15,8 +17,12 @@ pub fn point_at(plot: Plot?) {
 }
 
 pub fn use_on(plot: Plot) {
+  if not plot.is_open_to(game.town.generation) { return }
   match @tool {
-    :place(tile) => game.lay_out(plot, tile)
+    :place(tile) if game.phase == :founding => game.lay_out(plot, tile)
+    :place(tile) => game.correct(plot, tile) catch reason {
+      toasts.show(words.refusal(reason, tile))
+    }
     :clear => game.lay_out(plot, none)
   }
 }

@@ -1,6 +1,7 @@
 // Turns presses and drags on the map into uses of the tool.
 import extra/gestures { Motion, Pointers }
 import ../art/geometry { Point }
+import ./game
 import ./hand
 import ./viewport
 
@@ -12,7 +13,7 @@ pub fn press(event: PointerEvent) {
 
 pub fn move(event: PointerEvent) {
   if not event.touch { hand.point_at(viewport.plot_at(Point(event.x, event.y))) }
-  if @pointers.move(event) is some(motion) { paint_along(motion) }
+  if @pointers.move(event) is some(motion) and game.phase == :founding { paint_along(motion) }
 }
 
 pub fn lift(event: PointerEvent) {

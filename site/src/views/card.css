@@ -3,18 +3,14 @@
   flex: 1;
   flex-direction: column;
   min-height: 15rem;
-  padding: 0.6rem 0.8rem;
   border-radius: 3px;
   background: #fffdf6;
   box-shadow: 0 1px 2px rgb(64 49 42 / 0.25), 0 6px 16px rgb(64 49 42 / 0.12);
-  overflow-y: auto;
 }
 
-ul { margin: 0; padding: 0; list-style: none; }
+.index-card :global([role="tablist"]) { flex: none; margin: 0; padding: 0.2rem 0.8rem 0; border-bottom: 1px solid #e3a9a1; }
 
-li { margin: 0; border-bottom: 1px solid #cddcec; }
-
-.aside { margin: 0.6rem 0; color: var(--faded); font-style: italic; }
+.lines { margin: 0; padding: 0 0.8rem 0.6rem; overflow-y: auto; scrollbar-width: thin; }
 
 .custom { display: flex; align-items: center; width: 100%; min-height: 2.1rem; }
 

@@ -1,21 +1,55 @@
+import widgets/tabs
 import ../rules/card { Custom }
 import ../state/game
 import ../words
+import ./amendments { Amendments }
 import ./tile_icon { TileIcon }
 
 // There's room for this many marks on a line. The number beside them is always the full count.
 const most_tally_marks = 15
 
+type Side = customs | amendments
+
 pub view Card() {
-  <section class="index-card" aria-label="The card"><Customs/></section>
+  var side = Side.customs
+
+  // The card turns over to show a new amendment, and back again when it's handed down.
+  task turn_over {
+    restart on game.town.amendments.size, game.town.generation
+
+    is_amended = game.town.amendments.last()?.generation == game.town.generation
+    @side = if is_amended { :amendments } else { :customs }
+  }
+
+  <section class="index-card">
+    <tabs.Tabs
+      id="card"
+      aria-label="The card"
+      items={Side.all}
+      selected={@side}
+      on.select={@side = value}
+    >
+      view label(choice) {
+        match choice {
+          :customs => "Customs ({game.customs.size})"
+          :amendments => "Amendments ({game.town.amendments.size})"
+        }
+      }
+    </tabs.Tabs>
+    <tabs.Panel id="card" class="lines" key={(@side, game.town.amendments.size)}>
+      match @side {
+        :customs => <Customs/>
+        :amendments => <Amendments/>
+      }
+    </tabs.Panel>
+  </section>
 }
 
 view Customs() {
-  <h3>"What we noticed"</h3>
   if game.customs.is_empty() {
     <p class="aside">"Nothing yet. Put two tiles side by side."</p>
   }
-  <ul>
+  <ul class="ruled">
     for custom in game.customs key (custom.first, custom.second) { <CustomLine custom={custom}/> }
   </ul>
 }

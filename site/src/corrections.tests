@@ -1,0 +1,57 @@
+import test_tabs { css, role, wait }
+import ./player {
+  build_district, click_plot, color_of, gap, gravel, lay_out_riddle, long_grass, open_page, water,
+}
+import ./rules/land { Plot }
+
+with test_tabs
+
+test "filling a green writes an amendment, and adds its pairings to the card" {
+  tab = open_page()
+  lay_out_riddle(tab)
+  build_district(tab, "Let the children build")
+  expect tab.has_text(css(".story p"), "Nothing fitted on 8 plots")
+  expect color_of(tab, gap, generation: 1) == long_grass
+
+  tab.click("Pond")
+  click_plot(tab, gap, generation: 1)
+  expect color_of(tab, gap, generation: 1) == water
+  expect tab.has_text(css(".story p"), "Nothing fitted on 7 plots")
+  expect tab.texts(css(".amendment")) == [
+    "No. 1, to Ada, Bram and Clem When nothing fits, try a pond. It can go beside lanes and ponds.",
+  ]
+
+  build_district(tab, "Hand down the card")
+  expect tab.texts(css(".custom"))
+    == ["Lanes side by side 49", "Lanes beside ponds 3", "Ponds side by side 2"]
+}
+
+test "a correction that would change the player's tile, or nothing at all, is refused" {
+  tab = open_page()
+  lay_out_riddle(tab)
+  build_district(tab, "Let the children build")
+  tab.click("Lane")
+  click_plot(tab, Plot(7, -3), generation: 1)
+  expect tab.is_visible("That’s a lane already.")
+
+  tab.click("Pond")
+  click_plot(tab, Plot(7, -3), generation: 1)
+  tab.click("Lane")
+  plot = each(Plot(7, -3), Plot(0, 0))
+  click_plot(tab, plot, generation: 1)
+  expect tab.is_visible("You placed that one yourself, so it stays for good.")
+  expect color_of(tab, plot, generation: 1) == water
+  expect tab.count(css(".amendment")) == 1
+}
+
+test "the player is asked to wait while the children build" {
+  tab = open_page()
+  lay_out_riddle(tab)
+  tab.click("Let the children build")
+  wait(3s)
+  tab.click("Pond")
+  click_plot(tab, Plot(7, -3), generation: 1)
+  expect tab.is_visible("Let them finish first, or hurry them along.")
+  tab.click("Hurry them")
+  expect color_of(tab, Plot(7, -3), generation: 1) == gravel
+}
