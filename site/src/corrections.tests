@@ -1,14 +1,13 @@
 import test_tabs { css, role, wait }
 import ./player {
-  build_district, click_plot, color_of, gap, gravel, lay_out_riddle, long_grass, open_page, water,
+  build_district, click_plot, color_of, gap, gravel, long_grass, open_riddle, water,
 }
 import ./rules/land { Plot }
 
 with test_tabs
 
 test "filling a green writes an amendment, and adds its pairings to the card" {
-  tab = open_page()
-  lay_out_riddle(tab)
+  tab = open_riddle()
   build_district(tab, "Let the children build")
   expect tab.has_text(css(".story p"), "Nothing fitted on 8 plots")
   expect color_of(tab, gap, generation: 1) == long_grass
@@ -27,8 +26,7 @@ test "filling a green writes an amendment, and adds its pairings to the card" {
 }
 
 test "a correction that would change the player's tile, or nothing at all, is refused" {
-  tab = open_page()
-  lay_out_riddle(tab)
+  tab = open_riddle()
   build_district(tab, "Let the children build")
   tab.click("Lane")
   click_plot(tab, Plot(7, -3), generation: 1)
@@ -45,8 +43,7 @@ test "a correction that would change the player's tile, or nothing at all, is re
 }
 
 test "the player is asked to wait while the children build" {
-  tab = open_page()
-  lay_out_riddle(tab)
+  tab = open_riddle()
   tab.click("Let the children build")
   wait(3s)
   tab.click("Pond")

@@ -1,8 +1,11 @@
 // Steps that a player takes, for the page tests.
+import json
 import test_tabs { BrowserTab, css, open_tab, wait }
 import ./art/camera { Camera }
 import ./art/geometry { Point, center_of }
 import ./rules/land { Plot }
+import ./rules/sketch { hamlet_from }
+import ./rules/town { Town }
 
 pub const gravel = "f0deb4"
 pub const water = "7cbbcd"
@@ -52,17 +55,24 @@ pub fn build_district(tab: BrowserTab, button: Str) {
 // This is one of the riddle's gaps. It touches one pond, three lanes and two other gaps.
 pub const gap = Plot(2, 0)
 
-// Lays out a hamlet that leaves nothing to chance. Two ponds have a ring of eight gaps round them,
-// and the rest is lanes. So each gap has to be a green, and every district all lanes.
-pub fn lay_out_riddle(tab: BrowserTab) {
-  tab.click("Lane")
-  for r in -3..=3 { drag(tab, Plot(max(-3, -3 - r), r), Plot(min(3, 3 - r), r)) }
-  tab.click("Clear")
-  drag(tab, Plot(0, -1), Plot(2, -1))
-  drag(tab, Plot(-1, 0), Plot(2, 0))
-  drag(tab, Plot(-1, 1), Plot(1, 1))
-  tab.click("Pond")
-  drag(tab, Plot(0, 0), Plot(1, 0))
+// This hamlet leaves nothing to chance. Its ponds never touch its lanes, so each of the eight gaps
+// has to be a green, and every district all lanes.
+const riddle = """
+     l l l l
+    l l l l l
+   l l . . . l
+  l l . p p . l
+   l l . . . l
+    l l l l l
+     l l l l
+  """
+
+pub fn open_riddle() -> BrowserTab { open_town(hamlet_from(riddle)) }
+
+pub fn open_town(town: Town) -> BrowserTab {
+  tab = open_page()
+  tab.store(:local, "town", json.encode(town))
+  tab
 }
 
 pub fn drag(tab: BrowserTab, from: Plot, to: Plot, generation: Int = 0) {

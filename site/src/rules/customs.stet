@@ -1,9 +1,11 @@
 // What the builders learn from examples, and how they choose a tile by it.
+import json { Json }
 import ./land { Plot }
 import ./tile { Tile }
 
 // One of the player's tiles, and a tile that stood beside it when the builders studied it.
 pub data Example { plot: Plot, tile: Tile, neighbor_plot: Plot, neighbor: Tile, generation: Int }
+pub Example is Json
 
 // A pairing has no direction, so a lane beside a cottage is also a cottage beside a lane.
 pub fn Example.shows(self, a: Tile, b: Tile) -> Bool {
@@ -28,6 +30,7 @@ pub fn fits(examples: [Example], tile: Tile, around: [Tile]) -> Bool {
 
 // A tile that a builder might lay, and the example that suggested it.
 pub data Idea { tile: Tile, example: Example }
+pub Idea is Json
 
 // The builders draw their next tile from a hat. Each neighbor of the plot puts in an idea for every
 // example that shows a tile beside its kind, as long as that tile suits the other neighbors too.

@@ -1,10 +1,12 @@
 // The land is a flower of seven districts, each of 37 six-sided plots. Grandmother's hamlet is in
 // the middle, and each of the six generations after her has a petal.
+import json { Json }
 
 pub const district_radius = 3
 
 // These are axial coordinates: q grows to the east, and r to the southeast.
 pub data Plot { q: i32, r: i32 }
+pub Plot is Json
 
 pub fn Plot.new(q: Int, r: Int) -> Plot { Plot { q: i32(q), r: i32(r) } }
 

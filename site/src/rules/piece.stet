@@ -1,3 +1,4 @@
+import json { Json }
 import ./customs { Idea }
 import ./tile { Tile }
 
@@ -8,6 +9,9 @@ pub type Work =
   | placed(tile: Tile)         // The player put it there, in the hamlet or as a correction.
   | built(idea: Idea)          // The builders copied it from an example.
   | green(around: List<Tile>)  // The builders knew of nothing that fits among these tiles.
+
+pub Piece is Json
+pub Work is Json
 
 pub fn Piece.tile(self) -> Tile? {
   match @work {

@@ -1,3 +1,5 @@
+import json { Json }
+
 // The things that can be built. A green isn't one of them, since it's what is left when none fits.
 pub table Tile | label: Str  | one: Str      | plural: Str {
   cottage      | "Cottage"   | "a cottage"   | "cottages"
@@ -10,3 +12,5 @@ pub table Tile | label: Str  | one: Str      | plural: Str {
   well         | "Well"      | "a well"      | "wells"
   windmill     | "Windmill"  | "a windmill"  | "windmills"
 }
+
+pub Tile is Json

@@ -1,4 +1,5 @@
 // The town, and every way in which it can change.
+import json { Json }
 import ./customs { Example, fill_hat, fits, is_custom, is_sound }
 import ./ground { Ground, is_learned, study, tile_at, tiles_around }
 import ./land { Plot, all_plots }
@@ -20,7 +21,8 @@ pub type Refusal =
   | finished
 
 // A correction, as it's noted on the card. `replaced` is none where the player filled a green.
-pub data Amendment { plot: Plot, tile: Tile, replaced: Tile?, generation: Int }
+pub data Amendment { plot: Plot, tile: Tile, replaced: Tile?, generation: Generation }
+pub Amendment is Json
 
 pub type Town {
   pub readonly ground: Ground = Map(),
@@ -36,7 +38,9 @@ pub type Town {
       and @ground.get(example.plot)
         == Piece { work: :placed(example.tile), generation: example.generation }
   }
-  claim every _, piece in @ground { 0 <= piece.generation <= @generation }
+  claim every plot, piece in @ground {
+    0 <= piece.generation <= @generation and plot.is_open_to(@generation)
+  }
   // Every tile that the builders laid can be traced to an example that has a tile of its kind.
   claim every _, piece in @ground {
     if piece.work is :built(idea) { @examples.has(idea.example) and idea.example.has(idea.tile) }
@@ -52,6 +56,8 @@ pub type Town {
       }
     }
   }
+
+pub Town is Json
 
 pub fn Town.new() -> Town { Town {} }
 

@@ -1,5 +1,8 @@
 // The town that's being played. Every change goes through the rules in rules/town.
+import storage
+import extra/undo { History }
 import ../rules/card { customs_from }
+import ../rules/ground { tile_at }
 import ../rules/land { Plot }
 import ../rules/planner { next_plot }
 import ../rules/sketch { Sketch, doorstep_plan, hamlet_from }
@@ -11,7 +14,15 @@ const time_to_lay_a_piece = 200ms
 
 pub type Phase = founding | building | correcting | finished
 
-pub var town = hamlet_from(doorstep_plan)
+var history = History<Town>.new(max_steps: 200)
+var is_stroke_recorded = false
+
+// Undo would erase what another tab has built, so a change from there clears the history.
+live saved = storage.slot("town", hamlet_from(doorstep_plan), on.outside_change: @history.clear())
+
+pub live town = @saved.value
+pub live can_undo = @history.can_undo()
+pub live can_redo = @history.can_redo()
 
 pub live phase: Phase = if @town.is_founding() {
   :founding
@@ -36,27 +47,67 @@ pub live new_greens = @town.ground.keys().filter(plot => {
     and piece.generation == @town.generation
 })
 
+// All that the player lays out from now until the next stroke is one step of Undo.
+pub fn begin_stroke() { @is_stroke_recorded = false }
+
 pub fn lay_out(plot: Plot, tile: Tile?) {
-  if @town.is_founding() and plot.is_open_to(0) { @town.lay_out(plot, tile) }
+  if not (@town.is_founding() and plot.is_open_to(0)) or tile_at(@town.ground, plot) == tile {
+    return
+  }
+
+  if not @is_stroke_recorded { @history.record(@town) }
+  @is_stroke_recorded = true
+  change(it => it.lay_out(plot, tile))
 }
 
-pub fn start_from(start: Sketch) { @town = hamlet_from(start.plan) }
+pub fn start_from(start: Sketch) { take_step(it => it = hamlet_from(start.plan)) }
 
-pub fn correct(plot: Plot, tile: Tile) { @town.correct(plot, tile) }
+pub fn start_again() { take_step(it => it = hamlet_from(doorstep_plan)) }
+
+pub fn correct(plot: Plot, tile: Tile) { take_step(it => it.correct(plot, tile)) }
 
 pub fn hand_on() {
-  if @can_hand_on { @town.hand_on() }
+  if @can_hand_on { take_step(it => it.hand_on()) }
+}
+
+pub fn step_back() {
+  change(it => @history.undo(edit it))
+  begin_stroke()
+}
+
+pub fn step_forward() {
+  change(it => @history.redo(edit it))
+  begin_stroke()
+}
+
+// Makes a change that Undo can take back. The builders' pieces aren't steps of their own, so they
+// go with the handing on that set them to work.
+fn take_step<E>(make_change: fn(edit Town) fails E) fails E {
+  before = copy @town
+  change(make_change)
+  if @town != before { @history.record(before) }
+}
+
+fn change<E>(make_change: fn(edit Town) fails E) fails E {
+  var changed = copy @town
+  make_change(edit changed)
+  @saved.set(changed)
 }
 
 task build_district {
   run while @phase == :building
 
   await sleep(time_to_study)
-  while lay_a_piece(edit @town) { await sleep(time_to_lay_a_piece) }
+  loop {
+    change(it => _ = lay_a_piece(edit it))
+    await sleep(time_to_lay_a_piece)
+  }
 }
 
 pub fn hurry() {
-  while lay_a_piece(edit @town) {}
+  change(it => {
+    while lay_a_piece(edit it) {}
+  })
 }
 
 // Returns false if the district is already done.

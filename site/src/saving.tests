@@ -1,0 +1,91 @@
+import test_tabs { css, wait }
+import ./player {
+  bare, build_district, click_plot, color_of, drag, gap, gravel, long_grass, open_page, open_riddle,
+  water,
+}
+import ./rules/land { Plot }
+
+with test_tabs
+
+test "a drag is one step of Undo, and a click that changes nothing is none" {
+  tab = open_page()
+  tab.click("Lane")
+  drag(tab, Plot(-3, 3), Plot(0, 3))
+  click_plot(tab, Plot(0, 3))
+  tab.click("Undo")
+  expect color_of(tab, Plot(-3, 3)) == bare and tab.is_disabled("Undo")
+  tab.click("Redo")
+  expect color_of(tab, Plot(0, 3)) == gravel
+}
+
+test "Undo takes back a correction and all that it taught, and then the district" {
+  tab = open_riddle()
+  build_district(tab, "Let the children build")
+  tab.click("Pond")
+  click_plot(tab, gap, generation: 1)
+  tab.click("Undo")
+  expect color_of(tab, gap, generation: 1) == long_grass
+  expect tab.texts(css("[role=tab]")) == ["Customs (2)", "Amendments (0)"]
+  tab.click("Undo")
+  wait(3s)
+  expect color_of(tab, gap) == bare
+}
+
+test "Undo stops the builders partway" {
+  tab = open_riddle()
+  before = tab.stored(:local, "town")
+  tab.click("Let the children build")
+  wait(2s)
+  tab.click("Undo")
+  wait(2s)
+  expect tab.stored(:local, "town") == before
+}
+
+test "after a reload, the builders carry on where they were" {
+  tab = open_riddle()
+  tab.click("Let the children build")
+  wait(7s)
+  tab.reload()
+  expect tab.is_enabled("Hurry them")
+  wait(5s)
+  expect tab.has_text(css(".story p"), "Nothing fitted on 8 plots")
+}
+
+test "two tabs build one district between them, and neither can undo the other's work" {
+  tab = open_riddle()
+  other = open_page()
+  tab.click("Let the children build")
+  wait(3s)
+  other.click("Hurry them")
+  other.click("Pond")
+  click_plot(other, gap, generation: 1)
+  expect color_of(tab, gap, generation: 1) == water and tab.is_disabled("Undo")
+  expect tab.has_text(css(".story p"), "Nothing fitted on 7 plots")
+}
+
+test "a save that is damaged, or that breaks the town's rules, gives way to a new town" {
+  tab = open_riddle()
+  build_district(tab, "Let the children build")
+  saved = tab.stored(:local, "town") else panic("nothing was saved")
+  tab.store(:local, "town", each("[1", saved.replace(`"placed":"pond"`, `"placed":"well"`)))
+  tab.reload()
+  expect tab.texts(css(".story h2")) == ["Grandmother’s hamlet"]
+}
+
+test "the game goes on when there's no room to save it" {
+  tab = open_riddle()
+  tab.set_storage_full(true)
+  build_district(tab, "Let the children build")
+  expect tab.has_text(css(".story p"), "Nothing fitted on 8 plots")
+}
+
+test "starting again asks first" {
+  tab = open_riddle()
+  build_district(tab, "Let the children build")
+  tab.click("New town")
+  tab.click("Cancel")
+  expect tab.texts(css(".story h2")) == ["The children"]
+  tab.click("New town")
+  tab.click("Start again")
+  expect tab.texts(css(".story h2")) == ["Grandmother’s hamlet"]
+}

@@ -1,0 +1,29 @@
+import icons { Icon }
+import widgets/dialog
+import ../state/game
+
+pub view Masthead() {
+  <header class="masthead">
+    <h1>"The Way Grandmother Built"</h1>
+    <IconButton label="Undo" disabled={not game.can_undo} on.click={game.step_back()}>
+      <Icon name={icons.undo_2}/>
+    </IconButton>
+    <IconButton label="Redo" disabled={not game.can_redo} on.click={game.step_forward()}>
+      <Icon name={icons.redo_2}/>
+    </IconButton>
+    <IconButton label="New town" on.click={await start_again()}>
+      <Icon name={icons.sprout}/>
+    </IconButton>
+  </header>
+}
+
+view IconButton(label: Str, children: view(), ...button) {
+  <button class="ghost icon" aria-label={label} data-tip={label} ...>children()</button>
+}
+
+pub fn start_again() {
+  detail = "This town and its card will be put away."
+  if await dialog.confirm("Start a new town?", detail: detail, accept: "Start again") {
+    game.start_again()
+  }
+}
