@@ -18,8 +18,8 @@ pub fn kinds(tiles: [Tile]) -> Text {
 }
 
 pub fn amendment(correction: Amendment, examples: [Example]) -> Text {
-  neighbors =
-    examples.filter(example => example.plot == correction.plot).map(example => example.neighbor)
+  lessons = examples.filter(example => example.is_lesson_of(correction.plot, correction.generation))
+  neighbors = lessons.map(it => if it.plot == correction.plot { it.neighbor } else { it.tile })
   if neighbors.is_empty() { return advice(correction) }
   "{advice(correction)} It can go beside {kinds(neighbors)}."
 }

@@ -28,3 +28,10 @@ test "Grandmother can write any amendment" (
   examples = neighbors.map(neighbor => beside(plot, neighbor))
   expect can_write(amendment(Amendment { plot, tile, replaced, generation: 1 }, examples))
 }
+
+test "two corrections that share a side each mention the other" {
+  second = Amendment { plot: Plot(9, 9), tile: :pond, replaced: none, generation: 1 }
+  expect amendment(second, [beside(Plot(8, 9), :pond)]).ends_with("It can go beside wells.")
+  expect amendment(Amendment { ..second, generation: 2 }, [beside(Plot(8, 9), :lane)])
+    == "When nothing fits, try a pond."
+}
