@@ -18,6 +18,15 @@ test "a drag is one step of Undo, and a click that changes nothing is none" {
   expect color_of(tab, Plot(0, 3)) == gravel
 }
 
+test "two clicks are two steps of Undo" {
+  tab = open_page()
+  tab.click("Lane")
+  click_plot(tab, Plot(-3, 3))
+  click_plot(tab, Plot(0, 3))
+  tab.click("Undo")
+  expect color_of(tab, Plot(-3, 3)) == gravel and color_of(tab, Plot(0, 3)) == bare
+}
+
 test "Undo takes back a correction and all that it taught, and then the district" {
   tab = open_riddle()
   build_district(tab, "Let the children build")

@@ -8,7 +8,9 @@ import ./viewport
 var pointers = Pointers.new()
 
 pub fn press(event: PointerEvent) {
-  if event.button == 0 { @pointers.press(event) }
+  if event.button != 0 { return }
+  @pointers.press(event)
+  game.begin_stroke()
 }
 
 pub fn move(event: PointerEvent) {
