@@ -1,9 +1,11 @@
 import widgets/dialog
 import widgets/toasts
 import widgets/tooltips
+import ./state/game
 import ./views/card { Card }
 import ./views/map { TownMap }
 import ./views/masthead { Masthead }
+import ./views/note { Note }
 import ./views/story { Story }
 import ./views/toolbox { Toolbox }
 
@@ -12,9 +14,9 @@ view Page() {
     <Masthead/>
     <div class="board">
       <div class="land"><TownMap/></div>
-      <Toolbox/>
+      if game.phase != :finished { <Toolbox/> }
     </div>
-    <aside class="desk"><Story/><Card/></aside>
+    <aside class="desk"><Story/><Card/><Note/></aside>
     <dialog.ConfirmDialog/>
     <toasts.ToastList/>
     <tooltips.Tooltips/>

@@ -1,23 +1,26 @@
 // Sails, smoke and ducks.
-import ../rules/ground { Ground }
+import ../rules/ground { Ground, tile_at }
+import ../rules/land { Plot }
 import ./brush { Pen, dot, oval, paint, stamp, wash }
 import ./buildings { cottage_chimney, draw_sails, windmill_hub }
 import ./camera { Camera }
 import ./geometry { Point, center_of, quirk }
 
 pub fn draw_life(pen: Pen, ground: Ground, camera: Camera, seconds: F64) {
-  for plot, piece in ground {
-    if not camera.sees(plot) { continue }
-    center = center_of(plot)
-    time = seconds + quirk(plot, 10) * 100.0
-    is_lively = quirk(plot, 11) < 0.4
-    match piece.tile() {
-      some(:windmill) => stamp(pen, center + windmill_hub, () => draw_sails(pen, time * 0.7))
-      some(:cottage) if is_lively =>
-        stamp(pen, center + cottage_chimney, () => draw_smoke(pen, time))
-      some(:pond) if is_lively => draw_duck(pen, center, time * 0.4)
-      else => {}
-    }
+  for plot, _ in ground {
+    if camera.sees(plot) { draw_life_on(pen, ground, plot, seconds) }
+  }
+}
+
+pub fn draw_life_on(pen: Pen, ground: Ground, plot: Plot, seconds: F64) {
+  center = center_of(plot)
+  time = seconds + quirk(plot, 10) * 100.0
+  is_lively = quirk(plot, 11) < 0.4
+  match tile_at(ground, plot) {
+    some(:windmill) => stamp(pen, center + windmill_hub, () => draw_sails(pen, time * 0.7))
+    some(:cottage) if is_lively => stamp(pen, center + cottage_chimney, () => draw_smoke(pen, time))
+    some(:pond) if is_lively => draw_duck(pen, center, time * 0.4)
+    else => {}
   }
 }
 

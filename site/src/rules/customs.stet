@@ -14,6 +14,8 @@ pub fn Example.shows(self, a: Tile, b: Tile) -> Bool {
 
 pub fn Example.has(self, tile: Tile) -> Bool { @tile == tile or @neighbor == tile }
 
+pub fn Example.plots(self) -> List<Plot> { [@plot, @neighbor_plot] }
+
 // Whether the tile that the player placed on this plot, in this generation, helped to set it.
 pub fn Example.is_lesson_of(self, plot: Plot, generation: Int) -> Bool {
   @generation == generation and (@plot == plot or @neighbor_plot == plot)

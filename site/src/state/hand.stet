@@ -4,25 +4,35 @@ import ../rules/land { Plot }
 import ../rules/tile { Tile }
 import ../words
 import ./game
+import ./inquiry
 
-pub type Tool = place(Tile) | clear
+pub type Tool = place(Tile) | clear | trace
 
-pub var tool = Tool.place(:cottage)
+var held = Tool.place(:cottage)
 pub var cursor: Plot? = none
 
-pub fn pick_up(chosen: Tool) { @tool = chosen }
+// Clearing is only for the hamlet, and tracing takes its place once there's something to trace.
+pub live tool: Tool = match (@held, game.phase) {
+  (_, :finished) => :trace
+  (:place(tile), _) => :place(tile)
+  (_, :founding) => :clear
+  else => :trace
+}
+
+pub fn pick_up(chosen: Tool) { @held = chosen }
 
 pub fn point_at(plot: Plot?) {
   @cursor = if plot is some(it) and it.is_open_to(game.town.generation) { plot } else { none }
 }
 
 pub fn use_on(plot: Plot) {
-  if not plot.is_open_to(game.town.generation) { return }
+  if not plot.is_open_to(game.town.generation) { return inquiry.close() }
   match @tool {
     :place(tile) if game.phase == :founding => game.lay_out(plot, tile)
     :place(tile) => game.correct(plot, tile) catch reason {
       toasts.show(words.refusal(reason, tile))
     }
     :clear => game.lay_out(plot, none)
+    :trace => inquiry.ask(:plot(plot))
   }
 }

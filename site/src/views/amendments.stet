@@ -1,8 +1,10 @@
 // The back of the card, where the player's corrections are written down.
 import ../chapters { chapter_of }
+import ../rules/town { Amendment }
 import ../state/game
 import ../words
 import ./handwriting { Handwriting }
+import ./note { Traceable }
 import ./tile_icon { TileIcon }
 
 pub view Amendments() {
@@ -15,13 +17,21 @@ pub view Amendments() {
   }
   <ul class="ruled">
     for age, amendment in game.town.amendments.reversed() key amendment.plot {
-      <li class="amendment">
-        <TileIcon tile={amendment.tile}/>
-        <span>
-          <small>"No. {@count - age}, to {chapter_of(amendment.generation).builders}"</small>
-          <Handwriting text={words.amendment(amendment, game.examples)} is_wet={age == 0}/>
-        </span>
+      <li>
+        <Traceable subject={:plot(amendment.plot)}>
+          <AmendmentLine amendment={amendment} number={@count - age} is_newest={age == 0}/>
+        </Traceable>
       </li>
     }
   </ul>
+}
+
+view AmendmentLine(amendment: Amendment, number: Int, is_newest: Bool) {
+  <span class="amendment">
+    <TileIcon tile={amendment.tile}/>
+    <span>
+      <small>"No. {number}, to {chapter_of(amendment.generation).builders}"</small>
+      <Handwriting text={words.amendment(amendment, game.examples)} is_wet={is_newest}/>
+    </span>
+  </span>
 }

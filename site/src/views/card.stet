@@ -3,6 +3,7 @@ import ../rules/card { Custom }
 import ../state/game
 import ../words
 import ./amendments { Amendments }
+import ./note { Traceable }
 import ./tile_icon { TileIcon }
 
 // There's room for this many marks on a line. The number beside them is always the full count.
@@ -50,12 +51,18 @@ view Customs() {
     <p class="aside">"Nothing yet. Put two tiles side by side."</p>
   }
   <ul class="ruled">
-    for custom in game.customs key (custom.first, custom.second) { <CustomLine custom={custom}/> }
+    for custom in game.customs key (custom.first, custom.second) {
+      <li>
+        <Traceable subject={:custom(custom.first, custom.second)}>
+          <CustomLine custom={custom}/>
+        </Traceable>
+      </li>
+    }
   </ul>
 }
 
 view CustomLine(custom: Custom) {
-  <li class="custom">
+  <span class="custom">
     <TileIcon tile={custom.first}/>
     <TileIcon tile={custom.second}/>
     <span class="pairing">{words.pairing(custom.first, custom.second)}</span>
@@ -63,7 +70,7 @@ view CustomLine(custom: Custom) {
       <path d={tally_marks(custom.times)}/>
     </svg>
     <span class="times">{custom.times}</span>
-  </li>
+  </span>
 }
 
 // Every fifth mark strikes through the four before it.

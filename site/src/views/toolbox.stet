@@ -1,5 +1,6 @@
 import icons { Icon }
 import ../rules/tile { Tile }
+import ../state/game
 import ../state/hand { Tool }
 import ./tile_icon { TileIcon }
 
@@ -8,7 +9,11 @@ pub view Toolbox() {
     for tile in Tile.all {
       <ToolButton tool={:place(tile)} label={tile.label}><TileIcon tile={tile}/></ToolButton>
     }
-    <ToolButton tool={:clear} label="Clear"><Icon name={icons.shovel}/></ToolButton>
+    if game.phase == :founding {
+      <ToolButton tool={:clear} label="Clear"><Icon name={icons.shovel}/></ToolButton>
+    } else {
+      <ToolButton tool={:trace} label="Trace"><Icon name={icons.spool}/></ToolButton>
+    }
   </div>
 }
 

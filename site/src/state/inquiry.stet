@@ -1,0 +1,32 @@
+// What the player is tracing.
+import ../provenance { Provenance, provenance_of }
+import ../rules/land { Plot }
+import ../rules/trace { Subject, Thread, plots_concerned, threads_of }
+import ./game
+
+pub var subject: Subject? = none
+
+pub live answer: Provenance? = if @subject is some(it) {
+  provenance_of(game.town, it)
+} else {
+  none
+}
+
+pub live threads: List<Thread> = @subject.map(it => threads_of(game.town.ground, it)) else []
+
+pub live plots: List<Plot> =
+  @subject.map(it => plots_concerned(game.town.ground, game.examples, it)) else []
+
+// Asking about the same thing again puts it away.
+pub fn ask(chosen: Subject) {
+  @subject = if @subject == chosen { none } else { chosen }
+}
+
+pub fn close() { @subject = none }
+
+// A trace fades the town, which would hide the next generation's work or a new tile.
+task close_when_moving_on {
+  restart on game.town.generation, game.town.amendments.size, game.examples
+
+  close()
+}

@@ -1,0 +1,100 @@
+import test_tabs { BrowserTab, css, wait }
+import ./player { click_plot, color_at, open_town, pixel_of }
+import ./rules/land { Plot }
+import ./rules/town { Town }
+
+with test_tabs
+
+const red = "b23a2e"
+
+fn build_rest(edit town: Town) {
+  for plot in town.bare_plots() { town.build(plot, 0) }
+}
+
+// Grandmother lays two lanes, and the children copy them on the other 72 plots.
+fn town_of_lanes() -> Town {
+  var town = Town()
+  town.lay_out(Plot(0, 0), :lane)
+  town.lay_out(Plot(1, 0), :lane)
+  town.hand_on()
+  build_rest(edit town)
+  town
+}
+
+// She then puts a pond on the border, and the grandchildren's first piece copies it.
+fn town_with_a_pond() -> Town {
+  var town = town_of_lanes()
+  town.correct(Plot(5, 0), :pond)
+  town.hand_on()
+  town.build(Plot(1, 3), 2)  // The hat holds two lanes, and then the ponds.
+  build_rest(edit town)
+  town
+}
+
+fn open_to_trace(town: Town) -> BrowserTab {
+  tab = open_town(town)
+  wait(3s)
+  tab.click("Trace")
+  tab
+}
+
+fn note(tab: BrowserTab) -> List<Text> { tab.texts(css(".note h3, .note p")) }
+
+test "a builder's tile is tied to the pair that inspired it" {
+  tab = open_to_trace(town_of_lanes())
+  click_plot(tab, Plot(7, -3), generation: 1)
+  expect note(tab) == [
+    "A lane in Morningside",
+    "Ada, Bram and Clem laid it, remembering a lane beside a lane in Grandmother’s hamlet.",
+  ]
+
+  tab.hover("Trace")
+  wait(1s)
+  shared_side = pixel_of(tab, Plot(0, 0), 1).toward(pixel_of(tab, Plot(1, 0), 1), 0.5)
+  expect color_at(tab, "#overlay", shared_side) == red
+  expect color_at(tab, "#overlay", pixel_of(tab, Plot(7, -3), 1)) == red
+  expect color_at(tab, "#overlay", pixel_of(tab, Plot(8, -3), 1)) != red
+
+  tab.click("Close the note")
+  wait(1s)
+  expect note(tab).is_empty() and color_at(tab, "#overlay", shared_side) != red
+}
+
+test "the player's tile and its custom count the pieces that they inspired" {
+  tab = open_to_trace(town_of_lanes())
+  click_plot(tab, Plot(1, 0), generation: 1)
+  expect note(tab) == ["A lane in the hamlet", "You placed it yourself. It has inspired 72 pieces."]
+  tab.click(css(".traceable"))
+  expect note(tab)
+    == ["Lanes side by side", "You set 1 example of this custom. It has inspired 72 pieces."]
+  tab.click("Hand down the card")
+  expect note(tab).is_empty()
+}
+
+test "a later generation's tile is traced to the amendment that it inherited" {
+  tab = open_to_trace(town_with_a_pond())
+  click_plot(tab, Plot(1, 3), generation: 2)
+  expect note(tab) == [
+    "A pond in Nether End",
+    "Dot, Ezra and Fern laid it, remembering a pond beside a lane in amendment no. 1.",
+  ]
+}
+
+test "the note says so when half of an example has since been replaced" {
+  var town = town_with_a_pond()
+  town.correct(Plot(6, 0), :well)
+  tab = open_to_trace(town)
+  click_plot(tab, Plot(1, 3), generation: 2)
+  expect note(tab)[1].ends_with("amendment no. 1. You have since replaced that lane.")
+}
+
+test "a green says what stumped the builders" {
+  tab = player.open_riddle()
+  player.build_district(tab, "Let the children build")
+  tab.click("Trace")
+  click_plot(tab, player.gap, generation: 1)
+  expect note(tab) == [
+    "A green in the hamlet",
+    "Ada, Bram and Clem knew of nothing that goes beside lanes and ponds at once.",
+  ]
+}
