@@ -1,6 +1,8 @@
 import test_tabs { css, role, wait }
+import ./art/geometry { Point }
 import ./player {
-  build_district, click_plot, color_of, gap, gravel, long_grass, open_riddle, water,
+  build_district, click_plot, color_at, color_of, gap, gravel, long_grass, open_riddle, pixel_of,
+  water,
 }
 import ./rules/land { Plot }
 
@@ -51,4 +53,14 @@ test "the player is asked to wait while the children build" {
   expect tab.is_visible("Let them finish first, or hurry them along.")
   tab.click("Hurry them")
   expect color_of(tab, Plot(7, -3), generation: 1) == gravel
+}
+
+test "a question hangs over a green until it's answered" {
+  tab = open_riddle()
+  build_district(tab, "Let the children build")
+  bubble = pixel_of(tab, gap, generation: 1) + Point(-9.0, -20.0)
+  expect color_at(tab, "#overlay", bubble) == "fffdf4"
+  click_plot(tab, gap, generation: 1)
+  wait(1s)
+  expect color_at(tab, "#overlay", bubble) != "fffdf4"
 }

@@ -33,6 +33,7 @@ test "Undo takes back a correction and all that it taught, and then the district
   tab.click("Pond")
   click_plot(tab, gap, generation: 1)
   tab.click("Undo")
+  wait(1s)  // The green has to spring up again.
   expect color_of(tab, gap, generation: 1) == long_grass
   expect tab.texts(css("[role=tab]")) == ["Customs (2)", "Amendments (0)"]
   tab.click("Undo")

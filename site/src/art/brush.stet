@@ -6,6 +6,8 @@ import ./geometry { Point }
 pub type Pen = CanvasRenderingContext2D
 
 pub const ink = "#4a382c"
+pub const blue_ink = "#27479a"
+pub const thread_red = "#b23a2e"
 pub const hexagon = "M50 -21.7 V21.7 L0 43.3 L-50 21.7 V-21.7 L0 -43.3 Z"
 
 // Fills a shape, with no outline.

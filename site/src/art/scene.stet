@@ -2,27 +2,46 @@
 import browser
 import ../rules/ground { Ground, tile_at }
 import ../rules/land { Plot, all_plots }
+import ../rules/piece { Piece }
 import ../rules/tile { Tile }
 import ../rules/town { Town }
+import ./arrivals { Arrivals }
 import ./brush { Pen, dashes, hexagon, stamp, wash }
 import ./buildings
 import ./camera { Camera }
+import ./countryside { draw_countryside }
 import ./geometry { Point, center_of }
+import ./life { draw_life_on }
+import ./marks { draw_stitches }
 import ./plants
 import ./terrain { draw_terrain }
 
-pub fn draw_town(pen: Pen, town: Town, camera: Camera) {
+pub fn draw_town(pen: Pen, town: Town, camera: Camera, arrivals: Arrivals) {
+  draw_countryside(pen, town.generation, camera)
   for plot in town.bare_plots() { draw_bare_plot(pen, plot) }
-  draw_ground(pen, town.ground, camera)
+
+  // Plots are listed from north to south, so nearer things are painted over farther ones.
+  plots = all_plots.filter(plot => town.ground.has(plot) and camera.sees(plot))
+  draw_terrain(pen, town.ground, plots)
+  if not town.is_founding() { draw_stitches(pen, town.ground) }
+  for plot in plots {
+    stamp(
+      pen,
+      center_of(plot),
+      () => draw_standing(pen, tile_at(town.ground, plot), plot),
+      size: arrivals.size_of(plot),
+    )
+  }
 }
 
-pub fn draw_ground(pen: Pen, ground: Ground, camera: Camera) {
-  // Plots are listed from north to south, so nearer things are painted over farther ones.
-  plots = all_plots.filter(plot => ground.has(plot) and camera.sees(plot))
-  draw_terrain(pen, ground, plots)
-  for plot in plots {
-    stamp(pen, center_of(plot), () => draw_standing(pen, tile_at(ground, plot), plot))
-  }
+// Draws a tile by itself, at the origin.
+pub fn draw_sample(pen: Pen, tile: Tile) {
+  plot = Plot(0, 0)
+  var ground: Ground = Map()
+  ground[plot] = Piece { work: :placed(tile), generation: 0 }
+  draw_terrain(pen, ground, [plot])
+  draw_standing(pen, tile, plot)
+  draw_life_on(pen, ground, plot, 0.0)
 }
 
 fn draw_bare_plot(pen: Pen, plot: Plot) {

@@ -48,10 +48,15 @@ fn draw_field(pen: Pen, plot: Plot) {
 }
 
 fn draw_ponds(pen: Pen, ground: Ground, ponds: [Plot]) {
-  water = ponds.map(pond => links(pond, neighbors_of_kind(ground, pond, :pond))).join(" ")
-  draw_bands(pen, water, [
-    ("#dfd9a6", 86.0), ("#5f9db0", 77.0), ("#8cc6d3", 72.0), ("#7cbbcd", 60.0),
-  ])
+  pools = ponds.map(pond => links(pond, [])).join(" ")
+  channels = ponds.map(pond => links(pond, neighbors_of_kind(ground, pond, :pond))).join(" ")
+
+  // The channels are narrower than the pools, which gives a lake a winding shore.
+  for (color, width) in [("#dfd9a6", 92.0), ("#5f9db0", 84.0), ("#7cbbcd", 79.0)] {
+    draw_bands(pen, pools, [(color, width)])
+    draw_bands(pen, channels, [(color, width - 18.0)])
+  }
+
   for pond in ponds {
     stamp(pen, center_of(pond), () => {
       line(pen, "M-20 -8 q4 3 8 0 q4 3 8 0 M4 12 q4 3 8 0", "#e4f5f5", 1.4)

@@ -2,10 +2,8 @@
 import browser
 import ../rules/land { Plot }
 import ../rules/trace { Thread }
-import ./brush { Pen, dot, hexagon, line, stamp, wash }
+import ./brush { Pen, dot, hexagon, line, stamp, thread_red, wash }
 import ./geometry { Point, center_of }
-
-pub const thread_red = "#b23a2e"
 
 // Fades everything but these plots.
 pub fn draw_veil(pen: Pen, plots: [Plot]) {

@@ -8,6 +8,7 @@ import ../rules/planner { next_plot }
 import ../rules/sketch { Sketch, doorstep_plan, hamlet_from }
 import ../rules/tile { Tile }
 import ../rules/town { Town }
+import ../rules/trace { Thread, thread_from }
 
 const time_to_study = 900ms
 const time_to_lay_a_piece = 200ms
@@ -46,6 +47,14 @@ pub live new_greens = @town.ground.keys().filter(plot => {
     and piece.is_green()
     and piece.generation == @town.generation
 })
+
+// While the builders are at work, this ties their last piece to its example.
+pub live latest_thread: Thread? = if @phase == :building
+    and @town.ground.keys().last() is some(plot) {
+  thread_from(@town.ground, plot)
+} else {
+  none
+}
 
 // All that the player lays out from now until the next stroke is one step of Undo.
 pub fn begin_stroke() { @is_stroke_recorded = false }

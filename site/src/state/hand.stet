@@ -19,6 +19,13 @@ pub live tool: Tool = match (@held, game.phase) {
   else => :trace
 }
 
+// This is the tile that a click would place, or none if it wouldn't place one.
+pub live tile_to_place: Tile? = match (@tool, @cursor) {
+  (:place(tile), some(plot))
+    if game.phase == :founding or game.town.objection(plot, tile) is none => tile
+  else => none
+}
+
 pub fn pick_up(chosen: Tool) { @held = chosen }
 
 pub fn point_at(plot: Plot?) {

@@ -14,6 +14,8 @@
 
 .custom { display: flex; align-items: center; width: 100%; min-height: 2.1rem; }
 
+.in-use { color: var(--thread); }
+
 .pairing { flex: 1; padding-left: 0.35rem; font-size: 0.95rem; line-height: 1.1; text-align: start; }
 
 .tally { flex: none; width: 3.5rem; fill: none; stroke: var(--faded); stroke-width: 1.4; stroke-linecap: round; }

@@ -62,7 +62,9 @@ view Customs() {
 }
 
 view CustomLine(custom: Custom) {
-  <span class="custom">
+  live is_in_use = game.latest_thread?.example.shows(custom.first, custom.second) == true
+
+  <span class="custom" class.in-use={@is_in_use}>
     <TileIcon tile={custom.first}/>
     <TileIcon tile={custom.second}/>
     <span class="pairing">{words.pairing(custom.first, custom.second)}</span>

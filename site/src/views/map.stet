@@ -1,19 +1,43 @@
 // The map is two canvases: the still town, and over it whatever moves.
 import browser
+import ../art/arrivals { Arrivals }
+import ../art/crew { Crew }
 import ../art/scene { draw_town, repaint }
 import ../state/game
 import ../state/hand
 import ../state/pointer
 import ../state/viewport
-import ./overlay { animate }
+import ./frames { Frame, next_frame }
+import ./overlay { draw_overlay }
 
 pub view TownMap() {
+  var arrivals = Arrivals(game.town.ground)
+  var crew = Crew()
+
+  task notice_new_pieces {
+    restart on game.town
+
+    @arrivals.notice(game.town.ground)
+    @crew.send(game.town, if game.phase == :correcting { game.new_greens } else { [] })
+  }
+
   task paint_town {
-    restart on game.town, viewport.camera
+    restart on game.town, viewport.camera, @arrivals.progress
 
     await next_draw()
     canvas = document.element("canvas#town")
-    repaint(canvas, viewport.camera, pen => draw_town(pen, game.town, viewport.camera))
+    repaint(canvas, viewport.camera, pen => draw_town(pen, game.town, viewport.camera, @arrivals))
+  }
+
+  fn animate(canvas: HTMLCanvasElement) {
+    var frame = Frame {}
+    loop {
+      frame = await next_frame(frame)
+      viewport.glide(frame.elapsed)
+      @crew.run(frame.elapsed)
+      if not @arrivals.progress.is_empty() { @arrivals.advance(frame.elapsed) }
+      repaint(canvas, viewport.camera, pen => draw_overlay(pen, @crew, frame.time))
+    }
   }
 
   <div

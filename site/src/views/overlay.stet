@@ -1,38 +1,39 @@
 // Paints the map's upper canvas on every frame.
-import browser
-import ../art/brush { Pen }
+import ../art/brush { Pen, stamp }
+import ../art/crew { Crew }
+import ../art/geometry { Point, center_of }
 import ../art/life
 import ../art/marks
-import ../art/scene { repaint }
+import ../art/people { draw_question }
+import ../art/scene { draw_sample }
 import ../art/threads
+import ../rules/land { Plot }
 import ../state/game
 import ../state/hand
 import ../state/inquiry
 import ../state/viewport
 
-pub fn animate(canvas: HTMLCanvasElement) {
-  var last_frame = await Window.next_frame()
-  loop {
-    now = await Window.next_frame()
+pub fn draw_overlay(pen: Pen, crew: Crew, seconds: F64) {
+  life.draw_life(pen, game.town.ground, viewport.camera, seconds)
+  if inquiry.answer is not none { draw_trace(pen, seconds) }
+  if inquiry.answer is none and game.latest_thread is some(thread) {
+    threads.draw_thread(pen, thread, 2.8)
+  }
 
-    // For someone who asks for less motion, the clock stands still and every move ends at once.
-    is_still = Window.matches_media("(prefers-reduced-motion: reduce)")
-    (seconds, elapsed) = if is_still {
-      (0.0, 60.0)
-    } else {
-      (now / 1000.0, (now - last_frame) / 1000.0)
-    }
-
-    last_frame = now
-    viewport.glide(elapsed)
-    repaint(canvas, viewport.camera, pen => draw_overlay(pen, seconds))
+  if hand.cursor is some(plot) { draw_hand(pen, plot) }
+  if inquiry.answer is none { crew.draw(pen, game.town.generation, seconds) }
+  for plot in game.new_greens {
+    bob = Point(0.0, (seconds * 3.0 + F64(plot.q)).sin() * 2.5)
+    stamp(pen, center_of(plot) + bob, () => draw_question(pen), size: 1.2)
   }
 }
 
-fn draw_overlay(pen: Pen, seconds: F64) {
-  life.draw_life(pen, game.town.ground, viewport.camera, seconds)
-  if inquiry.answer is not none { draw_trace(pen, seconds) }
-  if hand.cursor is some(plot) { marks.draw_cursor(pen, plot) }
+// Marks the plot under the pointer, with a small copy of the tile if it could be placed there.
+fn draw_hand(pen: Pen, plot: Plot) {
+  marks.draw_cursor(pen, plot)
+  if hand.tile_to_place is some(tile) {
+    stamp(pen, center_of(plot) + Point(0.0, -8.0), () => draw_sample(pen, tile), size: 0.68)
+  }
 }
 
 fn draw_trace(pen: Pen, seconds: F64) {

@@ -7,7 +7,9 @@ h2 { font-size: 1.45rem; }
 .sketches button { flex: auto; padding-inline: 0.4rem; }
 
 h2, p { margin: 0; }
-p { line-height: 1.4; }
+
+/* The text keeps its height as it changes, so that the buttons stay under the pointer. */
+p { min-height: 4lh; line-height: 1.4; }
 
 .onward { display: flex; gap: 0.4rem; }
 .onward button { min-height: 2.6rem; }

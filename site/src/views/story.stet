@@ -18,8 +18,8 @@ pub view Story() {
 
 fn narration(chapter: Chapter) -> Text {
   match game.phase {
-    :founding => "Pick a tile, then click or drag on the land. Build however you please. The children are watching what you put beside what."
-    :building => "{chapter.builders} have studied the card. Now they are laying out {chapter.district}, one piece at a time."
+    :founding => "You are Grandmother. Pick a tile, then click or drag on the land, and build however you please. The children are noting what you put beside what, and six generations will copy you."
+    :building => "{chapter.builders} have studied the card. Now they are laying out {chapter.district}, one piece at a time. The red thread leads to the example that they have in mind."
     :correcting =>
       "{chapter.builders} have finished {chapter.district}. {plea(game.new_greens.size)}"
     :finished => "Six generations have built the way you did."
