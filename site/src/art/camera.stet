@@ -3,6 +3,8 @@ import ../rules/land { Plot, all_plots }
 import ../rules/town { last_generation }
 import ./geometry { Point, center_of }
 
+pub const closest_scale = 2.5
+
 // `size` is the screen's, in pixels, and `scale` is how many of those there are to a unit.
 pub data Camera { center: Point, scale: F64, size: Point }
 
@@ -33,13 +35,30 @@ pub fn Camera.toward(self, goal: Camera, share: F64) -> Camera {
   if has_arrived { goal } else { Camera { ..goal, center, scale } }
 }
 
+// Drags the picture by `shift` so that it ends at `pixel`, and grows it about there. The camera
+// goes no further out than `widest`, and its center stays within that view.
+pub fn Camera.moved(self, pixel: Point, shift: Point, growth: F64, widest: Camera) -> Camera {
+  scale = max(min(@scale * growth, closest_scale), widest.scale)
+  center = @to_picture(pixel - shift) - (pixel - @size / 2.0) / scale
+  (low, high) = (widest.to_picture(Point(0.0, 0.0)), widest.to_picture(widest.size))
+  Camera {
+    ..self,
+    scale,
+    center: Point(center.x.clamp(low.x, high.x), center.y.clamp(low.y, high.y)),
+  }
+}
+
 pub fn Camera.to_screen(self, point: Point) -> Point { (point - @center) * @scale + @size / 2.0 }
 
 pub fn Camera.to_picture(self, pixel: Point) -> Point { (pixel - @size / 2.0) / @scale + @center }
 
 // Whether anything that stands on this plot could be on the screen.
-pub fn Camera.sees(self, plot: Plot) -> Bool {
+pub fn Camera.sees(self, plot: Plot) -> Bool { @reaches(plot, 110.0) }
+
+pub fn Camera.shows_whole(self, plot: Plot) -> Bool { @reaches(plot, -50.0) }
+
+fn Camera.reaches(self, plot: Plot, margin: F64) -> Bool {
   offset = center_of(plot) - @center
   reach = @size / (2.0 * @scale)
-  offset.x.abs() < reach.x + 110.0 and offset.y.abs() < reach.y + 110.0
+  offset.x.abs() < reach.x + margin and offset.y.abs() < reach.y + margin
 }

@@ -1,4 +1,5 @@
-// Turns presses and drags on the map into uses of the tool.
+// A tap on the map uses the tool. A drag paints while the hamlet is laid out, and later moves the
+// map.
 import extra/gestures { Motion, Pointers }
 import ../art/geometry { Point }
 import ./game
@@ -7,15 +8,29 @@ import ./viewport
 
 var pointers = Pointers.new()
 
+// The fingers of a pinch don't lift together, and the last one mustn't paint.
+var has_pinched = false
+
 pub fn press(event: PointerEvent) {
   if event.button != 0 { return }
   @pointers.press(event)
+  @has_pinched = @pointers.count() > 1
   game.begin_stroke()
 }
 
 pub fn move(event: PointerEvent) {
   if not event.touch { hand.point_at(viewport.plot_at(Point(event.x, event.y))) }
-  if @pointers.move(event) is some(motion) and game.phase == :founding { paint_along(motion) }
+  motion = @pointers.move(event) else return
+  if game.phase == :founding and not @has_pinched {
+    paint_along(motion)
+  } else {
+    viewport.follow(motion)
+  }
+}
+
+pub fn turn_wheel(event: PointerEvent) {
+  event.prevent_default()
+  viewport.follow(gestures.wheel(event, always_zooms: true))
 }
 
 pub fn lift(event: PointerEvent) {

@@ -1,5 +1,6 @@
 // The map is two canvases: the still town, and over it whatever moves.
 import browser
+import extra/zoomable/buttons { Buttons }
 import ../art/arrivals { Arrivals }
 import ../art/crew { Crew }
 import ../art/scene { draw_town, repaint }
@@ -48,15 +49,22 @@ pub view TownMap() {
     on.pointermove={pointer.move(event)}
     on.pointerup={pointer.lift(event)}
     on.pointercancel={pointer.cancel(event)}
+    on.wheel={pointer.turn_wheel(event)}
     on.pointerleave={hand.point_at(none)}
   >
     <canvas id="town"></canvas>
     <canvas id="overlay" on.mount={await animate(element)}></canvas>
   </div>
+  <Buttons
+    can_zoom_in={viewport.can_zoom_in}
+    can_zoom_out={viewport.can_zoom_out}
+    on.zoom={viewport.zoom(value)}
+  />
 }
 
 fn follow_size(element: HTMLElement) {
   measure(element)
+  viewport.skip_glide()
   ResizeObserver(_ => measure(element)).observe(element)
 }
 

@@ -1,0 +1,54 @@
+import test_tabs { css, wait }
+import ./art/geometry { Point }
+import ./player {
+  build_district, color_at, color_of, drag, gravel, open_page, open_riddle, pixel_of, water,
+  click_plot,
+}
+import ./rules/land { Plot }
+
+with test_tabs
+
+test "once the hamlet is handed on, a drag moves the map, and clicks land where it now is" {
+  tab = open_riddle()
+  build_district(tab, "Let the children build")
+  drag(tab, Plot(1, 0), Plot(6, -1), generation: 1)
+  expect color_of(tab, Plot(6, -1), generation: 1) == water
+  expect tab.is_visible("Amendments (0)")
+
+  tab.click("Trace")
+  click_plot(tab, Plot(7, -1), generation: 1)
+  expect tab.texts(css(".note h3")) == ["A green in the hamlet"]
+}
+
+test "a pinch zooms and paints nothing, even when one finger stays down" {
+  tab = open_page()
+  pond = pixel_of(tab, Plot(-1, -1))
+  beyond_pond = pixel_of(tab, Plot(-2, -1)).toward(pond, 0.3)
+  tab.finger_down(css(".map"), pond.x - 30.0, pond.y)
+  tab.finger_down(css(".map"), pond.x + 30.0, pond.y, finger: 2)
+  tab.finger_move(css(".map"), pond.x - 65.0, pond.y)
+  tab.finger_move(css(".map"), pond.x + 65.0, pond.y, finger: 2)
+  expect color_at(tab, "#town", beyond_pond) == water
+  tab.finger_up(finger: 2)
+  tab.finger_move(css(".map"), pond.x + 200.0, pond.y)
+  tab.finger_up()
+  expect tab.is_disabled("Undo")
+}
+
+test "a trace that would run off the screen brings the town back into view" {
+  tab = open_riddle()
+  build_district(tab, "Let the children build")
+  drag(tab, Plot(7, -3), Plot(0, 0), generation: 1)
+  expect color_of(tab, Plot(0, 0), generation: 1) == gravel
+  tab.click(css(".traceable", showing: "Ponds side by side"))
+  wait(3s)
+  expect color_of(tab, Plot(0, 0), generation: 1) == water
+}
+
+test "the page fits a phone" {
+  tab = open_riddle()
+  tab.resize(360, 740)
+  expect not tab.overflows_horizontally(css("html"))
+  build_district(tab, "Let the children build")
+  expect not tab.overflows_horizontally(css("html"))
+}
