@@ -52,6 +52,8 @@
   background: radial-gradient(ellipse at center, #e7e8c3 45%, #d3dcae);
 }
 
+.land.evening { background: linear-gradient(125deg, #fdeeb4, #f6e0ae 50%, #eec7a6); }
+
 .desk {
   grid-area: desk;
   display: flex;

@@ -13,7 +13,7 @@ view Page() {
   <main class="page light">
     <Masthead/>
     <div class="board">
-      <div class="land"><TownMap/></div>
+      <div class="land" class.evening={game.phase == :finished}><TownMap/></div>
       if game.phase != :finished { <Toolbox/> }
     </div>
     <aside class="desk"><Story/><Card/><Note/></aside>

@@ -1,5 +1,5 @@
 import test_tabs { css, wait }
-import ./player { bare, build_district, click_plot, color_of, gravel, open_page }
+import ./player { bare, build_district, click_plot, color_of, gravel, open_page, open_riddle }
 import ./rules/land { Plot, all_plots }
 
 with test_tabs
@@ -38,7 +38,7 @@ test "a double click skips no generation" {
 }
 
 test "the story ends after six generations" {
-  tab = open_page()
+  tab = open_riddle()
   build_district(tab, "Let the children build")
   for generation in 2..=6 {
     build_district(tab, "Hand down the card")
@@ -46,5 +46,5 @@ test "the story ends after six generations" {
   }
 
   tab.click("See the family style")
-  expect tab.texts(css(".story h2")) == ["The family style"]
+  expect tab.texts(css(".story h2")) == ["The Plain Pond Style"]
 }

@@ -1,5 +1,6 @@
 // The sentences that the page makes from the town.
 import ./rules/customs { Example }
+import ./rules/style { Share }
 import ./rules/tile { Tile }
 import ./rules/town { Amendment, Refusal }
 
@@ -47,3 +48,9 @@ pub fn refusal(reason: Refusal, tile: Tile) -> Text {
     :finished => "The town is finished."
   }
 }
+
+pub fn motto(first: Tile, second: Tile) -> Text {
+  "When in doubt, {pairing(first, second).lower_ascii()}."
+}
+
+pub fn share(part: Share) -> Text { part.count.with_noun(part.tile.name, part.tile.plural) }

@@ -35,3 +35,7 @@ test "two corrections that share a side each mention the other" {
   expect amendment(Amendment { ..second, generation: 2 }, [beside(Plot(8, 9), :lane)])
     == "When nothing fits, try a pond."
 }
+
+test "she can write any motto" (first: Tile, second: Tile) {
+  expect can_write(motto(first, second))
+}

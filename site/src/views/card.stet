@@ -3,30 +3,38 @@ import ../rules/card { Custom }
 import ../state/game
 import ../words
 import ./amendments { Amendments }
+import ./family_style { FamilyStyle }
 import ./note { Traceable }
 import ./tile_icon { TileIcon }
 
 // There's room for this many marks on a line. The number beside them is always the full count.
 const most_tally_marks = 15
 
-type Side = customs | amendments
+type Side = customs | amendments | style
 
 pub view Card() {
   var side = Side.customs
+  live sides = Side.all.filter(it => it != :style or game.phase == :finished)
 
   // The card turns over to show a new amendment, and back again when it's handed down.
   task turn_over {
     restart on game.town.amendments.size, game.town.generation
 
     is_amended = game.town.amendments.last()?.generation == game.town.generation
-    @side = if is_amended { :amendments } else { :customs }
+    @side = if game.phase == :finished {
+      :style
+    } else if is_amended {
+      :amendments
+    } else {
+      :customs
+    }
   }
 
   <section class="index-card">
     <tabs.Tabs
       id="card"
       aria-label="The card"
-      items={Side.all}
+      items={@sides}
       selected={@side}
       on.select={@side = value}
     >
@@ -34,6 +42,7 @@ pub view Card() {
         match choice {
           :customs => "Customs ({game.customs.size})"
           :amendments => "Amendments ({game.town.amendments.size})"
+          :style => "Style"
         }
       }
     </tabs.Tabs>
@@ -41,6 +50,7 @@ pub view Card() {
       match @side {
         :customs => <Customs/>
         :amendments => <Amendments/>
+        :style => <FamilyStyle/>
       }
     </tabs.Panel>
   </section>

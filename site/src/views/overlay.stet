@@ -1,6 +1,7 @@
 // Paints the map's upper canvas on every frame.
 import ../art/brush { Pen, stamp }
 import ../art/crew { Crew }
+import ../art/evening { draw_geese }
 import ../art/geometry { Point, center_of }
 import ../art/life
 import ../art/marks
@@ -22,6 +23,7 @@ pub fn draw_overlay(pen: Pen, crew: Crew, seconds: F64) {
 
   if hand.cursor is some(plot) { draw_hand(pen, plot) }
   if inquiry.answer is none { crew.draw(pen, game.town.generation, seconds) }
+  if inquiry.answer is none and game.phase == :finished { draw_geese(pen, seconds) }
   for plot in game.new_greens {
     bob = Point(0.0, (seconds * 3.0 + F64(plot.q)).sin() * 2.5)
     stamp(pen, center_of(plot) + bob, () => draw_question(pen), size: 1.2)

@@ -1,18 +1,25 @@
 // Tells the player where the story has got to, and what to do next.
+import browser
+import widgets/toasts
+import ../art/postcard { draw_postcard }
 import ../chapters { Chapter, chapter_of }
 import ../rules/sketch { Sketch }
+import ../rules/style { style_name }
 import ../rules/town { last_generation }
 import ../state/game
+import ./masthead { start_again }
 
 pub view Story() {
   live chapter = chapter_of(game.town.generation)
 
   <section class="story">
     <Progress/>
-    <h2>{@chapter.title}</h2>
+    <h2>
+      if game.phase == :finished { {style_name(game.town.ground)} } else { {@chapter.title} }
+    </h2>
     <p aria-live="polite">{narration(@chapter)}</p>
     if game.phase == :founding { <Sketches/> }
-    if game.phase != :finished { <Onward/> }
+    if game.phase == :finished { <Keepsakes/> } else { <Onward/> }
   </section>
 }
 
@@ -22,7 +29,7 @@ fn narration(chapter: Chapter) -> Text {
     :building => "{chapter.builders} have studied the card. Now they are laying out {chapter.district}, one piece at a time. The red thread leads to the example that they have in mind."
     :correcting =>
       "{chapter.builders} have finished {chapter.district}. {plea(game.new_greens.size)}"
-    :finished => "Six generations have built the way you did."
+    :finished => "Six generations have built the way you did. Click any corner of the town to trace it to the example that inspired it, or click one of your own stitched tiles to see all that came of it."
   }
 }
 
@@ -63,6 +70,21 @@ view Onward() {
       <button disabled={game.phase != :building} on.click={game.hurry()}>"Hurry them"</button>
     }
   </div>
+}
+
+view Keepsakes() {
+  <div class="onward">
+    <button class="primary" on.click={await save_postcard()}>"Save a postcard"</button>
+    <button on.click={await start_again()}>"Build another"</button>
+  </div>
+}
+
+fn save_postcard() {
+  canvas = document.create_element("canvas")
+  draw_postcard(canvas, game.town)
+  picture = await canvas.blob("image/png")
+    else return toasts.show("This browser couldn’t make the picture.", kind: :error)
+  Files.download(File([picture], "the-way-grandmother-built.png"))
 }
 
 view Sketches() {

@@ -1,0 +1,65 @@
+import test_tabs { css, wait }
+import ./player { click_plot, open_town }
+import ./rules/land { Plot }
+import ./rules/town { Town }
+
+with test_tabs
+
+// Grandmother's two orchards have a pond on one side and two fields on the other. These builders
+// always draw the first idea in the hat, which is an orchard.
+fn finished_town() -> Town {
+  var town = Town()
+  town.lay_out(Plot(0, 0), :orchard)
+  town.lay_out(Plot(1, 0), :orchard)
+  town.lay_out(Plot(-1, 0), :field)
+  town.lay_out(Plot(0, -1), :field)
+  town.lay_out(Plot(2, 0), :pond)
+  for _ in 1..=6 {
+    town.hand_on()
+    for plot in town.bare_plots() { town.build(plot, 0) }
+  }
+
+  town.hand_on()
+  town
+}
+
+test "the finished town's style and figures are its own" {
+  tab = open_town(finished_town())
+  expect tab.texts(css(".story h2")) == ["The Orchard and Field Style"]
+  expect tab.texts(css(".legend span")) == ["256 orchards", "2 fields", "1 pond"]
+  expect tab.count(css(`.bar[aria-label="34 orchards, 2 fields, 1 pond"]`)) == 1
+  expect tab.count(css(`.bar[aria-label="37 orchards"]`)) == 6
+  expect tab.texts(css(".motto .sr-only")) == ["When in doubt, orchards side by side."]
+  expect tab.texts(css(".heirloom")) == ["Your most copied tile An orchard in the hamlet"]
+}
+
+test "the motto's count is the number of tiles that copied it" {
+  town = finished_town()
+  copies = town.ground.count(
+    (_, piece) => piece.work is :built(idea) and idea.example.tile == idea.example.neighbor
+  )
+  tab = open_town(town)
+  expect tab.texts(css(".motto small")) == ["The family motto, followed {copies} times"]
+  tab.click(css(".motto button"))
+  expect tab.has_text(css(".note"), "It has inspired {copies} pieces.")
+}
+
+test "in the finished town, a click traces the farthest corner and changes nothing" {
+  tab = open_town(finished_town())
+  before = tab.stored(:local, "town")
+  wait(3s)
+  click_plot(tab, Plot(7, -10), generation: 7)
+  expect tab.texts(css(".note p")) == [
+    "Pip, Quill and Rosa laid it, remembering an orchard beside an orchard in Grandmother’s hamlet.",
+  ]
+  expect tab.stored(:local, "town") == before
+}
+
+test "the postcard is a PNG of the same size on any screen" {
+  tab = open_town(finished_town())
+  tab.resize(390, 800, pixel_ratio: 3.0)
+  tab.click("Save a postcard")
+  expect test_tabs.becomes_true(5s, () => tab.downloads().size == 1)
+  picture = tab.downloads()[0].body
+  expect picture[1..4] == "PNG".bytes and picture.be32(16) == 2100 and picture.be32(20) == 1760
+}

@@ -1,0 +1,68 @@
+// The last side of the card, which sums up the finished town.
+import ../chapters { chapter_of }
+import ../provenance { plot_name }
+import ../rules/style { census, favorite_custom, heirloom }
+import ../rules/tile { Tile }
+import ../rules/town { Generation, last_generation }
+import ../state/game
+import ../words
+import ./handwriting { Handwriting }
+import ./note { Traceable }
+
+table color_of(tile: Tile) -> Literal {
+  :cottage   => "#c9603f"
+  :townhouse => "#5f7590"
+  :lane      => "#e6d3a6"
+  :garden    => "#ee8fa6"
+  :orchard   => "#6a9f4e"
+  :field     => "#e6b440"
+  :pond      => "#7cbbcd"
+  :well      => "#35706a"
+  :windmill  => "#6f3b2f"
+}
+
+pub view FamilyStyle() {
+  <ul class="ruled">
+    if favorite_custom(game.town.ground) is some(custom) {
+      <li class="motto">
+        <Traceable subject={:custom(custom.first, custom.second)}>
+          <small>"The family motto, followed {custom.times.with_noun("time", "times")}"</small>
+          <Handwriting text={words.motto(custom.first, custom.second)} is_wet={true}/>
+        </Traceable>
+      </li>
+    }
+    if heirloom(game.town.ground) is some(plot) {
+      <li class="heirloom">
+        <Traceable subject={:plot(plot)}>
+          <small>"Your most copied tile"</small>{plot_name(game.town, plot)}
+        </Traceable>
+      </li>
+    }
+    <li>
+      <small>"The family resemblance"</small>
+      for generation in 0..=last_generation { <DistrictBar generation={generation}/> }
+      <p class="legend">
+        for share in census(game.town.ground) key share.tile {
+          <span style.border-color={color_of(share.tile)}>{words.share(share)}</span>
+        }
+      </p>
+    </li>
+  </ul>
+}
+
+view DistrictBar(generation: Generation) {
+  live shares = census(game.town.ground, district: generation)
+
+  <div class="district">
+    {words.capitalized(chapter_of(generation).district)}
+    <span class="bar" role="img" aria-label={@shares.map(share => words.share(share)).join(", ")}>
+      for share in @shares key share.tile {
+        <span
+          style.flex-grow={share.count}
+          style.background-color={color_of(share.tile)}
+          data-tip={words.share(share)}
+        ></span>
+      }
+    </span>
+  </div>
+}
