@@ -2,6 +2,7 @@ import widgets/dialog
 import widgets/toasts
 import widgets/tooltips
 import ./state/game
+import ./state/keyboard
 import ./views/card { Card }
 import ./views/map { TownMap }
 import ./views/masthead { Masthead }
@@ -10,7 +11,7 @@ import ./views/story { Story }
 import ./views/toolbox { Toolbox }
 
 view Page() {
-  <main class="page light">
+  <main class="page light" on.keydown={keyboard.press_anywhere(event)}>
     <Masthead/>
     <div class="board">
       <div class="land" class.evening={game.phase == :finished}><TownMap/></div>

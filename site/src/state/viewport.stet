@@ -1,7 +1,7 @@
 // Where the map is looking.
 import extra/gestures { Motion }
 import ../art/camera { Camera, closest_scale }
-import ../art/geometry { Point, plot_under }
+import ../art/geometry { Point, center_of, plot_under }
 import ../rules/land { Plot, all_plots }
 import ./game
 import ./inquiry
@@ -56,6 +56,10 @@ pub fn follow(motion: Motion) {
 pub fn zoom(factor: F64) {
   closer = @goal.moved(@size / 2.0, Point(0.0, 0.0), factor, @widest)
   @chosen = if closer.scale > @widest.scale { closer } else { @widest }
+}
+
+pub fn bring_into_view(plot: Plot) {
+  if not @goal.shows_whole(plot) { @chosen = Camera { ..@goal, center: center_of(plot) } }
 }
 
 pub fn plot_at(pixel: Point) -> Plot { plot_under(@camera.to_picture(pixel)) }

@@ -4,8 +4,10 @@ import extra/zoomable/buttons { Buttons }
 import ../art/arrivals { Arrivals }
 import ../art/crew { Crew }
 import ../art/scene { draw_town, repaint }
+import ../provenance { plot_name }
 import ../state/game
 import ../state/hand
+import ../state/keyboard
 import ../state/pointer
 import ../state/viewport
 import ./frames { Frame, next_frame }
@@ -44,6 +46,10 @@ pub view TownMap() {
   <div
     id="map"
     class="map"
+    role="application"
+    aria-label="The map. The arrow keys move between plots, and Enter uses your tool."
+    tabindex="0"
+    on.keydown={keyboard.press_on_map(event)}
     on.mount={follow_size(element)}
     on.pointerdown={pointer.press(event)}
     on.pointermove={pointer.move(event)}
@@ -55,6 +61,9 @@ pub view TownMap() {
     <canvas id="town"></canvas>
     <canvas id="overlay" on.mount={await animate(element)}></canvas>
   </div>
+  <p id="cursor" class="sr-only" aria-live="polite">
+    if hand.cursor is some(plot) { {plot_name(game.town, plot)} }
+  </p>
   <Buttons
     can_zoom_in={viewport.can_zoom_in}
     can_zoom_out={viewport.can_zoom_out}

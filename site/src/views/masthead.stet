@@ -1,8 +1,11 @@
 import icons { Icon }
 import widgets/dialog
 import ../state/game
+import ./help { Help }
 
 pub view Masthead() {
+  var shows_help = false
+
   <header class="masthead">
     <h1>"The Way Grandmother Built"</h1>
     <IconButton label="Undo" disabled={not game.can_undo} on.click={game.step_back()}>
@@ -14,7 +17,11 @@ pub view Masthead() {
     <IconButton label="New town" on.click={await start_again()}>
       <Icon name={icons.sprout}/>
     </IconButton>
+    <IconButton label="Help" on.click={@shows_help = true}>
+      <Icon name={icons.circle_question_mark}/>
+    </IconButton>
   </header>
+  if @shows_help { <Help on.close={@shows_help = false}/> }
 }
 
 view IconButton(label: Str, children: view(), ...button) {

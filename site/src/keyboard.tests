@@ -1,0 +1,35 @@
+import test_tabs { css }
+import ./player { bare, build_district, color_of, gravel, open_page, open_riddle }
+import ./rules/land { Plot }
+
+with test_tabs
+
+test "the hamlet can be laid out from the keyboard, whose cursor stops at the edge" {
+  tab = open_page()
+  tab.press_in(css(".map"), "3")
+  for _ in 0..6 { tab.press("down") }
+  expect tab.texts(css("#cursor")) == ["Bare ground in the hamlet"]
+  tab.press("enter")
+  expect tab.texts(css("#cursor")) == ["A lane in the hamlet"]
+  for key in ["up", "right", "space"] { tab.press(key) }
+  expect color_of(tab, Plot(0, 2)) == gravel
+  tab.press("ctrl+z")
+  expect color_of(tab, Plot(0, 2)) == bare and color_of(tab, Plot(-2, 3)) == gravel
+}
+
+test "a tile can be traced from the keyboard" {
+  tab = open_riddle()
+  build_district(tab, "Let the children build")
+  for key in ["0", "left", "enter"] { tab.press_in(css(".map"), key) }
+  expect tab.texts(css(".note h3")) == ["A lane in Morningside"]
+  tab.press("escape")
+  expect tab.count(css(".note")) == 0
+}
+
+test "shortcuts wait while the help is open" {
+  tab = open_page()
+  tab.click("Help")
+  tab.press("3")
+  tab.click("Back to the town")
+  expect tab.texts(css(".tool[aria-pressed=true]")) == ["Cottage"]
+}

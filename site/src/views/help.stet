@@ -1,0 +1,35 @@
+import widgets/dialog
+import widgets/shortcuts
+import ../state/keyboard
+
+pub view Help(on.close) {
+  <dialog.Dialog class="help" aria-label="How the family builds" on.close={on.close()}>
+    <h2 tabindex="-1" autofocus>"How the family builds"</h2>
+    <ul>
+      <li>
+        "Wherever one of your tiles touches another tile, you set an example. The card tallies them."
+      </li>
+      <li>
+        "Builders only put two tiles side by side if that pairing is on the card. The longer its tally, the more they favor it."
+      </li>
+      <li>
+        "When nothing fits, they leave a green and ask for help. You can fill it, or let it be."
+      </li>
+      <li>
+        "Each correction is an amendment, which the next generation inherits. It can even teach them a new kind of tile."
+      </li>
+      <li>
+        "Your tiles are stitched down in blue, and nobody changes them. Undo takes back a slip."
+      </li>
+      <li>
+        "Use Trace on a tile, or click a line of the card, to follow the red thread between an example and its copies."
+      </li>
+    </ul>
+    <details>
+      <summary>"Keys"</summary>
+      <p>"On the map, the arrows move from plot to plot, and Enter uses your tool."</p>
+      <shortcuts.Sheet commands={keyboard.commands}/>
+    </details>
+    <button class="primary" on.click={on.close()}>"Back to the town"</button>
+  </dialog.Dialog>
+}
