@@ -64,3 +64,15 @@ test "a question hangs over a green until it's answered" {
   wait(1s)
   expect color_at(tab, "#overlay", bubble) != "fffdf4"
 }
+
+test "once every green is filled, the story doesn't say that the children managed alone" {
+  tab = open_riddle()
+  build_district(tab, "Let the children build")
+  for (q, r) in [(0, -1), (1, -1), (2, -1), (-1, 0), (-1, 1), (0, 1), (1, 1)] {
+    click_plot(tab, Plot(q, r), generation: 1)
+  }
+
+  expect tab.has_text(css(".story p"), "Nothing fitted on one plot")
+  click_plot(tab, gap, generation: 1)
+  expect tab.has_text(css(".story p"), "They have copied your advice onto the card")
+}

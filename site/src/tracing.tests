@@ -98,3 +98,14 @@ test "a green says what stumped the builders" {
     "Ada, Bram and Clem knew of nothing that goes beside lanes and ponds at once.",
   ]
 }
+
+test "tracing a bare plot doesn't open a note later, when it's built on" {
+  tab = player.open_riddle()
+  tab.click("Let the children build")
+  wait(2s)
+  tab.click("Trace")
+  click_plot(tab, Plot(10, -6), generation: 1)
+  expect tab.texts(css("#cursor")) == ["Bare ground in Morningside"]
+  tab.click("Hurry them")
+  expect note(tab).is_empty()
+}

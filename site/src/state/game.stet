@@ -41,6 +41,8 @@ pub live customs = customs_from(@examples)
 
 pub live can_hand_on = @phase == :correcting or (@phase == :founding and not @examples.is_empty())
 
+pub live is_amended = @town.amendments.last()?.generation == @town.generation
+
 // These are the plots where this generation asks for help.
 pub live new_greens = @town.ground.keys().filter(plot => {
   @town.ground.get(plot) is some(piece)

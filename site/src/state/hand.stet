@@ -40,6 +40,7 @@ pub fn use_on(plot: Plot) {
       toasts.show(words.refusal(reason, tile))
     }
     :clear => game.lay_out(plot, none)
-    :trace => inquiry.ask(:plot(plot))
+    :trace if game.town.ground.has(plot) => inquiry.ask(:plot(plot))
+    :trace => inquiry.close()
   }
 }

@@ -20,10 +20,9 @@ pub view Card() {
   task turn_over {
     restart on game.town.amendments.size, game.town.generation
 
-    is_amended = game.town.amendments.last()?.generation == game.town.generation
     @side = if game.phase == :finished {
       :style
-    } else if is_amended {
+    } else if game.is_amended {
       :amendments
     } else {
       :customs
