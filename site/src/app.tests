@@ -52,3 +52,8 @@ test "the card tallies the hamlet as it's laid out, with the commonest pairing f
   expect tab.texts(css(".custom"))
     == ["Cottages beside ponds 3", "Ponds side by side 2", "Cottages beside gardens 1"]
 }
+
+test "the page survives random use" {
+  set_time_limit(120s)
+  open_page().run_random_steps(60)
+}

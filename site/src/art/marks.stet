@@ -1,6 +1,6 @@
 // Marks that are drawn over the town to point things out.
 import ../rules/ground { Ground }
-import ../rules/land { Plot }
+import ../rules/land { Plot, all_plots }
 import ./brush { Pen, blue_ink, dashes, hexagon, line, segment, stamp, wash }
 import ./geometry { center_of, corners }
 
@@ -14,16 +14,26 @@ pub fn draw_cursor(pen: Pen, plot: Plot) {
 
 // The player's tiles are stitched down round their edges, since nobody may change them.
 pub fn draw_stitches(pen: Pen, ground: Ground) {
-  var seams = ""
-  for plot, piece in ground {
-    if not piece.is_players() { continue }
+  seams = border_of(ground.keys().filter(plot => ground.get(plot)?.is_players() == true))
+  line(pen, seams, "rgb(255 253 244 / 0.75)", 6.0)
+  dashes(pen, seams, blue_ink, 2.6, 6.1)
+}
+
+// A chalk line shows which part of the town is the newest.
+pub fn draw_chalk_line(pen: Pen, district: Int) {
+  line(pen, border_of(all_plots.filter(plot => plot.district() == district)), "#fffdf4", 5.0)
+}
+
+fn border_of(plots: [Plot]) -> Text {
+  inside = Set.of(plots)
+  var path = ""
+  for plot in plots {
     center = center_of(plot)
     for side, other in plot.neighbors() {
-      if ground.get(other)?.is_players() == true { continue }
-      seams.add(segment(center + corners[side], center + corners[(side + 1) % 6]))
+      if inside.has(other) { continue }
+      path.add(segment(center + corners[side], center + corners[(side + 1) % 6]))
     }
   }
 
-  line(pen, seams, "rgb(255 253 244 / 0.75)", 6.0)
-  dashes(pen, seams, blue_ink, 2.6, 6.1)
+  path
 }

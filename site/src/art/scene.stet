@@ -12,7 +12,7 @@ import ./camera { Camera }
 import ./countryside { draw_countryside }
 import ./geometry { Point, center_of }
 import ./life { draw_life_on }
-import ./marks { draw_stitches }
+import ./marks { draw_chalk_line, draw_stitches }
 import ./plants
 import ./terrain { draw_terrain }
 
@@ -23,7 +23,11 @@ pub fn draw_town(pen: Pen, town: Town, camera: Camera, arrivals: Arrivals) {
   // Plots are listed from north to south, so nearer things are painted over farther ones.
   plots = all_plots.filter(plot => town.ground.has(plot) and camera.sees(plot))
   draw_terrain(pen, town.ground, plots)
-  if not town.is_founding() { draw_stitches(pen, town.ground) }
+  if not town.is_founding() {
+    draw_chalk_line(pen, town.generation)
+    draw_stitches(pen, town.ground)
+  }
+
   for plot in plots {
     stamp(
       pen,

@@ -1,4 +1,5 @@
 // Paints the map's upper canvas on every frame.
+import browser
 import ../art/brush { Pen, stamp }
 import ../art/crew { Crew }
 import ../art/evening { draw_geese }
@@ -15,15 +16,15 @@ import ../state/inquiry
 import ../state/viewport
 
 pub fn draw_overlay(pen: Pen, crew: Crew, seconds: F64) {
-  life.draw_life(pen, game.town.ground, viewport.camera, seconds)
-  if inquiry.answer is not none { draw_trace(pen, seconds) }
-  if inquiry.answer is none and game.latest_thread is some(thread) {
-    threads.draw_thread(pen, thread, 2.8)
-  }
-
+  if inquiry.answer is none { draw_bustle(pen, crew, seconds) } else { draw_trace(pen, seconds) }
   if hand.cursor is some(plot) { draw_hand(pen, plot) }
-  if inquiry.answer is none { crew.draw(pen, game.town.generation, seconds) }
-  if inquiry.answer is none and game.phase == :finished { draw_geese(pen, seconds) }
+}
+
+fn draw_bustle(pen: Pen, crew: Crew, seconds: F64) {
+  life.draw_life(pen, game.town.ground, viewport.camera, seconds)
+  if game.latest_thread is some(thread) { threads.draw_thread(pen, thread, 2.8) }
+  crew.draw(pen, game.town.generation, seconds)
+  if game.phase == :finished { draw_geese(pen, seconds) }
   for plot in game.new_greens {
     bob = Point(0.0, (seconds * 3.0 + F64(plot.q)).sin() * 2.5)
     stamp(pen, center_of(plot) + bob, () => draw_question(pen), size: 1.2)
@@ -41,7 +42,11 @@ fn draw_hand(pen: Pen, plot: Plot) {
 fn draw_trace(pen: Pen, seconds: F64) {
   threads.draw_veil(pen, inquiry.plots)
 
-  // The holes in the veil take the sails and ducks with them, so those are drawn again.
+  // The holes in the veil would erase sails and ducks, so those go over it and are faded
+  // separately.
+  pen.global_alpha = 0.4
+  life.draw_life(pen, game.town.ground, viewport.camera, seconds)
+  pen.global_alpha = 1
   for plot in inquiry.plots { life.draw_life_on(pen, game.town.ground, plot, seconds) }
   if inquiry.subject is some(:plot(plot)) { threads.draw_outline(pen, plot) }
   if inquiry.threads is [only] {
