@@ -6,9 +6,6 @@
   --font-sans: "Iowan Old Style", "Palatino Linotype", Palatino, Georgia, "Liberation Serif", serif;
   --font-heading: var(--font-sans);
   --font-size: 1rem;
-  --muted-foreground: #5f5042;
-  --secondary: #e6d6b2;
-  --secondary-foreground: #40312a;
   --ink: #40312a;
   --faded: #6f5f50;
   --paper: #fffaec;
@@ -63,6 +60,9 @@
   border-left: 1px solid var(--rule);
   overflow-y: auto;
 }
+
+.story button:not(.primary), .land button { background: var(--paper); box-shadow: inset 0 0 0 1px var(--rule); }
+.story button:not(.primary, :disabled):hover, .land button:enabled:hover { background: #fbe9bd; }
 
 .ruled { margin: 0; padding: 0; list-style: none; }
 .ruled li { margin: 0; border-bottom: 1px solid #cddcec; }

@@ -4,7 +4,7 @@ import ../rules/land { Plot }
 
 const seconds_to_rise = 0.4
 
-pub type Arrivals { known: Ground, pub readonly progress: Map<Plot, F64> = Map() }
+pub type Arrivals { known: Ground, progress: Map<Plot, F64> = Map() }
 
 pub fn Arrivals.new(ground: Ground) -> Arrivals { Arrivals { known: ground } }
 
@@ -13,6 +13,7 @@ pub fn Arrivals.notice(edit self, ground: Ground) {
     if @known.get(plot) != piece { @progress[plot] = 0.0 }
   }
 
+  @progress.retain((plot, _) => ground.has(plot))
   @known = ground
 }
 
@@ -20,6 +21,9 @@ pub fn Arrivals.advance(edit self, seconds: F64) {
   for _, edit share in @progress { share += seconds / seconds_to_rise }
   @progress.retain((_, share) => share < 1.0)
 }
+
+// Lists the plots whose pieces are still rising, from north to south.
+pub fn Arrivals.rising(self) -> List<Plot> { @progress.keys().sorted_by(plot => plot.r) }
 
 // A piece overshoots its full size a little before it settles.
 pub fn Arrivals.size_of(self, plot: Plot) -> F64 {

@@ -2,7 +2,6 @@
 import browser
 import ../rules/style { style_name }
 import ../rules/town { Town }
-import ./arrivals { Arrivals }
 import ./brush { Pen, ink, line, wash }
 import ./camera { Camera }
 import ./geometry { Point }
@@ -16,7 +15,7 @@ pub fn draw_postcard(canvas: HTMLCanvasElement, town: Town) {
   repaint(canvas, camera, pen => {
     edge = "M-1050 -800 H1050 V960 H-1050 Z"
     wash(pen, edge, "#efe0b4")
-    draw_town(pen, town, camera, Arrivals(town.ground))
+    draw_town(pen, town, camera, [])
     draw_life(pen, town.ground, camera, 0.0)
     line(pen, edge, "#fffaec", 70.0)
     wash(pen, "M-1050 770 H1050 V960 H-1050 Z", "#fffaec")

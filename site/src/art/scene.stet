@@ -16,7 +16,7 @@ import ./marks { draw_chalk_line, draw_stitches }
 import ./plants
 import ./terrain { draw_terrain }
 
-pub fn draw_town(pen: Pen, town: Town, camera: Camera, arrivals: Arrivals) {
+pub fn draw_town(pen: Pen, town: Town, camera: Camera, rising: [Plot]) {
   draw_countryside(pen, town.generation, camera)
   for plot in town.bare_plots() { draw_bare_plot(pen, plot) }
 
@@ -29,10 +29,19 @@ pub fn draw_town(pen: Pen, town: Town, camera: Camera, arrivals: Arrivals) {
   }
 
   for plot in plots {
+    if rising.has(plot) { continue }
+    stamp(pen, center_of(plot), () => draw_standing(pen, tile_at(town.ground, plot), plot))
+  }
+}
+
+// Rising pieces are drawn apart from the town, so that it needn't be repainted on each of their
+// frames.
+pub fn draw_arrivals(pen: Pen, ground: Ground, arrivals: Arrivals) {
+  for plot in arrivals.rising() {
     stamp(
       pen,
       center_of(plot),
-      () => draw_standing(pen, tile_at(town.ground, plot), plot),
+      () => draw_standing(pen, tile_at(ground, plot), plot),
       size: arrivals.size_of(plot),
     )
   }

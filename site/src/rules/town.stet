@@ -42,10 +42,12 @@ pub type Town {
     0 <= piece.generation <= @generation and plot.is_open_to(@generation)
   }
   // Every tile that the builders laid can be traced to an example that has a tile of its kind.
+  // allow(slow-guard): The land has only 259 plots.
   claim every _, piece in @ground {
     if piece.work is :built(idea) { @examples.has(idea.example) and idea.example.has(idea.tile) }
   }
   // Wherever a builder's tile meets one that was there no later, the pairing has an example.
+  // allow(slow-guard): The land has only 259 plots.
   claim every plot, piece in @ground {
     every other_plot, other in @ground {
       if plot.is_beside(other_plot)

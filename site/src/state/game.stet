@@ -124,7 +124,7 @@ pub fn hurry() {
 // Returns false if the district is already done.
 fn lay_a_piece(edit growing: Town) -> Bool {
   plot = next_plot(growing, luck()) else return false
-  growing.build(plot, luck())
+  growing.build(plot, luck()) catch _ { panic("the planner chose a plot that can't be built on") }
   true
 }
 

@@ -3,7 +3,7 @@ import browser
 import extra/zoomable/buttons { Buttons }
 import ../art/arrivals { Arrivals }
 import ../art/crew { Crew }
-import ../art/scene { draw_town, repaint }
+import ../art/scene { draw_arrivals, draw_town, repaint }
 import ../provenance { plot_name }
 import ../state/game
 import ../state/hand
@@ -16,6 +16,7 @@ import ./overlay { draw_overlay }
 pub view TownMap() {
   var arrivals = Arrivals(game.town.ground)
   var crew = Crew()
+  live rising = @arrivals.rising()
 
   task notice_new_pieces {
     restart on game.town
@@ -25,11 +26,11 @@ pub view TownMap() {
   }
 
   task paint_town {
-    restart on game.town, viewport.camera, @arrivals.progress
+    restart on game.town, viewport.camera, @rising
 
     await next_draw()
     canvas = document.element("canvas#town")
-    repaint(canvas, viewport.camera, pen => draw_town(pen, game.town, viewport.camera, @arrivals))
+    repaint(canvas, viewport.camera, pen => draw_town(pen, game.town, viewport.camera, @rising))
   }
 
   fn animate(canvas: HTMLCanvasElement) {
@@ -38,8 +39,11 @@ pub view TownMap() {
       frame = await next_frame(frame)
       viewport.glide(frame.elapsed)
       @crew.run(frame.elapsed)
-      if not @arrivals.progress.is_empty() { @arrivals.advance(frame.elapsed) }
-      repaint(canvas, viewport.camera, pen => draw_overlay(pen, @crew, frame.time))
+      if not @rising.is_empty() { @arrivals.advance(frame.elapsed) }
+      repaint(canvas, viewport.camera, pen => {
+        draw_arrivals(pen, game.town.ground, @arrivals)
+        draw_overlay(pen, @crew, frame.time)
+      })
     }
   }
 
