@@ -31,6 +31,15 @@ pub fn is_custom(examples: [Example], a: Tile, b: Tile) -> Bool {
 
 // A tile fits if the builders know of it, and have seen it beside each of the tiles around.
 pub fn fits(examples: [Example], tile: Tile, around: [Tile]) -> Bool {
+  // This is spelled out without the helpers, so that a slip in one of them can't hide.
+  claim if not around.is_empty() {
+    result == every neighbor in around {
+      any example in examples {
+        (example.tile, example.neighbor) == (tile, neighbor) or (example.neighbor, example.tile) == (tile, neighbor)
+      }
+    }
+  }
+
   examples.any(example => example.has(tile))
     and around.all(neighbor => is_custom(examples, tile, neighbor))
 }

@@ -176,6 +176,8 @@ pub fn Town.new_examples(self) -> List<Example> { study(@ground, @generation) }
 // Passes the town to the next generation. They study the player's new tiles as those stand now, so
 // a pairing that only lasted from one correction to the next teaches nothing.
 pub fn Town.hand_on(edit self) {
+  spec has_nothing_to_teach = old @is_founding() and old @new_examples().is_empty()
+  claim fails == (old @is_finished() or old @is_building() or has_nothing_to_teach)
   claim if succeeds { is_learned(@examples, @ground, old @generation) }
   claim identical(@ground, old @ground)
   claim if fails {
