@@ -35,7 +35,8 @@ pub fn fits(examples: [Example], tile: Tile, around: [Tile]) -> Bool {
   claim if not around.is_empty() {
     result == every neighbor in around {
       any example in examples {
-        (example.tile, example.neighbor) == (tile, neighbor) or (example.neighbor, example.tile) == (tile, neighbor)
+        (example.tile, example.neighbor) == (tile, neighbor)
+          or (example.neighbor, example.tile) == (tile, neighbor)
       }
     }
   }
@@ -68,12 +69,7 @@ pub fn fill_hat(examples: [Example], around: [Tile]) -> List<Idea> {
         == if Int(kind) < at { share(examples, kind, around) } else { 0 }
     }
 
-    ideas = ideas_for(examples, tile, around)
-    prove every kind: Tile {
-      ideas.count(idea => idea.tile == kind) == if kind == tile { ideas.size } else { 0 }
-    }
-
-    hat += ideas
+    hat += ideas_for(examples, tile, around)
   }
 
   prove every tile: Tile {
@@ -87,6 +83,13 @@ pub fn fill_hat(examples: [Example], around: [Tile]) -> List<Idea> {
 
 proof fn fitting_tile_has_share(examples: [Example], tile: Tile, around: [Tile]) {
   claim if fits(examples, tile, around) { share(examples, tile, around) > 0 }
+
+  if not fits(examples, tile, around) { return }
+  example = examples.first_where(it => it.has(tile)) else return
+
+  // One prompt that has been seen beside the tile is enough to make the sum positive.
+  prompt = around.first() else (if example.tile == tile { example.neighbor } else { example.tile })
+  prove prompts(around).has(prompt) and times_seen(examples, tile, prompt) > 0
 }
 
 pub spec fn is_sound(idea: Idea, examples: [Example], around: [Tile]) -> Bool {
