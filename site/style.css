@@ -64,6 +64,8 @@
 .story button:not(.primary), .land button { background: var(--paper); box-shadow: inset 0 0 0 1px var(--rule); }
 .story button:not(.primary, :disabled):hover, .land button:enabled:hover { background: #fbe9bd; }
 
+.toasts { --toasts-inset: 4rem auto auto 1rem; }
+
 .ruled { margin: 0; padding: 0; list-style: none; }
 .ruled li { margin: 0; border-bottom: 1px solid #cddcec; }
 

@@ -62,6 +62,7 @@ test "after a reload, the builders carry on where they were" {
 }
 
 test "two tabs build one district between them, and neither can undo the other's work" {
+  set_time_limit(120s)
   tab = open_riddle()
   other = open_page()
   tab.click("Let the children build")

@@ -52,3 +52,20 @@ test "the page fits a phone" {
   build_district(tab, "Let the children build")
   expect not tab.overflows_horizontally(css("html"))
 }
+
+test "in a short window, the whole note is in sight" {
+  tab = open_riddle()
+  tab.resize(1280, 560)
+  build_district(tab, "Let the children build")
+  tab.click(css(".traceable", showing: "Lanes side by side"))
+  note = tab.bounding_box(css(".note"))
+  expect note.y + note.height <= 560.0
+}
+
+test "on a phone, handing on scrolls back to the map" {
+  tab = open_riddle()
+  tab.resize(360, 600)
+  tab.click("Let the children build")
+  wait(1s)
+  expect tab.bounding_box(css(".map")).y >= 0.0
+}

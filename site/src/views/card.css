@@ -2,7 +2,7 @@
   display: flex;
   flex: 1;
   flex-direction: column;
-  min-height: 15rem;
+  min-height: 7rem;
   border-radius: 3px;
   background: #fffdf6;
   box-shadow: 0 1px 2px rgb(64 49 42 / 0.25), 0 6px 16px rgb(64 49 42 / 0.12);

@@ -57,8 +57,15 @@ view Progress() {
 
 // Hurrying has a button of its own, so that a late or double click can't skip a generation.
 view Onward() {
+  fn hand_on() {
+    game.hand_on()
+
+    // On a phone, the map is above this button and may be out of sight.
+    Window.scroll_into_view("map")
+  }
+
   <div class="onward">
-    <button class="primary" disabled={not game.can_hand_on} on.click={game.hand_on()}>
+    <button class="primary" disabled={not game.can_hand_on} on.click={hand_on()}>
       if game.phase == :founding {
         "Let the children build"
       } else if game.town.generation == last_generation {
