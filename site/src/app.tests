@@ -1,6 +1,10 @@
-import test_tabs { css }
-import ./player { bare, click_plot, color_of, drag, gravel, open_page, pixel_of, point_at, water }
+import test_tabs { css, wait }
+import ./art/geometry { Point }
+import ./player {
+  bare, click_plot, color_at, color_of, drag, gravel, open_page, pixel_of, point_at, water,
+}
 import ./rules/land { Plot }
+import ./rules/tile { Tile }
 
 with test_tabs
 
@@ -56,4 +60,26 @@ test "the card tallies the hamlet as it's laid out, with the commonest pairing f
 test "the page survives random use" {
   set_time_limit(120s)
   open_page().run_random_steps(60)
+}
+
+test "a tally has a mark for each example" {
+  tab = open_page()
+  tab.click("Bare ground")
+  drag(tab, Plot(-3, 0), Plot(3, 0))
+  expect tab.texts(css(".custom")) == ["Cottages side by side 6"]
+  expect tab.attribute(css(".tally path"), "d")?.bytes.count(letter => letter == 'M') == 6
+}
+
+test "each kind of tile looks different on the map" {
+  tab = open_page()
+  center = pixel_of(tab, Plot(-1, 3))
+  var looks = Set<List<Text>>()
+  for tile in Tile.all {
+    tab.click(tile.label)
+    click_plot(tab, Plot(-1, 3))
+    wait(1s)
+    looks.add([0.0, -30.0].map(rise => color_at(tab, "#town", center + Point(0.0, rise))))
+  }
+
+  expect looks.size == 9
 }

@@ -1,4 +1,4 @@
-import test_tabs { css, role, wait }
+import test_tabs { BrowserTab, css, wait }
 import ./art/geometry { Point }
 import ./player {
   build_district, click_plot, color_at, color_of, gap, gravel, long_grass, open_riddle, pixel_of,
@@ -75,4 +75,34 @@ test "once every green is filled, the story doesn't say that the children manage
   expect tab.has_text(css(".story p"), "Nothing fitted on one plot")
   click_plot(tab, gap, generation: 1)
   expect tab.has_text(css(".story p"), "They have copied your advice onto the card")
+}
+
+test "amendments are numbered in order, with the newest on top" {
+  tab = open_riddle()
+  build_district(tab, "Let the children build")
+  click_plot(tab, gap, generation: 1)
+  build_district(tab, "Hand down the card")
+
+  // Seven greens are left, but they aren't this generation's to ask about.
+  expect tab.has_text(css(".story p"), "They found something for every plot.")
+  click_plot(tab, Plot(-1, 0), generation: 2)
+  expect tab.texts(css(".amendment small"))
+    == ["No. 2, to Dot, Ezra and Fern", "No. 1, to Ada, Bram and Clem"]
+}
+
+// Looks for blue thread along the western side of a plot.
+fn is_stitched(tab: BrowserTab, plot: Plot) -> Bool {
+  side = pixel_of(tab, plot, 1).toward(pixel_of(tab, Plot(plot.q - 1, plot.r), 1), 0.5)
+  [0.0, 2.0, 4.0, 6.0].any(down => {
+    color = tab.color_at(css("#town"), side.x, side.y + down)
+    color.b > color.r + 20
+  })
+}
+
+test "a correction is stitched down, and the builders' work isn't" {
+  tab = open_riddle()
+  build_district(tab, "Let the children build")
+  expect not is_stitched(tab, Plot(7, -6))
+  click_plot(tab, Plot(7, -6), generation: 1)
+  expect is_stitched(tab, Plot(7, -6))
 }

@@ -22,8 +22,9 @@ test "the children build a piece at a time, and only what they were shown" {
   samples = all_plots.filter(plot => plot.is_open_to(1) and plot.r % 3 == 0)
   wait(5s)
   expect 0 < samples.count(plot => color_of(tab, plot, generation: 1) == bare) < samples.size
-  expect tab.is_disabled("Hand down the card")
+  expect tab.is_disabled("Hand down the card") and tab.count(css(".custom.in-use")) == 1
   wait(20s)
+  expect tab.count(css(".custom.in-use")) == 0
   expect samples.all(plot => color_of(tab, plot, generation: 1) == gravel)
   expect tab.has_text(css(".story p"), "They found something for every plot.")
   expect tab.texts(css(".custom")) == ["Lanes side by side 1"]
