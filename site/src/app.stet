@@ -1,6 +1,7 @@
 import widgets/dialog
 import widgets/toasts
 import widgets/tooltips
+import ./rules/town { Town }
 import ./state/game
 import ./state/keyboard
 import ./views/card { Card }
@@ -9,6 +10,9 @@ import ./views/masthead { Masthead }
 import ./views/note { Note }
 import ./views/story { Story }
 import ./views/toolbox { Toolbox }
+
+// The builders lay nothing but by a fair draw.
+claim never uses Town.build except [game.draw_from_hat]
 
 view Page() {
   <main class="page light" on.keydown={keyboard.press_anywhere(event)}>

@@ -1,6 +1,10 @@
 import test_tabs { css, wait }
-import ./player { bare, build_district, click_plot, color_of, gravel, open_page, open_riddle }
+import ./player {
+  bare, build_district, click_plot, color_of, gravel, open_page, open_riddle, open_town, saved_town,
+}
 import ./rules/land { Plot, all_plots }
+import ./rules/sketch { hamlet_from }
+import ./rules/tile { Tile }
 
 with test_tabs
 
@@ -28,6 +32,34 @@ test "the children build a piece at a time, and only what they were shown" {
   expect samples.all(plot => color_of(tab, plot, generation: 1) == gravel)
   expect tab.has_text(css(".story p"), "They found something for every plot.")
   expect tab.texts(css(".custom")) == ["Lanes side by side 1"]
+}
+
+// This has a beside a 15 times, a beside b 4 times, and b beside b once. So whatever its neighbors
+// are, about four new tiles in five should be an a.
+const lopsided_plan = """
+     a a a a
+    a a a a a
+   . . . . . .
+  . . . . . . .
+   a b a b a .
+    . . . . .
+     b b . .
+  """
+
+test "on the page, the builders favor the commoner pairings, and still use the rarer ones" {
+  set_time_limit(120s)
+
+  // Cottages come first in the hat and ponds last, so neither end of it is right both times.
+  (common, a, b) = each((Tile.cottage, "c", "p"), (Tile.pond, "p", "c"))
+  tab = open_town(hamlet_from(lopsided_plan.replace("a", a).replace("b", b)))
+  tab.click("Let the children build")
+  if each(true, false) { tab.click("Hurry them") } else { wait(20s) }
+
+  built = saved_town(tab).ground.values().filter(piece => not piece.is_players())
+  expect built.size == 58
+
+  // A fair draw gives 46, give or take 3. One that ignored the tallies would give 29.
+  expect 36 <= built.count(piece => piece.tile() == common) <= 55
 }
 
 test "a double click skips no generation" {

@@ -75,6 +75,11 @@ pub fn open_town(town: Town) -> BrowserTab {
   tab
 }
 
+pub fn saved_town(tab: BrowserTab) -> Town {
+  text = tab.stored(:local, "town") else panic("nothing was saved")
+  json.try_decode<Town>(text) else panic("the save can't be read")
+}
+
 pub fn drag(tab: BrowserTab, from: Plot, to: Plot, generation: Int = 0) {
   point_at(tab, from, generation)
   tab.pointer_down()

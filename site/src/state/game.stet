@@ -13,6 +13,9 @@ import ../rules/trace { Thread, thread_from }
 const time_to_study = 900ms
 const time_to_lay_a_piece = 200ms
 
+// This is so much larger than any hat that each idea is as good as equally likely.
+const luck_range = 1_000_000_000
+
 pub type Phase = founding | building | correcting | finished
 
 var history = History<Town>.new(max_steps: 200)
@@ -124,9 +127,19 @@ pub fn hurry() {
 // Returns false if the district is already done.
 fn lay_a_piece(edit growing: Town) -> Bool {
   plot = next_plot(growing, luck()) else return false
-  growing.build(plot, luck()) catch _ { panic("the planner chose a plot that can't be built on") }
+  draw_from_hat(edit growing, plot)
   true
 }
 
-// The range is so much larger than any hat that each idea is as good as equally likely.
-fn luck() -> Size { Random.below(1_000_000_000) }
+fn draw_from_hat(edit growing: Town, plot: Plot) {
+  // Each piece gets a new random number, just as it was drawn.
+  claim before Town.build(_, _, drawn) {
+    any Random.below(range) returned number { number == drawn and range >= 1_000_000_000 }
+  }
+
+  claim Random.below.calls.size == 1 and Town.build.calls.size == 1
+
+  growing.build(plot, luck()) catch _ { panic("the planner chose a plot that can't be built on") }
+}
+
+fn luck() -> Size { Random.below(luck_range) }
