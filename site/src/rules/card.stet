@@ -12,13 +12,30 @@ pub fn customs_from(examples: [Example]) -> List<Custom> {
 
   claim every at in 1..result.size { result[at - 1].times >= result[at].times }
 
+  // No pairing is left out, and none is listed twice, whichever way round.
+  claim every example in examples { lines_for(result, example) == 1 }
+
   var customs = List<Custom>()
   for at, first in Tile.all {
-    for second in Tile.all[at..] {
+    invariant every example in examples {
+      lines_for(customs, example) == Int(min(Int(example.tile), Int(example.neighbor)) < at)
+    }
+
+    for step, second in Tile.all[at..] {
+      invariant every example in examples {
+        low = min(Int(example.tile), Int(example.neighbor))
+        high = max(Int(example.tile), Int(example.neighbor))
+        lines_for(customs, example) == Int(low < at or (low == at and high < at + step))
+      }
+
       times = times_seen(examples, first, second)
       if times > 0 { customs.push(Custom { first, second, times }) }
     }
   }
 
   customs.sorted_by(custom => -custom.times)
+}
+
+spec fn lines_for(customs: [Custom], example: Example) -> Int {
+  customs.count(custom => example.shows(custom.first, custom.second))
 }

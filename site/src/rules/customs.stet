@@ -16,12 +16,20 @@ pub fn Example.has(self, tile: Tile) -> Bool { @tile == tile or @neighbor == til
 
 pub fn Example.plots(self) -> List<Plot> { [@plot, @neighbor_plot] }
 
+pub fn Example.is_between(self, a: Plot, b: Plot) -> Bool {
+  (@plot == a and @neighbor_plot == b) or (@plot == b and @neighbor_plot == a)
+}
+
 // Whether the tile that the player placed on this plot, in this generation, helped to set it.
 pub fn Example.is_lesson_of(self, plot: Plot, generation: Int) -> Bool {
   @generation == generation and (@plot == plot or @neighbor_plot == plot)
 }
 
 pub fn times_seen(examples: [Example], a: Tile, b: Tile) -> Int {
+  // The card's claims and the hat's both count by this, so it's spelled out without `shows`.
+  claim result
+    == examples.count(it => (it.tile, it.neighbor) == (a, b) or (it.neighbor, it.tile) == (a, b))
+
   examples.count(example => example.shows(a, b))
 }
 
@@ -79,6 +87,22 @@ pub fn fill_hat(examples: [Example], around: [Tile]) -> List<Idea> {
   }
 
   hat
+}
+
+// A tile never has the worse chance if it has been seen at least as often beside every neighbor,
+// and has the better one if it has also been seen more often beside one of them.
+pub proof fn commoner_is_favored(examples: [Example], around: [Tile], common: Tile, rare: Tile) {
+  require every neighbor in around {
+    times_seen(examples, common, neighbor) >= times_seen(examples, rare, neighbor) > 0
+  }
+
+  require any neighbor in around {
+    times_seen(examples, common, neighbor) > times_seen(examples, rare, neighbor)
+  }
+
+  claim if fill_hat(examples, around) returns hat {
+    hat.count(idea => idea.tile == common) > hat.count(idea => idea.tile == rare) > 0
+  }
 }
 
 proof fn fitting_tile_has_share(examples: [Example], tile: Tile, around: [Tile]) {

@@ -26,6 +26,21 @@ pub fn study(ground: Ground, generation: Int) -> List<Example> {
   claim every example in result { is_set(example, ground, generation) }
   claim is_learned(result, ground, generation)
 
+  // Each of those sides counts exactly once, even where both of its tiles are new.
+  claim every plot, piece in ground {
+    every other_plot, other in ground {
+      if piece.is_lesson_of(generation) and plot.is_beside(other_plot) and not other.is_green() {
+        any example in result { example.is_between(plot, other_plot) }
+      }
+    }
+  }
+
+  claim every later, example in result {
+    every earlier in 0..later {
+      not result[earlier].is_between(example.plot, example.neighbor_plot)
+    }
+  }
+
   var examples = List<Example>()
   for plot, _ in ground {
     invariant every seen, _ in ground {
@@ -37,6 +52,13 @@ pub fn study(ground: Ground, generation: Int) -> List<Example> {
         }
       }
     }
+
+    invariant every example in examples {
+      not _rest.has(example.plot)
+        and example_between(ground, example.plot, example.neighbor_plot, generation) == example
+    }
+
+    invariant examples.all_distinct(example => (example.plot, example.neighbor_plot))
 
     examples += examples_around(ground, plot, generation)
   }
@@ -51,6 +73,12 @@ fn examples_around(ground: Ground, plot: Plot, generation: Int) -> List<Example>
       result.has(example)
     }
   }
+
+  claim every example in result {
+    example_between(ground, plot, example.neighbor_plot, generation) == example
+  }
+
+  claim result.all_distinct(example => example.neighbor_plot)
 
   plot.neighbors().filter_map(other => example_between(ground, plot, other, generation))
 }

@@ -39,6 +39,7 @@ pub fn Plot.is_beside(self, other: Plot) -> Bool { @distance_to(other) == 1 }
 // Lists the six plots that share a side with this one, clockwise from the east.
 pub fn Plot.neighbors(self) -> List<Plot> {
   claim every other: Plot { result.has(other) == @is_beside(other) }
+  claim result.size == 6 and result.all_distinct(other => other)
 
   [
     Plot(@q + 1, @r), Plot(@q, @r + 1), Plot(@q - 1, @r + 1),

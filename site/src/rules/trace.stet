@@ -1,5 +1,5 @@
 // Following the builders' work back to the examples that inspired it.
-import ./customs { Example }
+import ./customs { Example, Idea }
 import ./ground { Ground }
 import ./land { Plot }
 import ./tile { Tile }
@@ -16,6 +16,8 @@ pub fn thread_from(ground: Ground, plot: Plot) -> Thread? {
 }
 
 pub fn all_threads(ground: Ground) -> List<Thread> {
+  claim result.all_distinct(thread => thread.plot)
+
   ground.keys().filter_map(plot => thread_from(ground, plot))
 }
 
@@ -24,6 +26,35 @@ pub fn all_threads(ground: Ground) -> List<Thread> {
 pub fn threads_of(ground: Ground, subject: Subject) -> List<Thread> {
   claim if subject is :plot(plot) and ground.get(plot)?.work is some(:built(idea)) {
     result == [Thread { plot, example: idea.example }]
+  }
+
+  // Every thread is a true one, and no piece has two, so their number is the number of copies.
+  claim every thread in result {
+    ground.get(thread.plot)?.work is some(:built(idea)) and idea.example == thread.example
+  }
+
+  claim result.all_distinct(thread => thread.plot)
+
+  // A line of the card leads to all the pieces that copied that pairing, and to no others.
+  claim if subject is :custom(a, b) {
+    every plot, piece in ground {
+      if piece.work is :built(Idea { example, .. }) {
+        result.has(Thread { plot, example })
+          == ((example.tile, example.neighbor) == (a, b)
+            or (example.neighbor, example.tile) == (a, b))
+      }
+    }
+  }
+
+  // So does a tile of the player's, for the examples that it set when it was placed.
+  claim if subject is :plot(source) and ground.get(source) is some(own) and own.work is :placed(_) {
+    every plot, piece in ground {
+      if piece.work is :built(Idea { example, .. }) {
+        result.has(Thread { plot, example })
+          == (example.generation == own.generation
+            and (example.plot == source or example.neighbor_plot == source))
+      }
+    }
   }
 
   match subject {
@@ -38,6 +69,13 @@ pub fn threads_of(ground: Ground, subject: Subject) -> List<Thread> {
 
 // Lists the plots at both ends of a subject's threads, and the subject's own.
 pub fn plots_concerned(ground: Ground, examples: [Example], subject: Subject) -> List<Plot> {
+  // The veil never hides an end of a thread.
+  claim every thread in threads_of(ground, subject) {
+    every plot in [thread.plot, thread.example.plot, thread.example.neighbor_plot] {
+      result.has(plot) == ground.has(plot)
+    }
+  }
+
   own: List<Plot> = match subject {
     :plot(plot) => [plot]
     :custom(first, second) =>
