@@ -1,7 +1,8 @@
+import json
 import test_tabs { css, wait }
 import ./player {
   bare, build_district, click_plot, color_of, drag, gap, gravel, long_grass, open_page, open_riddle,
-  water,
+  saved_town, water,
 }
 import ./rules/land { Plot }
 
@@ -72,6 +73,46 @@ test "two tabs build one district between them, and neither can undo the other's
   click_plot(other, gap, generation: 1)
   expect color_of(tab, gap, generation: 1) == water and tab.is_disabled("Undo")
   expect tab.has_text(css(".story p"), "Nothing fitted on 7 plots")
+}
+
+// A tab misses the other tabs' saves while the browser has it frozen.
+test "a tab that missed a correction catches up, and doesn't save over it" {
+  set_time_limit(120s)
+  tab = open_riddle()
+  build_district(tab, "Let the children build")
+  var elsewhere = saved_town(tab)
+  elsewhere.correct(gap, :pond)
+  tab.store(:local, "town", json.encode(elsewhere), is_heard: false)
+
+  each(
+    click_plot(tab, Plot(7, -3), generation: 1),
+    tab.click("Hand down the card"),
+    tab.click("Undo"),
+  )
+  expect saved_town(tab) == elsewhere
+  expect tab.is_visible("Amendments (1)") and tab.is_disabled("Undo")
+}
+
+test "builders in a tab that fell behind don't build over a correction" {
+  tab = open_riddle()
+  tab.click("Let the children build")
+  var elsewhere = saved_town(tab)
+  for plot in elsewhere.bare_plots() { elsewhere.build(plot, 0) }
+  elsewhere.correct(gap, :pond)
+  tab.store(:local, "town", json.encode(elsewhere), is_heard: false)
+
+  each(wait(2s), tab.click("Hurry them"))
+  expect saved_town(tab) == elsewhere and tab.is_enabled("Hand down the card")
+}
+
+test "a tab that still shows the hamlet can't rearrange it once it has been handed on" {
+  tab = open_riddle()
+  var elsewhere = saved_town(tab)
+  elsewhere.hand_on()
+  tab.store(:local, "town", json.encode(elsewhere), is_heard: false)
+
+  each(tab.click("High street"), click_plot(tab, Plot(0, 0)))
+  expect saved_town(tab) == elsewhere and tab.is_disabled("Undo")
 }
 
 test "a save that is damaged, or that breaks the town's rules, gives way to a new town" {

@@ -69,9 +69,11 @@ pub fn lay_out(plot: Plot, tile: Tile?) {
     return
   }
 
-  if not @is_stroke_recorded { @history.record(@town) }
-  @is_stroke_recorded = true
-  change(it => it.lay_out(plot, tile))
+  change(it => {
+    if not @is_stroke_recorded { @history.record(it) }
+    @is_stroke_recorded = true
+    it.lay_out(plot, tile)
+  })
 }
 
 pub fn start_from(start: Sketch) { take_step(it => it = hamlet_from(start.plan)) }
@@ -97,15 +99,25 @@ pub fn step_forward() {
 // Makes a change that Undo can take back. The builders' pieces aren't steps of their own, so they
 // go with the handing on that set them to work.
 fn take_step<E>(make_change: fn(edit Town) fails E) fails E {
-  before = copy @town
-  change(make_change)
-  if @town != before { @history.record(before) }
+  change(it => {
+    before = copy it
+    make_change(edit it)
+    if it != before { @history.record(before) }
+  })
 }
 
 fn change<E>(make_change: fn(edit Town) fails E) fails E {
-  var changed = copy @town
+  var changed = current_town() else return
   make_change(edit changed)
   @saved.set(changed)
+}
+
+// A tab can miss another's save, as when the browser has frozen it. It then catches up and returns
+// none, since whatever was asked of it was meant for a town that has moved on.
+fn current_town() -> Town? {
+  shown = copy @town
+  @saved.read_again()
+  if @town == shown { shown } else { none }
 }
 
 task build_district {
