@@ -1,7 +1,7 @@
 import widgets/dialog
 import widgets/toasts
 import widgets/tooltips
-import ./rules/town { Town }
+import ./rules/town { Town, carries_on }
 import ./state/game
 import ./state/keyboard
 import ./views/card { Card }
@@ -13,6 +13,20 @@ import ./views/toolbox { Toolbox }
 
 // The builders lay nothing but by a fair draw.
 claim never uses Town.build except [game.draw_from_hat]
+
+// No handler or task changes a tile of the player's, or drops an example or an amendment.
+claim before game.save_change(changed) {
+  any game.current_town returned some(current) { carries_on(changed, current) }
+}
+
+claim never uses Storage.set except [game.save_change, game.swap_town]
+claim never uses game.save_change except [game.change]
+
+// The exceptions are Undo and Redo, by their buttons and keys, and New town, once it's confirmed.
+claim never uses game.swap_town except [game.step_back, game.step_forward, game.start_again]
+claim never uses game.step_back except [Masthead, keyboard.press_anywhere]
+claim never uses game.step_forward except [Masthead, keyboard.press_anywhere]
+claim before game.start_again() { dialog.confirm returned true }
 
 view Page() {
   <main class="page light" on.keydown={keyboard.press_anywhere(event)}>

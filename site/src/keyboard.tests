@@ -1,5 +1,7 @@
 import test_tabs { css }
-import ./player { bare, build_district, color_of, gravel, open_page, open_riddle }
+import ./player {
+  bare, build_district, click_plot, color_of, gap, gravel, open_page, open_riddle, saved_town,
+}
 import ./rules/land { Plot }
 
 with test_tabs
@@ -24,6 +26,24 @@ test "a tile can be traced from the keyboard" {
   expect tab.texts(css(".note h3")) == ["A lane in Morningside"]
   tab.press("escape")
   expect tab.count(css(".note")) == 0
+}
+
+test "of all the shortcuts, only Undo and Redo take back a correction or bring it back" {
+  tab = open_riddle()
+  build_district(tab, "Let the children build")
+  before = saved_town(tab)
+  click_plot(tab, gap, generation: 1)
+  corrected = saved_town(tab)
+  expect corrected != before
+
+  for (step, town) in [("ctrl+z", before), ("ctrl+shift+z", corrected)] {
+    tab.press(step)
+    expect saved_town(tab) == town
+    for key in "0 1 2 3 4 5 6 7 8 9 + - escape z".words() { tab.press(key) }
+    tab.click("Help")
+    tab.click("Back to the town")
+    expect saved_town(tab) == town
+  }
 }
 
 test "shortcuts wait while the help is open" {

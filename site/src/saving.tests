@@ -131,13 +131,16 @@ test "the game goes on when there's no room to save it" {
   expect tab.has_text(css(".story p"), "Nothing fitted on 8 plots")
 }
 
-test "starting again asks first" {
+test "starting again asks first, and Undo brings the old town back" {
   tab = open_riddle()
   build_district(tab, "Let the children build")
+  before = saved_town(tab)
   tab.click("New town")
   tab.click("Cancel")
   expect tab.texts(css(".story h2")) == ["The children"]
   tab.click("New town")
   tab.click("Start again")
   expect tab.texts(css(".story h2")) == ["Grandmother’s hamlet"]
+  tab.click("Undo")
+  expect saved_town(tab) == before
 }

@@ -53,6 +53,8 @@ const cider_farm_plan = """
 
 // A plan has a letter for each plot of the hamlet, a row at a time.
 pub fn hamlet_from(plan: Str) -> Town {
+  claim result.is_founding()
+
   var town = Town()
   plots = plots_within(land.district_radius)
   for at, letter in plan.words().list() {

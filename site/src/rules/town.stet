@@ -58,8 +58,21 @@ pub type Town {
       }
     }
   }
+  claim every pub method { carries_on(self, old self) }
 
 pub Town is Json
+
+// Whether a town still has all the player's tiles, examples and amendments from an earlier one.
+// Only a hamlet that hasn't been handed on is free to change.
+pub spec fn carries_on(town: Town, earlier: Town) -> Bool {
+  if town.generation == 0 { return earlier.generation == 0 }
+  town.generation >= earlier.generation
+    and town.examples.starts_with(earlier.examples)
+    and town.amendments.starts_with(earlier.amendments)
+    and every plot, piece in earlier.ground {
+      if piece.work is :placed(_) { town.ground.get(plot) == piece }
+    }
+}
 
 pub fn Town.new() -> Town { Town {} }
 

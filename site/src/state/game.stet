@@ -7,7 +7,7 @@ import ../rules/land { Plot }
 import ../rules/planner { next_plot }
 import ../rules/sketch { Sketch, doorstep_plan, hamlet_from }
 import ../rules/tile { Tile }
-import ../rules/town { Town }
+import ../rules/town { Town, carries_on }
 import ../rules/trace { Thread, thread_from }
 
 const time_to_study = 900ms
@@ -76,9 +76,15 @@ pub fn lay_out(plot: Plot, tile: Tile?) {
   })
 }
 
-pub fn start_from(start: Sketch) { take_step(it => it = hamlet_from(start.plan)) }
+pub fn start_from(start: Sketch) {
+  take_step(it => {
+    if it.is_founding() { it = hamlet_from(start.plan) }
+  })
+}
 
-pub fn start_again() { take_step(it => it = hamlet_from(doorstep_plan)) }
+pub fn start_again() {
+  swap_town(it => @history.change(edit it, town => town = hamlet_from(doorstep_plan)))
+}
 
 pub fn correct(plot: Plot, tile: Tile) { take_step(it => it.correct(plot, tile)) }
 
@@ -87,12 +93,12 @@ pub fn hand_on() {
 }
 
 pub fn step_back() {
-  change(it => @history.undo(edit it))
+  swap_town(it => @history.undo(edit it))
   begin_stroke()
 }
 
 pub fn step_forward() {
-  change(it => @history.redo(edit it))
+  swap_town(it => @history.redo(edit it))
   begin_stroke()
 }
 
@@ -109,7 +115,16 @@ fn take_step<E>(make_change: fn(edit Town) fails E) fails E {
 fn change<E>(make_change: fn(edit Town) fails E) fails E {
   var changed = current_town() else return
   make_change(edit changed)
-  @saved.set(changed)
+  save_change(changed)
+}
+
+fn save_change(changed: Town) { @saved.set(changed) }
+
+// Only Undo, Redo and New town may use this, since it can take away the player's tiles.
+fn swap_town(choose: fn(edit Town)) {
+  var chosen = current_town() else return
+  choose(edit chosen)
+  @saved.set(chosen)
 }
 
 // A tab can miss another's save, as when the browser has frozen it. It then catches up and returns
@@ -132,12 +147,17 @@ task build_district {
 
 pub fn hurry() {
   change(it => {
-    while lay_a_piece(edit it) {}
+    spec before = it
+    while lay_a_piece(edit it) {
+      invariant carries_on(it, before)
+    }
   })
 }
 
 // Returns false if the district is already done.
 fn lay_a_piece(edit growing: Town) -> Bool {
+  claim carries_on(growing, old growing)
+
   plot = next_plot(growing, luck()) else return false
   draw_from_hat(edit growing, plot)
   true
