@@ -119,7 +119,15 @@ test "a save that is damaged, or that breaks the town's rules, gives way to a ne
   tab = open_riddle()
   build_district(tab, "Let the children build")
   saved = tab.stored(:local, "town") else panic("nothing was saved")
-  tab.store(:local, "town", each("[1", saved.replace(`"placed":"pond"`, `"placed":"well"`)))
+  far_amendment = `{"plot":{"q":2147483647,"r":2147483647},"tile":"pond","generation":1}`
+  damaged = each(
+    "[1",
+    saved.replace(`"placed":"pond"`, `"placed":"well"`),
+    saved.replace(`"amendments":[]`, `"amendments":[` + far_amendment + "]"),
+    `{"ground":[],"examples":[],"amendments":[],"generation":1}`,
+    `{"ground":[],"examples":[],"amendments":[],"generation":7}`,
+  )
+  tab.store(:local, "town", damaged)
   tab.reload()
   expect tab.texts(css(".story h2")) == ["Grandmother’s hamlet"]
 }

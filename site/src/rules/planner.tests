@@ -1,3 +1,4 @@
+import json
 import random
 import ./customs { times_seen }
 import ./ground { tile_at }
@@ -77,5 +78,8 @@ test "whatever the player does, the builders agree with a plain model" (
       model.tiles[plot] = tile
       taught.push(plot)
     }
+
+    // However the game has gone, its save isn't taken for a damaged one.
+    expect json.try_decode<Town>(json.encode(town)) == town
   }
 }

@@ -24,6 +24,7 @@ pub type Refusal =
 pub data Amendment { plot: Plot, tile: Tile, replaced: Tile?, generation: Generation }
 pub Amendment is Json
 
+// A save is tested against these claims as it's read, in order.
 pub type Town {
   pub readonly ground: Ground = Map(),
   pub readonly examples: List<Example> = [],
@@ -38,13 +39,92 @@ pub type Town {
       and @ground.get(example.plot)
         == Piece { work: :placed(example.tile), generation: example.generation }
   }
+  // The hamlet had something to teach.
+  claim @generation == 0 or any example in @examples { example.generation == 0 }
+  // Each piece was laid on land that was open at the time, and Grandmother had no builders.
   claim every plot, piece in @ground {
-    0 <= piece.generation <= @generation and plot.is_open_to(@generation)
+    0 <= piece.generation <= min(@generation, last_generation)
+      and plot.is_open_to(piece.generation)
+      and (piece.generation > 0 or piece.is_players())
   }
-  // Every tile that the builders laid can be traced to an example that has a tile of its kind.
+  // Each earlier generation finished its district.
+  claim @generation <= 1 or is_filled(@ground, @generation - 1)
+  // The amendments are the player's corrections, each noted once, and made once the district was
+  // done.
+  claim every amendment in @amendments {
+    amendment.generation > 0
+      and amendment.replaced != amendment.tile
+      and @ground.get(amendment.plot)
+        == Piece { work: :placed(amendment.tile), generation: amendment.generation }
+  }
+  // allow(slow-guard): The land has only 259 plots.
+  claim every plot, piece in @ground {
+    if piece.is_players() and piece.generation > 0 {
+      any amendment in @amendments { amendment.plot == plot }
+    }
+  }
+  // allow(slow-guard): The land has only 259 plots.
+  claim every later, amendment in @amendments {
+    every earlier in 0..later {
+      @amendments[earlier].plot != amendment.plot
+        and @amendments[earlier].generation <= amendment.generation
+    }
+  }
+  claim if any amendment in @amendments { amendment.generation == @generation } {
+    is_filled(@ground, @generation)
+  }
+  // The other half of an example still stands too, unless a later correction replaced it.
+  // allow(slow-guard): The land has only 259 plots.
+  claim every example in @examples {
+    tile_at(@ground, example.neighbor_plot) == example.neighbor or any amendment in @amendments {
+      amendment.plot == example.neighbor_plot
+        and amendment.replaced == example.neighbor
+        and amendment.generation > example.generation
+    }
+  }
+  // No generation counted a side twice.
+  // allow(slow-guard): The land has only 259 plots.
+  claim every later, example in @examples {
+    every earlier in 0..later {
+      @examples[earlier].generation != example.generation
+        or not @examples[earlier].is_between(example.plot, example.neighbor_plot)
+    }
+  }
+  // No pairing that the player has handed on was missed.
+  // allow(slow-guard): The land has only 259 plots.
+  claim every plot, piece in @ground {
+    if piece.work is :placed(tile) and piece.generation < @generation {
+      every other_plot, other in @ground {
+        if plot.is_beside(other_plot)
+            and other.generation <= piece.generation
+            and other.tile() is some(neighbor) {
+          is_custom(@examples, tile, neighbor)
+        }
+      }
+    }
+  }
+  // Wherever the builders left a green, no tile had been shown beside all that stood around it.
   // allow(slow-guard): The land has only 259 plots.
   claim every _, piece in @ground {
-    if piece.work is :built(idea) { @examples.has(idea.example) and idea.example.has(idea.tile) }
+    if piece.work is :green(around) {
+      every tile in Tile.all {
+        any neighbor in around {
+          every example in @examples {
+            example.generation >= piece.generation or not example.shows(tile, neighbor)
+          }
+        }
+      }
+    }
+  }
+  // Every tile that the builders laid can be traced to an earlier example that has a tile of its
+  // kind.
+  // allow(slow-guard): The land has only 259 plots.
+  claim every _, piece in @ground {
+    if piece.work is :built(idea) {
+      @examples.has(idea.example)
+        and idea.example.has(idea.tile)
+        and idea.example.generation < piece.generation
+    }
   }
   // Wherever a builder's tile meets one that was there no later, the pairing has an example.
   // allow(slow-guard): The land has only 259 plots.
@@ -61,6 +141,10 @@ pub type Town {
   claim every pub method { carries_on(self, old self) }
 
 pub Town is Json
+
+spec fn is_filled(ground: Ground, generation: Int) -> Bool {
+  every plot in all_plots { ground.has(plot) or not plot.is_open_to(generation) }
+}
 
 // Whether a town still has all the player's tiles, examples and amendments from an earlier one.
 // Only a hamlet that hasn't been handed on is free to change.

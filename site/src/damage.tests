@@ -1,0 +1,100 @@
+// Saves that no game could have made.
+import json { Json }
+import ./rules/customs { Example }
+import ./rules/ground { Ground }
+import ./rules/land { Plot }
+import ./rules/piece { Piece }
+import ./rules/town { Amendment, Town }
+
+// This is a town as it's saved, with no claims, so that a test can spoil it.
+data Save { ground: Ground, examples: List<Example>, amendments: List<Amendment>, generation: Int }
+Save is Json
+
+fn read_back(save: Save) -> Town? { json.try_decode<Town>(json.encode(save)) }
+
+// The children copy Grandmother's two lanes everywhere, and she corrects two of theirs. Then the
+// grandchildren lay one piece.
+fn sound_save() -> Save {
+  var town = Town()
+  town.lay_out(Plot(0, 0), :lane)
+  town.lay_out(Plot(1, 0), :lane)
+  town.hand_on()
+  for plot in town.bare_plots() { town.build(plot, 0) }
+  town.correct(Plot(5, 0), :pond)
+  town.correct(Plot(-2, 0), :well)
+  town.hand_on()
+  town.build(Plot(1, 3), 0)
+  Save { ground: town.ground, examples: town.examples, amendments: town.amendments, generation: 2 }
+}
+
+test "an empty save is a town only before it's handed on" {
+  generation = each(0..=8)
+  town = read_back(Save { ground: Map(), examples: [], amendments: [], generation })
+  expect (town is not none) == (generation == 0)
+}
+
+type Damage =
+  | generation_skipped
+  | hole_in_old_district
+  | piece_from_the_future
+  | piece_before_its_land
+  | builder_before_its_example
+  | grandmothers_green
+  | needless_green
+  | green_among_nothing
+  | amendment_off_the_land
+  | amendment_of_another_tile
+  | amendment_that_changed_nothing
+  | amendment_of_grandmothers_tile
+  | amendment_lost
+  | amendment_repeated
+  | correction_while_building
+  | example_lost
+  | example_repeated
+  | example_with_another_neighbor
+
+fn spoil(edit save: Save, damage: Damage) {
+  match damage {
+    :generation_skipped => save.generation = 3
+    :hole_in_old_district => _ = save.ground.swap_remove(Plot(10, -6))
+    :piece_from_the_future => save.ground[Plot(1, 3)].generation = 3
+    :piece_before_its_land => save.ground[Plot(1, 3)].generation = 1
+    :builder_before_its_example => if edit save.ground[Plot(10, -6)].work is :built(idea) {
+      idea.example = copy save.examples[1]
+    }
+    :grandmothers_green => save.ground[Plot(0, 3)] = Piece { work: :green([:pond]), generation: 0 }
+    :needless_green => save.ground[Plot(10, -6)].work = :green([:lane])
+    :green_among_nothing => save.ground[Plot(10, -6)].work = :green([])
+    :amendment_off_the_land =>
+      save.amendments.push(Amendment { ..save.amendments[0], plot: Plot(2147483647, 2147483647) })
+    :amendment_of_another_tile => save.amendments[0].tile = :field
+    :amendment_that_changed_nothing => save.amendments[0].replaced = :pond
+    :amendment_of_grandmothers_tile => save.amendments.insert(0, Amendment {
+      plot: Plot(0, 0),
+      tile: :lane,
+      replaced: none,
+      generation: 0,
+    })
+    :amendment_lost => _ = save.amendments.pop()
+    :amendment_repeated => save.amendments.push(copy save.amendments[0])
+    :correction_while_building => {
+      save.ground[Plot(1, 3)] = Piece { work: :placed(:pond), generation: 2 }
+      save.amendments.push(Amendment {
+        plot: Plot(1, 3),
+        tile: :pond,
+        replaced: :lane,
+        generation: 2,
+      })
+    }
+    :example_lost => save.examples.retain(example => example.tile != :well)
+    :example_repeated => save.examples.push(copy save.examples[0])
+    :example_with_another_neighbor => save.examples[2].neighbor = :field
+  }
+}
+
+test "a sound save is read, and each kind of damage is refused" {
+  var save = sound_save()
+  expect read_back(save) is not none
+  spoil(edit save, each(Damage.all))
+  expect read_back(save) is none
+}
