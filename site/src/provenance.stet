@@ -11,6 +11,8 @@ import ./words { capitalized, kinds, pairing }
 pub data Provenance { title: Text, story: Text }
 
 pub fn provenance_of(town: Town, subject: Subject) -> Provenance? {
+  claim never panics
+
   legacy = legacy_of(threads_of(town.ground, subject).size)
   match subject {
     :plot(plot) => of_piece(town, plot, try town.ground.get(plot), legacy)

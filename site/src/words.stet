@@ -19,6 +19,8 @@ pub fn kinds(tiles: [Tile]) -> Text {
 }
 
 pub fn amendment(correction: Amendment, examples: [Example]) -> Text {
+  claim never panics
+
   lessons = examples.filter(example => example.is_lesson_of(correction.plot, correction.generation))
   neighbors = lessons.map(it => if it.plot == correction.plot { it.neighbor } else { it.tile })
   if neighbors.is_empty() { return advice(correction) }
@@ -28,7 +30,7 @@ pub fn amendment(correction: Amendment, examples: [Example]) -> Text {
 // The wording varies with the plot, so that Grandmother doesn't always say the same thing.
 fn advice(correction: Amendment) -> Text {
   wanted = correction.tile.one
-  is_even = (correction.plot.q + correction.plot.r) % 2 == 0
+  is_even = (Int(correction.plot.q) + correction.plot.r) % 2 == 0
   match correction.replaced {
     some(wrong) if is_even => "No, dear. {capitalized(wanted)} here, not {wrong.one}."
     some(wrong) => "Not {wrong.one}, my loves, but {wanted}."

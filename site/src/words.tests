@@ -29,6 +29,12 @@ test "Grandmother can write any amendment" (
   expect can_write(amendment(Amendment { plot, tile, replaced, generation: 1 }, examples))
 }
 
+test "the wording is chosen without overflow, wherever the plot is" {
+  plot = Plot(2147483647, 2147483647)
+  expect amendment(Amendment { plot, tile: :pond, replaced: none, generation: 1 }, [])
+    == "When nothing fits, try a pond."
+}
+
 test "two corrections that share a side each mention the other" {
   second = Amendment { plot: Plot(9, 9), tile: :pond, replaced: none, generation: 1 }
   expect amendment(second, [beside(Plot(8, 9), :pond)]).ends_with("It can go beside wells.")

@@ -56,3 +56,25 @@ pub fn Plot.district(self) -> Int? {
 pub fn Plot.is_open_to(self, generation: Int) -> Bool {
   @district() is some(district) and district <= generation
 }
+
+// This tells the proof below where to look in all_plots, for each q and r from -10 to 10.
+const positions: List<Int> =
+  List.filled_by(441, at => all_plots.find(Plot(at % 21 - 10, at / 21 - 10)) else -1)
+
+pub proof fn all_plots_are_listed(plot: Plot) {
+  claim all_plots.has(plot) == (plot.district() is not none)
+
+  if plot.district() is none { return }
+  prove -10 <= plot.q <= 10 and -10 <= plot.r <= 10
+  at = positions[(plot.r + 10) * 21 + plot.q + 10]
+  prove 0 <= at < all_plots.size and all_plots[at] == plot by { cases plot.r, plot.q }
+}
+
+// The open land is all of a piece, since each plot has a neighbor that's nearer the middle.
+pub proof fn has_way_in(plot: Plot, generation: Int) {
+  require plot.is_open_to(generation), plot != Plot(0, 0)
+
+  claim any other in plot.neighbors() {
+    other.is_open_to(generation) and other.distance_to(Plot(0, 0)) < plot.distance_to(Plot(0, 0))
+  }
+}

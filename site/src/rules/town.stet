@@ -167,6 +167,12 @@ pub fn Town.is_finished(self) -> Bool { @generation > last_generation }
 // Lists the plots that this generation has yet to build on. The first builders also fill in
 // whatever Grandmother left bare.
 pub fn Town.bare_plots(self) -> List<Plot> {
+  claim every plot: Plot {
+    result.has(plot) == (plot.is_open_to(@generation) and not @ground.has(plot))
+  } by {
+    land.all_plots_are_listed(plot)
+  }
+
   all_plots.filter(plot => not @ground.has(plot) and plot.is_open_to(@generation))
 }
 
@@ -260,6 +266,7 @@ pub fn Town.correct(edit self, plot: Plot, tile: Tile) {
   }
 
   claim @examples == old @examples and @generation == old @generation
+  claim never panics
 
   if @objection(plot, tile) is some(refusal) { fail refusal }
   replaced = tile_at(@ground, plot)
@@ -277,6 +284,7 @@ pub fn Town.hand_on(edit self) {
   claim fails == (old @is_finished() or old @is_building() or has_nothing_to_teach)
   claim if succeeds { is_learned(@examples, @ground, old @generation) }
   claim identical(@ground, old @ground)
+  claim never panics
   claim if fails {
     identical(self, old self)
   } else {

@@ -157,6 +157,9 @@ pub fn hurry() {
 // Returns false if the district is already done.
 fn lay_a_piece(edit growing: Town) -> Bool {
   claim carries_on(growing, old growing)
+  claim result == old growing.is_building()
+  claim growing.ground.size == old growing.ground.size + Int(result)
+  claim never panics
 
   plot = next_plot(growing, luck()) else return false
   draw_from_hat(edit growing, plot)
