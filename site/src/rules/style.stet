@@ -1,14 +1,24 @@
 // The family style is whatever the town has most of, and whatever its builders copied most.
 import ./card { Custom, customs_from }
+import ./customs { times_seen }
 import ./ground { Ground }
 import ./land { Plot }
 import ./tile { Tile }
-import ./trace { all_threads }
+import ./trace { all_threads, threads_of }
 
 pub data Share { tile: Tile, count: Int }
 
 // Counts each kind of tile that stands in a district, or in the whole town if that's none.
 pub fn census(ground: Ground, district: Int? = none) -> List<Share> {
+  claim every share in result { 0 < share.count == standing(ground, share.tile, district) }
+  claim every tile: Tile {
+    if standing(ground, tile, district) > 0 {
+      any share in result { share.tile == tile }
+    }
+  }
+
+  claim result.all_distinct(share => share.tile)
+
   shares = Tile.all.map(tile => {
     count = ground.count(
       (plot, piece) => piece.tile() == tile and (district is none or plot.district() == district)
@@ -17,6 +27,12 @@ pub fn census(ground: Ground, district: Int? = none) -> List<Share> {
   })
 
   shares.filter(share => share.count > 0)
+}
+
+spec fn standing(ground: Ground, tile: Tile, district: Int?) -> Int {
+  ground.count(
+    (plot, piece) => piece.tile() == tile and (district is none or plot.district() == district)
+  )
 }
 
 // A style is named for its two commonest tiles. Lanes don't count, since nearly every town has
@@ -32,14 +48,34 @@ pub fn style_name(ground: Ground) -> Text {
 
 // Finds the custom that inspired the most tiles. Its `times` is how many.
 pub fn favorite_custom(ground: Ground) -> Custom? {
+  spec copied = all_threads(ground).map(thread => thread.example)
+  claim (result is none) == copied.is_empty()
+  claim if result is some(favorite) {
+    favorite.times == times_seen(copied, favorite.first, favorite.second)
+      and every example in copied {
+        times_seen(copied, example.tile, example.neighbor) <= favorite.times
+      }
+  }
+
   customs_from(all_threads(ground).map(thread => thread.example)).first()
 }
 
 // Finds the player's tile that inspired the most others.
 pub fn heirloom(ground: Ground) -> Plot? {
+  spec most_heirs = if result is some(found) { threads_of(ground, :plot(found)).size } else { 0 }
+  claim if result is some(found) { ground.get(found)?.is_players() == true and most_heirs > 0 }
+  claim every plot, piece in ground {
+    if piece.is_players() { threads_of(ground, :plot(plot)).size <= most_heirs }
+  }
+
   threads = all_threads(ground)
   var best: Plot? = none, most = 0
   for plot, piece in ground {
+    invariant most == if best is some(found) { threads_of(ground, :plot(found)).size } else { 0 }
+    invariant every seen, other in ground {
+      if other.is_players() and not _rest.has(seen) { threads_of(ground, :plot(seen)).size <= most }
+    }
+
     if not piece.is_players() { continue }
     heirs = threads.count(thread => thread.example.is_lesson_of(plot, piece.generation))
     if heirs > most { (best, most) = (plot, heirs) }
