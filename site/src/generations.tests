@@ -2,9 +2,11 @@ import test_tabs { css, wait }
 import ./player {
   bare, build_district, click_plot, color_of, gravel, open_page, open_riddle, open_town, saved_town,
 }
+import ./rules/customs { Example }
 import ./rules/land { Plot, all_plots }
-import ./rules/sketch { hamlet_from }
+import ./rules/sketch { Sketch, hamlet_from }
 import ./rules/tile { Tile }
+import ./words
 
 with test_tabs
 
@@ -32,6 +34,29 @@ test "the children build a piece at a time, and only what they were shown" {
   expect samples.all(plot => color_of(tab, plot, generation: 1) == gravel)
   expect tab.has_text(css(".story p"), "They found something for every plot.")
   expect tab.texts(css(".custom")) == ["Lanes side by side 1"]
+}
+
+fn line_of(example: Example) -> Text {
+  pair = [example.tile, example.neighbor].sorted_by(tile => Int(tile))
+  words.pairing(pair[0], pair[1])
+}
+
+test "each piece is laid by itself, while the card marks the custom that it copies" {
+  tab = open_town(hamlet_from(Sketch.mill_pond.plan))
+  tab.click("Let the children build")
+  wait(800ms)
+  var marked = Set<List<Text>>()
+  for laid in 1..=8 {
+    wait(200ms)
+    pieces = saved_town(tab).ground.values()
+    expect pieces.size == 37 + laid
+    line = tab.texts(css(".custom.in-use .pairing"))
+    marked.add(line)
+    expect line
+      == if pieces.last()?.work is some(:built(idea)) { [line_of(idea.example)] } else { [] }
+  }
+
+  expect marked.size > 1
 }
 
 // This has a beside a 15 times, a beside b 4 times, and b beside b once. So whatever its neighbors

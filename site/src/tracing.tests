@@ -80,6 +80,69 @@ test "a later generation's tile is traced to the amendment that it inherited" {
   ]
 }
 
+// This time the pond is her second amendment. The grandchildren copy it as a pond on one plot, and
+// as the lane beside it on another.
+fn town_with_two_amendments() -> Town {
+  var town = town_of_lanes()
+  town.correct(Plot(-2, 0), :well)
+  town.correct(Plot(5, 0), :pond)
+  town.hand_on()
+  town.build(Plot(1, 3), 2)
+  town.build(Plot(4, 1), 1)
+  build_rest(edit town)
+  town
+}
+
+test "the note names the right amendment, and the right half of its example" {
+  tab = open_to_trace(town_with_two_amendments())
+  click_plot(tab, Plot(4, 1), generation: 2)
+  expect note(tab) == [
+    "A lane in Nether End",
+    "Dot, Ezra and Fern laid it, remembering a lane beside a pond in amendment no. 2.",
+  ]
+
+  click_plot(tab, Plot(-2, 0), generation: 2)
+  expect note(tab)
+    == ["A well in the hamlet", "You placed it with amendment no. 1. Nobody has copied it."]
+}
+
+test "a thread runs to every copy of a tile or a custom, and the rest of the town fades" {
+  town = town_with_two_amendments()
+  copies = town.ground.keys()
+    .filter(plot => town.ground[plot].work is :built(idea) and idea.example.tile == :pond)
+  expect copies.size > 2
+
+  tab = open_to_trace(town)
+  each(
+    click_plot(tab, Plot(5, 0), generation: 2),
+    tab.click(css(".traceable", showing: "Lanes beside ponds")),
+  )
+  tab.hover("Trace")
+  wait(1s)
+  expect note(tab)[1].ends_with("It has inspired {copies.size} pieces.")
+  for plot in copies {
+    expect color_at(tab, "#overlay", pixel_of(tab, plot, 2)) == red
+  }
+
+  expect veil_over(tab, Plot(1, 3)) == 0 and veil_over(tab, Plot(0, 7)) > 150
+}
+
+// How opaque the overlay is, a little to the west of where a thread would be knotted.
+fn veil_over(tab: BrowserTab, plot: Plot) -> Int {
+  pixel = pixel_of(tab, plot, 2).toward(pixel_of(tab, Plot(plot.q - 1, plot.r), 2), 0.3)
+  tab.color_at(css("#overlay"), pixel.x, pixel.y).a
+}
+
+test "a custom's note counts the examples that haven't been handed down yet" {
+  var town = town_of_lanes()
+  town.correct(Plot(7, -3), :pond)
+  tab = open_to_trace(town)
+  tab.click("Customs (2)")
+  tab.click(css(".traceable", showing: "Lanes beside ponds"))
+  expect note(tab)
+    == ["Lanes beside ponds", "You set 6 examples of this custom. Nobody has copied it."]
+}
+
 test "the note says so when half of an example has since been replaced" {
   var town = town_with_a_pond()
   town.correct(Plot(6, 0), :well)

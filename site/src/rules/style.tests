@@ -1,3 +1,4 @@
+import ./sketch { hamlet_from }
 import ./town { Town }
 
 test "the heirloom is the tile with the most copies, wherever it comes in the order" {
@@ -12,4 +13,14 @@ test "the heirloom is the tile with the most copies, wherever it comes in the or
   town.build(Plot(-2, 0), 0)
   town.build(Plot(2, 0), 0)
   expect heirloom(town.ground) == Plot(0, 0)
+}
+
+fn style_of(plan: Str) -> Text { style_name(hamlet_from(plan).ground) }
+
+// The commonest comes first, a tie goes to the earlier tool, and lanes don't count.
+test style_of {
+  "c p p p f f l l l l" => "The Pond and Field Style"
+  "m p c"               => "The Cottage and Pond Style"
+  "l l w"               => "The Plain Well Style"
+  "l l"                 => "The Wandering Lane Style"
 }

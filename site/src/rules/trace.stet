@@ -69,11 +69,19 @@ pub fn threads_of(ground: Ground, subject: Subject) -> List<Thread> {
 
 // Lists the plots at both ends of a subject's threads, and the subject's own.
 pub fn plots_concerned(ground: Ground, examples: [Example], subject: Subject) -> List<Plot> {
-  // The veil never hides an end of a thread.
-  claim every thread in threads_of(ground, subject) {
-    every plot in [thread.plot, thread.example.plot, thread.example.neighbor_plot] {
-      result.has(plot) == ground.has(plot)
+  claim every plot: Plot {
+    is_own = match subject {
+      :plot(asked) => asked == plot
+      :custom(a, b) => any it in examples {
+        it.shows(a, b) and (it.plot == plot or it.neighbor_plot == plot)
+      }
     }
+
+    is_threaded = any it in threads_of(ground, subject) {
+      it.plot == plot or it.example.plot == plot or it.example.neighbor_plot == plot
+    }
+
+    result.has(plot) == (ground.has(plot) and (is_own or is_threaded))
   }
 
   own: List<Plot> = match subject {
