@@ -14,6 +14,11 @@ pub Piece is Json
 pub Work is Json
 
 pub fn Piece.tile(self) -> Tile? {
+  // The builders and the claims about them both see a plot through this, so it mustn't hide a tile.
+  claim (result is none) == (@work is :green(_))
+  claim if @work is :placed(tile) { result == tile }
+  claim if @work is :built(idea) { result == idea.tile }
+
   match @work {
     :placed(tile) => tile
     :built(idea) => idea.tile
