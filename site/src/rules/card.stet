@@ -17,10 +17,6 @@ pub fn customs_from(examples: [Example]) -> List<Custom> {
 
   var customs = List<Custom>()
   for at, first in Tile.all {
-    invariant every example in examples {
-      lines_for(customs, example) == Int(min(Int(example.tile), Int(example.neighbor)) < at)
-    }
-
     for step, second in Tile.all[at..] {
       invariant every example in examples {
         low = min(Int(example.tile), Int(example.neighbor))

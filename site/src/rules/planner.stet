@@ -43,7 +43,11 @@ proof fn has_edge(town: Town) {
   if any plot in town.bare_plots() { built_sides(town, plot) > 0 } { return }
   example = town.examples.first() else return
   bare = town.bare_plots().first() else return
+
+  // Otherwise the middle would be built on, like the example's plot.
   is_like_the_middle(town, example.plot)
+
+  // But it would also be bare.
   is_like_the_middle(town, bare)
 }
 
