@@ -20,21 +20,29 @@ The **Trace** tool, or a click on a line of the card, shows what came from what.
 
 ## The rules, and what's proved
 
-These are proved of the functions in `site/src/rules`, for every call that returns. No other code can change a town, though the page can swap one for another, as Undo and New town do.
+The claims are in `site/src/rules`, and those about the page are at the top of `site/src/app.stet` and in `state/game.stet`. They cover every call that returns. The page's also rest on Stet's experimental model of how a page runs. No claim says what's drawn or written on the screen.
 
 - **Builders use only pairings that you showed them.** A tile that they lay has an example for its pairing with each tile beside it. Every example is a tile of yours and one that stood beside it when the town was handed on.
-- **They favor the more frequent pairings.** They draw from a hat. Each tile that fits is in it as many times as its pairings with the neighbors have been seen. That the page draws fairly isn't proved or tested, and rests on Stet's random numbers.
+- **They miss none of those pairings.** Each side where a new tile of yours meets another tile counts exactly once.
+- **They favor the more frequent pairings.** They draw from a hat. Each tile that fits is in it as many times as its pairings with the neighbors have been seen, and the page picks with a new random number for every piece. That those numbers are even rests on Stet's `Random`.
 - **They leave a green exactly when nothing fits.** Their asking for help is only tested.
-- **A tile that you placed is never changed** by building, correcting or handing on.
-- **A correction adds one amendment, and later generations inherit its pairings.** No example is ever dropped.
-- **Each tile that the builders laid can be traced** to the example that they drew from the hat.
-- **Each line of the card has the right count** of examples, and the commonest comes first.
+- **They always find a next plot until their district is full,** and lay one piece at each turn. The timing of their turns is only tested.
+- **A tile that you placed is never changed,** from the moment that you hand the hamlet on. No handler or task can save a town that changes one, or that drops an example or an amendment, apart from Undo, Redo and New town. New town needs your yes, and only the masthead and the keyboard shortcuts can reach Undo and Redo. Which button or key that takes, and which town comes back, are only tested.
+- **A correction adds one amendment, and later generations inherit its pairings.**
+- **Tracing works both ways.** A builder's tile leads to the example that was drawn from the hat. A tile of yours or a line of the card leads to all of its copies, once each, and to nothing else.
+- **The card has one line for each pairing,** with the right count, and the commonest comes first.
+- **The finished town's figures are right.** That's the count of each kind of tile, the most copied custom, and your most copied tile. The style's name is only tested.
+- **No town that loads can make the rules panic** in building, correcting or handing on, or in wording a note or an amendment. Drawing it isn't covered.
+
+A save is checked each time that it's read, against the claims on `Town`. Those tie its generation, examples, amendments and greens to what stands on the ground, and every town that a game can reach is proved to pass. They don't replay the game, so a save that was forged to agree with itself may load.
 
 These are only tested:
 
-- Each shared side is counted once, and the builders fill every district. Generated games are compared with a separate model.
-- The card leaves no pairing out. An example's list of copies, the family style and its figures are right.
-- The page itself: its words, what the canvas shows at sample pixels, the pointer, the keyboard, Undo, saving, and two tabs at once.
+- That the page gives the rules the right things, and shows their answers: its words, what the canvas shows at sample pixels, the pointer, the keyboard, Undo and saving.
+- That the page's builders really lay more of the commoner tile, whether they're watched or hurried.
+- Two tabs at once, including one that has missed the other's saves. A browser has no lock on its storage, so if two tabs save within a few milliseconds of each other, one change can still be lost.
+
+Generated games are also compared with a separate model.
 
 ## Where the brief was silent
 
@@ -45,7 +53,9 @@ These are only tested:
 - A correction adds examples, and forbids nothing.
 - A green isn't a tile, so it teaches nothing and limits nothing. You may leave it. With only greens beside a plot, builders may copy any example.
 - Builders don't look ahead. When they did, they almost never needed help.
+- A tile of yours is credited with the copies of the examples that it set when you placed it. If a later correction stands beside it, that example's copies are the correction's.
 - A save that's damaged, or that breaks the claims on `Town`, gives way to a new town.
+- A tab that finds it has missed another's save shows the newer town, and drops the click or key that was meant for the old one.
 
 ## The code
 
