@@ -34,7 +34,7 @@ The claims are in `site/src/rules`, and those about the page are at the top of `
 - **The finished town's figures are right.** That's the count of each kind of tile, the most copied custom, and your most copied tile. The style's name is only tested.
 - **No town that loads can make the rules panic** in building, correcting or handing on, or in wording a note or an amendment. Drawing it isn't covered.
 
-A save is checked each time that it's read, against the claims on `Town`. Those tie its generation, examples, amendments and greens to what stands on the ground, and every town that a game can reach is proved to pass. They don't replay the game, so a save that was forged to agree with itself may load.
+A save is checked each time that it's read, against the claims on `Town`. Those tie its generation, examples, amendments and greens to what stands on the ground, and every town that a game can reach is proved to keep them. That a save reads back as the same town is only tested. The claims don't replay the game, so a save that was forged to agree with itself may load.
 
 These are only tested:
 
