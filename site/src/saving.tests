@@ -115,6 +115,17 @@ test "a tab that still shows the hamlet can't rearrange it once it has been hand
   expect saved_town(tab) == elsewhere and tab.is_disabled("Undo")
 }
 
+test "a drag that was meant for the hamlet corrects nothing in a town that has moved on" {
+  tab = open_riddle()
+  var elsewhere = saved_town(tab)
+  elsewhere.hand_on()
+  for plot in elsewhere.bare_plots() { elsewhere.build(plot, 0) }
+  tab.store(:local, "town", json.encode(elsewhere), is_heard: false)
+
+  drag(tab, Plot(-2, -1), Plot(3, -1))
+  expect saved_town(tab).amendments == []
+}
+
 test "a save that is damaged, or that breaks the town's rules, gives way to a new town" {
   tab = open_riddle()
   build_district(tab, "Let the children build")
