@@ -4,6 +4,7 @@ import widgets/tooltips
 import ./rules/town { Town, carries_on }
 import ./state/game
 import ./state/keyboard
+import ./state/pointer
 import ./views/card { Card }
 import ./views/map { TownMap }
 import ./views/masthead { Masthead }
@@ -13,6 +14,9 @@ import ./views/toolbox { Toolbox }
 
 // The builders lay nothing but by a fair draw.
 claim never uses Town.build except [game.draw_from_hat]
+
+// A correction is for good, so it takes a tap or a key on the map, and never a drag or a task.
+claim never uses Town.correct except [pointer.lift, keyboard.press_on_map]
 
 // No handler or task changes a tile of the player's, or drops an example or an amendment.
 claim before game.save_change(changed) {
