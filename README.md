@@ -55,7 +55,7 @@ Generated games are also compared with a separate model.
 - Builders don't look ahead. When they did, they almost never needed help.
 - A tile of yours is credited with the copies of the examples that it set when you placed it. If a later correction stands beside it, that example's copies are the correction's.
 - A save that's damaged, or that breaks the claims on `Town`, gives way to a new town.
-- A tab that finds it has missed another's save shows the newer town, and drops the click or key that was meant for the old one.
+- A tab that finds it has missed another's save shows the newer town, and drops the click, drag or key that was meant for the old one. Undo and Redo end a drag too.
 
 ## The code
 

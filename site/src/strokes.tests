@@ -25,7 +25,8 @@ test "a press changes nothing in a town that another tab has put under it" {
   tab.pointer_up()
   expect saved_town(tab) == newer
 
-  // The next press is meant for the newer town.
+  // The next press is meant for the newer town. Zooming out puts back a map that was dragged.
+  tab.press("-")
   wait(3s)
   click_plot(tab, Plot(-1, 0), generation: newer.generation)
   expect saved_town(tab).ground[Plot(-1, 0)].work == :placed(:cottage)

@@ -18,11 +18,14 @@ const luck_range = 1_000_000_000
 
 pub type Phase = founding | building | correcting | finished
 
-var history = History<Town>.new(max_steps: 200)
-var is_stroke_recorded = false
+// A stroke is one press on the map. It's meant for the town that it began on, so it's cut off if
+// another town takes that one's place.
+type Stroke = begun | recorded | cut_off
 
-// Undo would erase what another tab has built, so a change from there clears the history.
-live saved = storage.slot("town", hamlet_from(doorstep_plan), on.outside_change: @history.clear())
+var history = History<Town>.new(max_steps: 200)
+var stroke = Stroke.cut_off
+
+live saved = storage.slot("town", hamlet_from(doorstep_plan), on.outside_change: follow_other_tab())
 
 pub live town = @saved.value
 pub live can_undo = @history.can_undo()
@@ -62,16 +65,17 @@ pub live latest_thread: Thread? = if @phase == :building
 }
 
 // All that the player lays out from now until the next stroke is one step of Undo.
-pub fn begin_stroke() { @is_stroke_recorded = false }
+pub fn begin_stroke() { @stroke = :begun }
 
 pub fn lay_out(plot: Plot, tile: Tile?) {
+  if @stroke == :cut_off { return }
   if not (@town.is_founding() and plot.is_open_to(0)) or tile_at(@town.ground, plot) == tile {
     return
   }
 
   change(it => {
-    if not @is_stroke_recorded { @history.record(it) }
-    @is_stroke_recorded = true
+    if @stroke == :begun { @history.record(it) }
+    @stroke = :recorded
     it.lay_out(plot, tile)
   })
 }
@@ -86,21 +90,17 @@ pub fn start_again() {
   swap_town(it => @history.change(edit it, town => town = hamlet_from(doorstep_plan)))
 }
 
-pub fn correct(plot: Plot, tile: Tile) { take_step(it => it.correct(plot, tile)) }
+pub fn correct(plot: Plot, tile: Tile) {
+  if @stroke != :cut_off { take_step(it => it.correct(plot, tile)) }
+}
 
 pub fn hand_on() {
   if @can_hand_on { take_step(it => it.hand_on()) }
 }
 
-pub fn step_back() {
-  swap_town(it => @history.undo(edit it))
-  begin_stroke()
-}
+pub fn step_back() { swap_town(it => @history.undo(edit it)) }
 
-pub fn step_forward() {
-  swap_town(it => @history.redo(edit it))
-  begin_stroke()
-}
+pub fn step_forward() { swap_town(it => @history.redo(edit it)) }
 
 // Makes a change that Undo can take back. The builders' pieces aren't steps of their own, so they
 // go with the handing on that set them to work.
@@ -125,6 +125,12 @@ fn swap_town(choose: fn(edit Town)) {
   var chosen = current_town() else return
   choose(edit chosen)
   @saved.set(chosen)
+  @stroke = :cut_off
+}
+
+fn follow_other_tab() {
+  @history.clear()  // Undo would erase what that tab has built.
+  @stroke = :cut_off
 }
 
 // A tab can miss another's save, as when the browser has frozen it. It then catches up and returns

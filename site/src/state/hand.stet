@@ -34,13 +34,21 @@ pub fn point_at(plot: Plot?) {
 
 pub fn use_on(plot: Plot) {
   if not plot.is_open_to(game.town.generation) { return inquiry.close() }
+  if game.phase == :founding { return paint(plot) }
   match @tool {
-    :place(tile) if game.phase == :founding => game.lay_out(plot, tile)
     :place(tile) => game.correct(plot, tile) catch reason {
       toasts.show(words.refusal(reason, tile))
     }
-    :clear => game.lay_out(plot, none)
     :trace if game.town.ground.has(plot) => inquiry.ask(:plot(plot))
-    :trace => inquiry.close()
+    else => inquiry.close()
+  }
+}
+
+// This changes only a hamlet that hasn't been handed on.
+pub fn paint(plot: Plot) {
+  match @tool {
+    :place(tile) => game.lay_out(plot, tile)
+    :clear => game.lay_out(plot, none)
+    :trace => {}
   }
 }

@@ -45,6 +45,6 @@ fn paint_along(motion: Motion) {
   start = end - Point(motion.dx, motion.dy)
   steps = ((end - start).length() / 8.0).ceil().to_int_clamped(1, 500)
   for step in 0..=steps {
-    hand.use_on(viewport.plot_at(start.toward(end, F64(step) / F64(steps))))
+    hand.paint(viewport.plot_at(start.toward(end, F64(step) / F64(steps))))
   }
 }
