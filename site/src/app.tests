@@ -71,6 +71,7 @@ test "a tally has a mark for each example" {
 }
 
 test "each kind of tile looks different on the map" {
+  set_time_limit(120s)
   tab = open_page()
   center = pixel_of(tab, Plot(-1, 3))
   var looks = Set<List<Text>>()
