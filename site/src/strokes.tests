@@ -1,7 +1,8 @@
 // A press on the map is meant for the town that the player could see.
 import json
 import test_tabs { css, wait }
-import ./art/geometry { Point }
+import ./art/camera { Camera, closest_scale }
+import ./art/geometry { Point, center_of, corners }
 import ./player { click_plot, color_at, gap, gravel, open_riddle, open_town, point_at, saved_town }
 import ./rules/land { Plot }
 import ./rules/sketch { Sketch, hamlet_from }
@@ -72,4 +73,35 @@ test "Enter shows the plot that it changes, even if a zoom has left the cursor o
   // The cottage that was in the middle of the map has given way to the new lane.
   map = tab.bounding_box(css(".map"))
   expect color_at(tab, "#town", Point(map.width, map.height) / 2.0) == gravel
+}
+
+// These are the corners of the window, and a point on each of its sides.
+const window_edges: List<Point> = [
+  Point(1.0, 1.0), Point(440.0, 1.0), Point(1279.0, 1.0), Point(1279.0, 370.0),
+  Point(1279.0, 799.0), Point(440.0, 799.0), Point(1.0, 799.0), Point(1.0, 370.0),
+]
+
+test "whichever edge a drag runs off, it changes only plots that are at least partly in sight" {
+  set_time_limit(120s)
+  before = hamlet_from(Sketch.mill_pond.plan)
+  tab = open_town(before)
+  tab.click("Townhouse")
+  for _ in 0..3 { tab.click("Zoom in") }
+  wait(3s)
+  map = tab.bounding_box(css(".map"))
+  middle = Point(map.width, map.height) / 2.0
+  for end in window_edges {
+    tab.point_at(css(".map"), middle.x, middle.y)
+    tab.pointer_down()
+    tab.point_at(css(".map"), end.x - map.x, end.y - map.y)
+    tab.pointer_up()
+  }
+
+  camera = Camera { ..Camera.for_generation(0, middle * 2.0), scale: closest_scale }
+  changed = saved_town(tab).ground.filter((plot, piece) => before.ground.get(plot) != piece).keys()
+  expect [Plot(2, 0), Plot(-2, 0)].all(plot => changed.has(plot))
+  for plot in changed {
+    pixels = corners.map(corner => camera.to_screen(center_of(plot) + corner))
+    expect pixels.any(pixel => 0.0 < pixel.x < map.width and 0.0 < pixel.y < map.height)
+  }
 }
