@@ -58,7 +58,7 @@ test "a drag that runs off the map doesn't paint the plots that are hidden beyon
   tab.point_at(css(".map"), map.width + 390.0, map.height / 2.0)
   tab.pointer_up()
   expect saved_town(tab).ground[Plot(2, 0)].work == :placed(:windmill)
-  expect saved_town(tab).ground[Plot(3, 0)].work == :placed(:lane)
+  expect saved_town(tab).ground[Plot(3, 0)].work == :placed(:cottage)
 }
 
 test "Enter shows the plot that it changes, even if a zoom has left the cursor off the map" {

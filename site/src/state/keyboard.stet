@@ -40,7 +40,10 @@ pub fn press_on_map(event: KeyEvent) {
   if event.ctrl or event.alt or event.meta { return }
   if event.key is "Enter" | " " {
     game.begin_stroke()
-    if hand.cursor is some(plot) and not event.repeat { hand.use_on(plot) }
+    if hand.cursor is some(plot) and not event.repeat {
+      viewport.bring_into_view(plot)
+      hand.use_on(plot)
+    }
   } else if event.key.starts_with("Arrow") {
     move_cursor(event.key)
   } else {

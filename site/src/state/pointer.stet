@@ -34,7 +34,9 @@ pub fn turn_wheel(event: PointerEvent) {
 }
 
 pub fn lift(event: PointerEvent) {
-  if @pointers.lift(event) { hand.use_on(viewport.plot_at(Point(event.x, event.y))) }
+  if @pointers.lift(event) and viewport.plot_at(Point(event.x, event.y)) is some(plot) {
+    hand.use_on(plot)
+  }
 }
 
 pub fn cancel(event: PointerEvent) { @pointers.cancel(event) }
@@ -45,6 +47,7 @@ fn paint_along(motion: Motion) {
   start = end - Point(motion.dx, motion.dy)
   steps = ((end - start).length() / 8.0).ceil().to_int_clamped(1, 500)
   for step in 0..=steps {
-    hand.paint(viewport.plot_at(start.toward(end, F64(step) / F64(steps))))
+    pixel = start.toward(end, F64(step) / F64(steps))
+    if viewport.plot_at(pixel) is some(plot) { hand.paint(plot) }
   }
 }

@@ -62,4 +62,8 @@ pub fn bring_into_view(plot: Plot) {
   if not @goal.shows_whole(plot) { @chosen = Camera { ..@goal, center: center_of(plot) } }
 }
 
-pub fn plot_at(pixel: Point) -> Plot { plot_under(@camera.to_picture(pixel)) }
+// Returns none beyond the map's edge, where a drag can go but the player can't see.
+pub fn plot_at(pixel: Point) -> Plot? {
+  if not (0.0 <= pixel.x <= @size.x and 0.0 <= pixel.y <= @size.y) { return none }
+  plot_under(@camera.to_picture(pixel))
+}
