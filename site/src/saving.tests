@@ -75,6 +75,18 @@ test "two tabs build one district between them, and neither can undo the other's
   expect tab.has_text(css(".story p"), "Nothing fitted on 7 plots")
 }
 
+test "a second tab that's left open doesn't take Undo away from the one that's being played" {
+  set_time_limit(120s)
+  tab = open_riddle()
+  hamlet = saved_town(tab)
+  open_page().hide()
+  tab.click("Let the children build")
+  wait(2s)
+  expect tab.is_enabled("Undo")
+  tab.click("Undo")
+  expect saved_town(tab) == hamlet
+}
+
 // A tab misses the other tabs' saves while the browser has it frozen.
 test "a tab that missed a correction catches up, and doesn't save over it" {
   set_time_limit(120s)
