@@ -87,6 +87,40 @@ test "a second tab that's left open doesn't take Undo away from the one that's b
   expect saved_town(tab) == hamlet
 }
 
+// Two tabs that both built would race to save, and each would clear the other's Undo.
+test "whenever another tab opens, one tab builds at the usual pace" {
+  set_time_limit(120s)
+  tab = open_riddle()
+  delay = each(none, some(500ms), some(1500ms))
+  if delay is none { open_page().hide() }
+  tab.click("Let the children build")
+  if delay is some(time) {
+    wait(time)
+    open_page().hide()
+  }
+
+  wait(1s)
+  laid = saved_town(tab).ground.size
+  wait(4s)
+  expect saved_town(tab).ground.size == laid + 20 and tab.is_enabled("Undo")
+}
+
+test "a tab that was only watching finishes the district if the other is closed" {
+  set_time_limit(120s)
+  tab = open_riddle()
+  other = open_page()
+  tab.click("Let the children build")
+  wait(2s)
+  tab.close()
+  wait(14s)
+  expect other.has_text(css(".story p"), "Nothing fitted on 8 plots")
+
+  // It then builds the next district with no more than the usual pause.
+  other.click("Hand down the card")
+  wait(1s)
+  expect saved_town(other).ground.size == 75
+}
+
 // A tab misses the other tabs' saves while the browser has it frozen.
 test "a tab that missed a correction catches up, and doesn't save over it" {
   set_time_limit(120s)
