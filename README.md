@@ -40,7 +40,7 @@ These are only tested:
 
 - That the page gives the rules the right things, and shows their answers: its words, what the canvas shows at sample pixels, the pointer, the keyboard, Undo and saving.
 - That the page's builders really lay more of the commoner tile, whether they're watched or hurried.
-- Two tabs at once, including one that has missed the other's saves. A browser has no lock on its storage, so if two tabs save within a few milliseconds of each other, one change can still be lost.
+- Two tabs at once, including one that has missed the other's saves. A browser has no lock on its storage. So Hurry them or New town may need pressing again, if it falls within a few milliseconds of a piece that another tab lays.
 
 Generated games are also compared with a separate model.
 
@@ -55,6 +55,7 @@ Generated games are also compared with a separate model.
 - Builders don't look ahead. When they did, they almost never needed help.
 - A tile of yours is credited with the copies of the examples that it set when you placed it. If a later correction stands beside it, that example's copies are the correction's.
 - A save that's damaged, or that breaks the claims on `Town`, gives way to a new town.
+- With several tabs open, the one that saved last does the building, and the others watch. One of them takes over a few seconds after it goes quiet.
 - A tab that finds it has missed another's save shows the newer town, and drops the click, drag or key that was meant for the old one. Undo and Redo end a drag too.
 
 ## The code

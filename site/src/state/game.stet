@@ -13,6 +13,9 @@ import ../rules/trace { Thread, thread_from }
 const time_to_study = 900ms
 const time_to_lay_a_piece = 200ms
 
+// This is well over the second by which a browser may delay a hidden tab's timers.
+const time_to_take_over = 3s
+
 // This is so much larger than any hat that each idea is as good as equally likely.
 const luck_range = 1_000_000_000
 
@@ -24,6 +27,9 @@ type Stroke = begun | recorded | cut_off
 
 var history = History<Town>.new(max_steps: 200)
 var stroke = Stroke.cut_off
+
+// Only the tab that saved last builds. If two did, they would save over each other's pieces.
+var is_watching = false
 
 live saved = storage.slot("town", hamlet_from(doorstep_plan), on.outside_change: follow_other_tab())
 
@@ -118,18 +124,23 @@ fn change<E>(make_change: fn(edit Town) fails E) fails E {
   save_change(changed)
 }
 
-fn save_change(changed: Town) { @saved.set(changed) }
+fn save_change(changed: Town) {
+  @saved.set(changed)
+  @is_watching = false
+}
 
 // Only Undo, Redo and New town may use this, since it can take away the player's tiles.
 fn swap_town(choose: fn(edit Town)) {
   var chosen = current_town() else return
   choose(edit chosen)
   @saved.set(chosen)
+  @is_watching = false
   @stroke = :cut_off
 }
 
 fn follow_other_tab() {
   @history.clear()  // Undo would erase what that tab has built.
+  @is_watching = true
   @stroke = :cut_off
 }
 
@@ -142,13 +153,23 @@ fn current_town() -> Town? {
 }
 
 task build_district {
-  run while @phase == :building
+  run while @phase == :building and not @is_watching
 
   await sleep(time_to_study)
   loop {
     change(it => _ = lay_a_piece(edit it))
     await sleep(time_to_lay_a_piece)
   }
+}
+
+// A tab that has gone quiet may have been closed. The wait varies, so that of several tabs that are
+// watching, only one takes over.
+task take_over {
+  run while @is_watching
+  restart on @town
+
+  await sleep(time_to_take_over + Duration.from_ms(Random.below(1000)))
+  @is_watching = false
 }
 
 pub fn hurry() {
