@@ -189,6 +189,17 @@ test "a save that is damaged, or that breaks the town's rules, gives way to a ne
   expect tab.texts(css(".story h2")) == ["Grandmother’s hamlet"]
 }
 
+const lost_town = "Your saved town couldn’t be read, so this one has taken its place."
+
+test "the player is told when their save can't be read" {
+  tab = open_riddle()
+  tab.reload()
+  expect not tab.is_visible(lost_town)
+  tab.store(:local, "town", "[1")
+  tab.reload()
+  expect tab.is_visible(lost_town)
+}
+
 test "the game goes on when there's no room to save it" {
   tab = open_riddle()
   tab.set_storage_full(true)
