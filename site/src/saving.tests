@@ -8,6 +8,8 @@ import ./rules/land { Plot }
 
 with test_tabs
 
+const lost_town = "Your saved town couldn’t be read, so this one has taken its place."
+
 test "a drag is one step of Undo, and a click that changes nothing is none" {
   tab = open_page()
   tab.click("Lane")
@@ -172,7 +174,7 @@ test "a drag that was meant for the hamlet corrects nothing in a town that has m
   expect saved_town(tab).amendments == []
 }
 
-test "a save that is damaged, or that breaks the town's rules, gives way to a new town" {
+test "a save that is damaged, or that breaks the town's rules, gives way to a new town, and says so" {
   tab = open_riddle()
   build_district(tab, "Let the children build")
   saved = tab.stored(:local, "town") else panic("nothing was saved")
@@ -185,11 +187,14 @@ test "a save that is damaged, or that breaks the town's rules, gives way to a ne
     `{"ground":[],"examples":[],"amendments":[],"generation":7}`,
   )
   tab.store(:local, "town", damaged)
+  expect tab.is_visible(lost_town)
   tab.reload()
-  expect tab.texts(css(".story h2")) == ["Grandmother’s hamlet"]
-}
+  expect tab.texts(css(".story h2")) == ["Grandmother’s hamlet"] and tab.is_visible(lost_town)
 
-const lost_town = "Your saved town couldn’t be read, so this one has taken its place."
+  // What couldn't be read is set aside, and not written over.
+  tab.click("Mill pond")
+  expect tab.stored(:local, "town.unread") == damaged
+}
 
 test "the player is told when their save can't be read" {
   tab = open_riddle()
