@@ -1,6 +1,7 @@
 // The town that's being played. Every change goes through the rules in rules/town.
 import storage
 import extra/undo { History }
+import widgets/toasts
 import ../rules/card { customs_from }
 import ../rules/ground { tile_at }
 import ../rules/land { Plot }
@@ -68,6 +69,13 @@ pub live latest_thread: Thread? = if @phase == :building
   thread_from(@town.ground, plot)
 } else {
   none
+}
+
+task report_lost_town {
+  run while @saved.is_unreadable
+
+  notice = "Your saved town couldn’t be read, so this one has taken its place."
+  toasts.show(notice, kind: :error, duration: 0s)
 }
 
 // All that the player lays out from now until the next stroke is one step of Undo.
