@@ -5,7 +5,7 @@ Lay out a small hamlet by hand. The children note which tiles sit beside which, 
 It's a web page that draws on a 2D canvas, written in Stet. Stet's pages are experimental, and this one has only been tried in Chromium.
 
     stet run --watch    # serves the page, and prints its address (needs Node 22.15 or later)
-    stet test           # runs the tests, of which the page's need Chromium
+    stet test --scripts # runs the tests, which need Chromium and Python
     stet prove          # proves the claims
     stet release        # writes the site to site/dist
 
@@ -16,7 +16,7 @@ It's a web page that draws on a 2D canvas, written in Stet. Stet's pages are exp
 3. Put a tile on a green where they ask for help, or over anything of theirs that you dislike.
 4. **Hand down the card**, until six generations have built. Then save a postcard.
 
-The **Trace** tool, or a click on a line of the card, shows what came from what. The wheel or a pinch zooms, and once the hamlet is handed on, a drag moves the map. Help lists the keys. The town is kept in your browser.
+The **Trace** tool, or a click on a line of the card, shows what came from what. The wheel or a pinch zooms, and once the hamlet is handed on, a drag moves the map. Help lists the keys. The town is kept in your browser, even through a crash.
 
 ## The rules, and what's proved
 
@@ -38,7 +38,7 @@ A save is checked each time that it's read, against the claims on `Town`. Those 
 
 These are only tested:
 
-- That the page gives the rules the right things, and shows their answers: its words, what the canvas shows at sample pixels, the pointer, the keyboard, Undo and saving.
+- That the page gives the rules the right things, and shows their answers: its words, what the canvas shows at sample pixels, the pointer, the keyboard, Undo and saving. `test/crash.py` kills a real browser, and looks for the town afterward.
 - That the page's builders really lay more of the commoner tile, whether they're watched or hurried.
 - Two tabs at once, including one that has missed the other's saves. A browser has no lock on its storage. So Hurry them or New town may need pressing again, if it falls within a few milliseconds of a piece that another tab lays.
 

@@ -46,13 +46,13 @@ test "the motto's count is the number of tiles that copied it" {
 
 test "in the finished town, a click traces the farthest corner and changes nothing" {
   tab = open_town(finished_town())
-  before = tab.stored(:local, "town")
+  before = tab.stored(:unsent, "town")
   wait(3s)
   click_plot(tab, Plot(7, -10), generation: 7)
   expect tab.texts(css(".note p")) == [
     "Pip, Quill and Rosa laid it, remembering an orchard beside an orchard in Grandmother’s hamlet.",
   ]
-  expect tab.stored(:local, "town") == before
+  expect tab.stored(:unsent, "town") == before
 }
 
 test "the postcard is a PNG of the same size on any screen" {

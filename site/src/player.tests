@@ -71,12 +71,12 @@ pub fn open_riddle() -> BrowserTab { open_town(hamlet_from(riddle)) }
 
 pub fn open_town(town: Town) -> BrowserTab {
   tab = open_page()
-  tab.store(:local, "town", json.encode(town))
+  tab.store(:unsent, "town", json.encode(town))
   tab
 }
 
 pub fn saved_town(tab: BrowserTab) -> Town {
-  text = tab.stored(:local, "town") else panic("nothing was saved")
+  text = tab.stored(:unsent, "town") else panic("nothing was saved")
   json.try_decode<Town>(text) else panic("the save can't be read")
 }
 

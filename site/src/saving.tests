@@ -1,10 +1,11 @@
 import json
-import test_tabs { css, wait }
+import test_tabs { css, open_blank_tab, wait }
 import ./player {
   bare, build_district, click_plot, color_of, drag, gap, gravel, long_grass, open_page, open_riddle,
   saved_town, water,
 }
 import ./rules/land { Plot }
+import ./rules/sketch { Sketch, hamlet_from }
 
 with test_tabs
 
@@ -46,12 +47,12 @@ test "Undo takes back a correction and all that it taught, and then the district
 
 test "Undo stops the builders partway" {
   tab = open_riddle()
-  before = tab.stored(:local, "town")
+  before = tab.stored(:unsent, "town")
   tab.click("Let the children build")
   wait(2s)
   tab.click("Undo")
   wait(2s)
-  expect tab.stored(:local, "town") == before
+  expect tab.stored(:unsent, "town") == before
 }
 
 test "after a reload, the builders carry on where they were" {
@@ -130,7 +131,7 @@ test "a tab that missed a correction catches up, and doesn't save over it" {
   build_district(tab, "Let the children build")
   var elsewhere = saved_town(tab)
   elsewhere.correct(gap, :pond)
-  tab.store(:local, "town", json.encode(elsewhere), is_heard: false)
+  tab.store(:unsent, "town", json.encode(elsewhere), is_heard: false)
 
   each(
     click_plot(tab, Plot(7, -3), generation: 1),
@@ -147,7 +148,7 @@ test "builders in a tab that fell behind don't build over a correction" {
   var elsewhere = saved_town(tab)
   for plot in elsewhere.bare_plots() { elsewhere.build(plot, 0) }
   elsewhere.correct(gap, :pond)
-  tab.store(:local, "town", json.encode(elsewhere), is_heard: false)
+  tab.store(:unsent, "town", json.encode(elsewhere), is_heard: false)
 
   each(wait(2s), tab.click("Hurry them"))
   expect saved_town(tab) == elsewhere and tab.is_enabled("Hand down the card")
@@ -157,7 +158,7 @@ test "a tab that still shows the hamlet can't rearrange it once it has been hand
   tab = open_riddle()
   var elsewhere = saved_town(tab)
   elsewhere.hand_on()
-  tab.store(:local, "town", json.encode(elsewhere), is_heard: false)
+  tab.store(:unsent, "town", json.encode(elsewhere), is_heard: false)
 
   each(tab.click("High street"), click_plot(tab, Plot(0, 0)))
   expect saved_town(tab) == elsewhere and tab.is_disabled("Undo")
@@ -168,7 +169,7 @@ test "a drag that was meant for the hamlet corrects nothing in a town that has m
   var elsewhere = saved_town(tab)
   elsewhere.hand_on()
   for plot in elsewhere.bare_plots() { elsewhere.build(plot, 0) }
-  tab.store(:local, "town", json.encode(elsewhere), is_heard: false)
+  tab.store(:unsent, "town", json.encode(elsewhere), is_heard: false)
 
   drag(tab, Plot(-2, -1), Plot(3, -1))
   expect saved_town(tab).amendments == []
@@ -177,7 +178,7 @@ test "a drag that was meant for the hamlet corrects nothing in a town that has m
 test "a save that is damaged, or that breaks the town's rules, gives way to a new town, and says so" {
   tab = open_riddle()
   build_district(tab, "Let the children build")
-  saved = tab.stored(:local, "town") else panic("nothing was saved")
+  saved = tab.stored(:unsent, "town") else panic("nothing was saved")
   far_amendment = `{"plot":{"q":2147483647,"r":2147483647},"tile":"pond","generation":1}`
   damaged = each(
     "[1",
@@ -186,23 +187,47 @@ test "a save that is damaged, or that breaks the town's rules, gives way to a ne
     `{"ground":[],"examples":[],"amendments":[],"generation":1}`,
     `{"ground":[],"examples":[],"amendments":[],"generation":7}`,
   )
-  tab.store(:local, "town", damaged)
+  tab.store(:unsent, "town", damaged)
   expect tab.is_visible(lost_town)
   tab.reload()
   expect tab.texts(css(".story h2")) == ["Grandmother’s hamlet"] and tab.is_visible(lost_town)
 
   // What couldn't be read is set aside, and not written over.
   tab.click("Mill pond")
-  expect tab.stored(:local, "town.unread") == damaged
+  expect tab.stored(:unsent, "town.unread") == damaged
 }
 
 test "the player is told when their save can't be read" {
   tab = open_riddle()
   tab.reload()
   expect not tab.is_visible(lost_town)
-  tab.store(:local, "town", "[1")
+  tab.store(:unsent, "town", "[1")
   tab.reload()
   expect tab.is_visible(lost_town)
+}
+
+test "a town that an earlier version saved is carried on, and its save is left as it was" {
+  set_time_limit(120s)
+  var older = hamlet_from(Sketch.cider_farm.plan)
+  older.hand_on()
+  tab = open_blank_tab()
+  tab.store(:local, "town", json.encode(older))
+  tab.visit("/")
+  tab.click("Hurry them")
+  tab.reload()
+  expect tab.has_text(css(".story p"), "have finished Morningside")
+  expect saved_town(tab).examples == older.examples
+  expect tab.stored(:local, "town") == json.encode(older)
+}
+
+test "a damaged save from an earlier version is announced, until there's a newer one" {
+  tab = open_blank_tab()
+  tab.store(:local, "town", "[1")
+  tab.visit("/")
+  expect tab.is_visible(lost_town)
+  tab.click("Mill pond")
+  tab.reload()
+  expect not tab.is_visible(lost_town)
 }
 
 test "the game goes on when there's no room to save it" {

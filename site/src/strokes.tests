@@ -22,7 +22,7 @@ test "a press changes nothing in a town that another tab has put under it" {
   newer = each(hamlet_from(Sketch.mill_pond.plan), with_first_district(saved_town(tab)))
   point_at(tab, gap)
   tab.pointer_down()
-  tab.store(:local, "town", json.encode(newer), is_heard: each(true, false))
+  tab.store(:unsent, "town", json.encode(newer), is_heard: each(true, false))
   if each(true, false) { point_at(tab, Plot(-2, 0)) }
   tab.pointer_up()
   expect saved_town(tab) == newer

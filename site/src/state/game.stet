@@ -32,7 +32,12 @@ var stroke = Stroke.cut_off
 // Only the tab that saved last builds. If two did, they would save over each other's pieces.
 var is_watching = false
 
-live saved = storage.slot("town", hamlet_from(doorstep_plan), on.outside_change: follow_other_tab())
+// Earlier versions of the page kept the town here, where a crash could take a minute of it. It's
+// only read, and only counts until there's a newer save.
+live older = storage.slot("town", hamlet_from(doorstep_plan))
+
+live saved =
+  storage.slot("town", @older.value, area: :unsent, on.outside_change: follow_other_tab())
 
 pub live town = @saved.value
 pub live can_undo = @history.can_undo()
@@ -72,7 +77,7 @@ pub live latest_thread: Thread? = if @phase == :building
 }
 
 task report_lost_town {
-  run while @saved.is_unreadable
+  run while @saved.is_unreadable or (@saved.found is none and @older.is_unreadable)
 
   notice = "Your saved town couldn’t be read, so this one has taken its place."
   toasts.show(notice, kind: :error, duration: 0s)
