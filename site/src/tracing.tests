@@ -1,5 +1,7 @@
 import test_tabs { BrowserTab, css, wait }
 import ./player { click_plot, color_at, open_town, pixel_of }
+import ./rules/customs { fill_hat }
+import ./rules/ground { tiles_around }
 import ./rules/land { Plot }
 import ./rules/town { Town }
 
@@ -171,4 +173,30 @@ test "tracing a bare plot doesn't open a note later, when it's built on" {
   expect tab.texts(css("#cursor")) == ["Bare ground in Morningside"]
   tab.click("Hurry them")
   expect note(tab).is_empty()
+}
+
+test "a tile of Grandmother's counts the copies that came of a later correction beside it" {
+  var town = Town()
+  town.lay_out(Plot(0, 0), :lane)
+  town.lay_out(Plot(1, 0), :lane)
+  town.lay_out(Plot(-2, 0), :windmill)
+  town.hand_on()
+  build_rest(edit town)
+  town.correct(Plot(-1, 0), :lane)
+  town.hand_on()
+
+  // The last idea in the hat is a windmill, and hers is the only one that they have seen.
+  hat = fill_hat(town.examples, tiles_around(town.ground, Plot(1, 3)))
+  town.build(Plot(1, 3), hat.size - 1)
+  build_rest(edit town)
+  expect town.ground.count((_, piece) => piece.tile() == :windmill) == 2
+
+  tab = open_to_trace(town)
+  click_plot(tab, Plot(-2, 0), generation: 2)
+  copies =
+    town.ground.count((_, piece) => piece.work is :built(idea) and idea.example.has(:windmill))
+  expect note(tab) == [
+    "A windmill in the hamlet",
+    "You placed it yourself. It has inspired {copies.with_noun("piece", "pieces")}.",
+  ]
 }
