@@ -46,13 +46,13 @@ pub fn threads_of(ground: Ground, subject: Subject) -> List<Thread> {
     }
   }
 
-  // So does a tile of the player's, for the examples that it set when it was placed.
-  claim if subject is :plot(source) and ground.get(source) is some(own) and own.work is :placed(_) {
+  // A tile of the player's leads to every piece whose example has that tile at either end.
+  claim if subject is :plot(source) and ground.get(source)?.work is some(:placed(tile)) {
     every plot, piece in ground {
       if piece.work is :built(Idea { example, .. }) {
         result.has(Thread { plot, example })
-          == (example.generation == own.generation
-            and (example.plot == source or example.neighbor_plot == source))
+          == ((example.plot, example.tile) == (source, tile)
+            or (example.neighbor_plot, example.neighbor) == (source, tile))
       }
     }
   }
