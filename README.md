@@ -53,7 +53,7 @@ Generated games are also compared with a separate model.
 - A correction adds examples, and forbids nothing.
 - A green isn't a tile, so it teaches nothing and limits nothing. You may leave it. With only greens beside a plot, builders may copy any example.
 - Builders don't look ahead. When they did, they almost never needed help.
-- A tile of yours is credited with the copies of the examples that it set when you placed it. If a later correction stands beside it, that example's copies are the correction's.
+- A tile of yours is credited with the copies of every example that it's half of, including one that a later correction set beside it.
 - A save that's damaged, or that breaks the claims on `Town`, gives way to a new town, and a notice says so. Its text is set aside in the browser's storage, as `town.unread`.
 - With several tabs open, the one that saved last does the building, and the others watch. One of them takes over a few seconds after it goes quiet.
 - A tab that finds it has missed another's save shows the newer town, and drops the click, drag or key that was meant for the old one. Undo and Redo end a drag too.

@@ -20,6 +20,10 @@ pub fn Example.is_between(self, a: Plot, b: Plot) -> Bool {
   (@plot == a and @neighbor_plot == b) or (@plot == b and @neighbor_plot == a)
 }
 
+pub fn Example.has_on(self, plot: Plot, tile: Tile) -> Bool {
+  (@plot == plot and @tile == tile) or (@neighbor_plot == plot and @neighbor == tile)
+}
+
 // Whether the tile that the player placed on this plot, in this generation, helped to set it.
 pub fn Example.is_lesson_of(self, plot: Plot, generation: Int) -> Bool {
   @generation == generation and (@plot == plot or @neighbor_plot == plot)

@@ -76,8 +76,8 @@ pub fn heirloom(ground: Ground) -> Plot? {
       if other.is_players() and not _rest.has(seen) { threads_of(ground, :plot(seen)).size <= most }
     }
 
-    if not piece.is_players() { continue }
-    heirs = threads.count(thread => thread.example.is_lesson_of(plot, piece.generation))
+    :placed(tile) = piece.work else continue
+    heirs = threads.count(thread => thread.example.has_on(plot, tile))
     if heirs > most { (best, most) = (plot, heirs) }
   }
 

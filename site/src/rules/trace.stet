@@ -1,6 +1,6 @@
 // Following the builders' work back to the examples that inspired it.
 import ./customs { Example, Idea }
-import ./ground { Ground }
+import ./ground { Ground, tile_at }
 import ./land { Plot }
 import ./tile { Tile }
 
@@ -61,8 +61,8 @@ pub fn threads_of(ground: Ground, subject: Subject) -> List<Thread> {
     :custom(first, second) => all_threads(ground).filter(it => it.example.shows(first, second))
     :plot(plot) => {
       if thread_from(ground, plot) is some(thread) { return [thread] }
-      piece = ground.get(plot) else return []
-      all_threads(ground).filter(it => it.example.is_lesson_of(plot, piece.generation))
+      tile = tile_at(ground, plot) else return []
+      all_threads(ground).filter(it => it.example.has_on(plot, tile))
     }
   }
 }

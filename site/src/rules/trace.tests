@@ -23,3 +23,16 @@ test "a green inspires nothing" {
     }
   }
 }
+
+test "a correction isn't credited with the copies of the tile that it replaced" {
+  var town = hamlet_from("l l")
+  town.hand_on()
+  for plot in town.bare_plots() { town.build(plot, 0) }
+  town.correct(Plot(5, 0), :pond)
+  town.hand_on()
+  town.build(Plot(1, 3), 2)
+  for plot in town.bare_plots() { town.build(plot, 0) }
+  replaced = (thread_from(town.ground, Plot(1, 3)) else panic("it's a green")).example.neighbor_plot
+  town.correct(replaced, :well)
+  expect threads_of(town.ground, :plot(replaced)).is_empty()
+}
