@@ -53,3 +53,9 @@ test "shortcuts wait while the help is open" {
   tab.click("Back to the town")
   expect tab.texts(css(".tool[aria-pressed=true]")) == ["Cottage"]
 }
+
+test "the plus key zooms in, though it takes Shift to type it" {
+  tab = open_page()
+  tab.press("+")
+  expect tab.is_enabled("Zoom out")
+}
