@@ -59,3 +59,21 @@ test "the plus key zooms in, though it takes Shift to type it" {
   tab.press("+")
   expect tab.is_enabled("Zoom out")
 }
+
+test "each key for a tool or for zooming does what Help says" {
+  set_time_limit(120s)
+  tab = open_page()
+  tools = "Cottage Townhouse Lane Garden Orchard Field Pond Well Windmill Clear".words().list()
+  for at in reverse 0..tools.size {
+    tab.press("{(at + 1) % 10}")
+    expect tab.texts(css(".tool[aria-pressed=true]")) == [tools[at]]
+  }
+
+  tab.press("+")
+  expect tab.is_enabled("Zoom out")
+  tab.press("-")
+  expect tab.is_disabled("Zoom out")
+  tab.click("Help")
+  tab.click("Keys")
+  expect tab.count(css("dt", text: "Zoom in")) == 1
+}
