@@ -18,6 +18,10 @@ pub live commands: List<Command<Shortcut>> = Tile.all.map(tile => command_for(ti
   Command { id: Shortcut.close_trace, label: "Close the note", keys: "escape" },
 ]
 
+// Many keyboards need Shift for a plus. Help doesn't have to list that.
+live heard_commands =
+  @commands + [Command { id: Shortcut.zoom_in, label: "Zoom in", keys: "shift+plus" }]
+
 var listener = Listener()
 
 fn command_for(tile: Tile) -> Command<Shortcut> {
@@ -25,7 +29,7 @@ fn command_for(tile: Tile) -> Command<Shortcut> {
 }
 
 pub fn press_anywhere(event: KeyEvent) {
-  shortcut = @listener.press(event, @commands) else return
+  shortcut = @listener.press(event, @heard_commands) else return
   match shortcut {
     :pick_up(tool) => hand.pick_up(tool)
     :undo => game.step_back()
