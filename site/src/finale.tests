@@ -1,4 +1,4 @@
-import test_tabs { css, wait }
+import test_tabs { css, role, wait }
 import ./player { click_plot, open_town }
 import ./rules/land { Plot }
 import ./rules/town { Town }
@@ -62,4 +62,12 @@ test "the postcard is a PNG of the same size on any screen" {
   expect test_tabs.becomes_true(5s, () => tab.downloads().size == 1)
   picture = tab.downloads()[0].body
   expect picture[1..4] == "PNG".bytes and picture.be32(16) == 2100 and picture.be32(20) == 1760
+}
+
+test "a district's figures can be seen from the keyboard" {
+  set_time_limit(120s)
+  tab = open_town(finished_town())
+  tab.press_in(css(".heirloom button"), "tab")
+  wait(1s)
+  expect tab.texts(role(:tooltip)) == ["34 orchards, 2 fields, 1 pond"]
 }
