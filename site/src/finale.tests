@@ -71,3 +71,13 @@ test "a district's figures can be seen from the keyboard" {
   wait(1s)
   expect tab.texts(role(:tooltip)) == ["34 orchards, 2 fields, 1 pond"]
 }
+
+test "whatever has a tooltip can take the focus, on each side of the card" {
+  set_time_limit(120s)
+  tab = open_town(finished_town())
+  for side in ["Style", "Customs", "Amendments"] {
+    tab.click(css("[role=tab]", showing: side))
+    expect tab.count(css("[data-tip]")) > 0
+    expect tab.count(css(`[data-tip]:not(button, [tabindex="0"])`)) == 0
+  }
+}
