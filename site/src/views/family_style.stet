@@ -52,16 +52,13 @@ pub view FamilyStyle() {
 
 view DistrictBar(generation: Generation) {
   live shares = census(game.town.ground, district: generation)
+  live figures = @shares.map(share => words.share(share)).join(", ")
 
   <div class="district">
     {words.capitalized(chapter_of(generation).district)}
-    <span class="bar" role="img" aria-label={@shares.map(share => words.share(share)).join(", ")}>
+    <span class="bar" role="img" aria-label={@figures} data-tip={@figures} tabindex="0">
       for share in @shares key share.tile {
-        <span
-          style.flex-grow={share.count}
-          style.background-color={color_of(share.tile)}
-          data-tip={words.share(share)}
-        ></span>
+        <span style.flex-grow={share.count} style.background-color={color_of(share.tile)}></span>
       }
     </span>
   </div>
