@@ -77,3 +77,13 @@ test "each key for a tool or for zooming does what Help says" {
   tab.click("Keys")
   expect tab.count(css("dt", text: "Zoom in")) == 1
 }
+
+test "Undo doesn't leave the cursor on land that the family no longer has" {
+  set_time_limit(120s)
+  tab = open_riddle()
+  tab.click("Let the children build")
+  tab.press_in(css(".map"), "left")
+  expect tab.texts(css("#cursor")) == ["Bare ground in Morningside"]
+  tab.press("ctrl+z")
+  expect not tab.has_text(css("#cursor"), "Morningside")
+}
