@@ -11,6 +11,8 @@ pub type Tool = place(Tile) | clear | trace
 var held = Tool.place(:cottage)
 pub var cursor: Plot? = none
 
+tested claim if @cursor is some(plot) { plot.is_open_to(game.town.generation) }
+
 // Clearing is only for the hamlet, and tracing takes its place once there's something to trace.
 pub live tool: Tool = match (@held, game.phase) {
   (_, :finished) => :trace
