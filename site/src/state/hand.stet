@@ -9,7 +9,10 @@ import ./inquiry
 pub type Tool = place(Tile) | clear | trace
 
 var held = Tool.place(:cottage)
-pub var cursor: Plot? = none
+var pointed: Plot? = none
+
+pub live cursor: Plot? =
+  if @pointed is some(plot) and plot.is_open_to(game.town.generation) { plot } else { none }
 
 tested claim if @cursor is some(plot) { plot.is_open_to(game.town.generation) }
 
@@ -30,9 +33,7 @@ pub live tile_to_place: Tile? = match (@tool, @cursor) {
 
 pub fn pick_up(chosen: Tool) { @held = chosen }
 
-pub fn point_at(plot: Plot?) {
-  @cursor = if plot is some(it) and it.is_open_to(game.town.generation) { plot } else { none }
-}
+pub fn point_at(plot: Plot?) { @pointed = plot }
 
 pub fn use_on(plot: Plot) {
   if not plot.is_open_to(game.town.generation) { return inquiry.close() }

@@ -61,8 +61,8 @@ pub fn press_on_map(event: KeyEvent) {
 fn move_cursor(key: Str) {
   generation = game.town.generation
   next = match hand.cursor {
-    some(plot) if plot.is_open_to(generation) => step_from(plot, key)
-    else => district_centers.get(generation) else Plot(0, 0)
+    some(plot) => step_from(plot, key)
+    none => district_centers.get(generation) else Plot(0, 0)
   }
 
   if not next.is_open_to(generation) { return }
