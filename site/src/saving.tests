@@ -1,5 +1,5 @@
 import json
-import test_tabs { css, open_blank_tab, wait }
+import test_tabs { css, open_blank_tab, role, wait }
 import ./player {
   bare, build_district, click_plot, color_of, drag, gap, gravel, long_grass, open_page, open_riddle,
   saved_town, water,
@@ -235,6 +235,12 @@ test "the game goes on when there's no room to save it" {
   tab.set_storage_full(true)
   build_district(tab, "Let the children build")
   expect tab.has_text(css(".story p"), "Nothing fitted on 8 plots")
+}
+
+test "starting again warns that the old town won't be kept" {
+  tab = open_riddle()
+  tab.click("New town")
+  expect tab.has_text(role(:dialog), "will be lost")
 }
 
 test "starting again asks first, and Undo brings the old town back" {
