@@ -1,5 +1,6 @@
 import test_tabs { BrowserTab, css, wait }
 import ./player { click_plot, color_at, open_town, pixel_of }
+import ./provenance { provenance_of }
 import ./rules/customs { fill_hat }
 import ./rules/ground { tiles_around }
 import ./rules/land { Plot }
@@ -199,4 +200,15 @@ test "a tile of Grandmother's counts the copies that came of a later correction 
     "A windmill in the hamlet",
     "You placed it yourself. It has inspired {copies.with_noun("piece", "pieces")}.",
   ]
+}
+
+test "a green that only one kind of tile stumped names that kind plainly" {
+  var town = Town()
+  town.lay_out(Plot(0, 0), :lane)
+  town.lay_out(Plot(1, 0), :lane)
+  town.lay_out(Plot(-2, 0), :windmill)
+  town.hand_on()
+  town.build(Plot(-3, 0), 0)
+  expect provenance_of(town, :plot(Plot(-3, 0)))?.story
+    == "Ada, Bram and Clem knew of nothing that goes beside windmills."
 }
