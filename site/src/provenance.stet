@@ -4,6 +4,7 @@ import ./rules/customs { Example, Idea, times_seen }
 import ./rules/ground { tile_at }
 import ./rules/land { Plot }
 import ./rules/piece { Piece }
+import ./rules/tile { Tile }
 import ./rules/town { Town }
 import ./rules/trace { Subject, threads_of }
 import ./words { capitalized, kinds, pairing }
@@ -30,7 +31,10 @@ fn of_piece(town: Town, plot: Plot, piece: Piece, legacy: Str) -> Provenance {
     :placed(_) if piece.generation == 0 => "You placed it yourself. {legacy}"
     :placed(_) => "You placed it with {amendment_at(town, plot)}. {legacy}"
     :built(idea) => "{builders} laid it, {inspiration(town, idea)}"
-    :green(around) => "{builders} knew of nothing that goes beside {kinds(around)} at once."
+    :green(around) => {
+      together = if Tile.all.count(tile => around.has(tile)) > 1 { " at once" } else { "" }
+      "{builders} knew of nothing that goes beside {kinds(around)}{together}."
+    }
   }
 
   Provenance { title: plot_name(town, plot), story }
