@@ -59,6 +59,21 @@ test "each piece is laid by itself, while the card marks the custom that it copi
   expect marked.size > 1
 }
 
+test "while a generation studies the card, it doesn't mark what the last one had in mind" {
+  var town = hamlet_from("l l")
+  for _ in 1..=each(1, 5) {
+    town.hand_on()
+    for plot in town.bare_plots() { town.build(plot, 0) }
+  }
+
+  tab = open_town(town)
+  tab.click("Hand down the card")
+  wait(800ms)
+  expect tab.count(css(".custom.in-use")) == 0
+  wait(200ms)
+  expect tab.count(css(".custom.in-use")) == 1
+}
+
 // This has a beside a 15 times, a beside b 4 times, and b beside b once. So whatever its neighbors
 // are, about four new tiles in five should be an a.
 const lopsided_plan = """
