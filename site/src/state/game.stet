@@ -70,7 +70,8 @@ pub live new_greens = @town.ground.keys().filter(plot => {
 
 // While the builders are at work, this ties their last piece to its example.
 pub live latest_thread: Thread? = if @phase == :building
-    and @town.ground.keys().last() is some(plot) {
+    and @town.ground.keys().last() is some(plot)
+    and @town.ground[plot].generation == @town.generation {
   thread_from(@town.ground, plot)
 } else {
   none
