@@ -11,8 +11,11 @@ pub type Tool = place(Tile) | clear | trace
 var held = Tool.place(:cottage)
 var pointed: Plot? = none
 
-pub live cursor: Plot? =
-  if @pointed is some(plot) and plot.is_open_to(game.town.generation) { plot } else { none }
+pub live cursor: Plot? = if @pointed is some(plot) and plot.is_open_to(game.town.generation) {
+  plot
+} else {
+  none
+}
 
 tested claim if @cursor is some(plot) { plot.is_open_to(game.town.generation) }
 

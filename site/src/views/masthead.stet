@@ -29,7 +29,8 @@ view IconButton(label: Str, children: view(), ...button) {
 }
 
 pub fn start_again() {
-  detail = "This town and its card will be lost. Undo can bring them back, until you leave the page."
+  detail =
+    "This town and its card will be lost. Undo can bring them back, until you leave the page."
   if await dialog.confirm("Start a new town?", detail: detail, accept: "Start again") {
     game.start_again()
   }
