@@ -15,6 +15,16 @@ import ./views/toolbox { Toolbox }
 // The builders lay nothing but by a fair draw.
 claim never uses Town.build except [game.draw_from_hat]
 
+// Even in the hamlet, the town changes only by the map, the story's buttons and the builders'
+// turns.
+claim never uses game.change except [
+  pointer.move,
+  pointer.lift,
+  keyboard.press_on_map,
+  Story,
+  game.build_district,
+]
+
 // A correction is for good, so it takes a tap or a key on the map, and never a drag or a task.
 claim never uses Town.correct except [pointer.lift, keyboard.press_on_map]
 

@@ -17,6 +17,11 @@ pub fn tiles_around(ground: Ground, plot: Plot) -> List<Tile> {
     any other in plot.neighbors() { tile_at(ground, other) == tile }
   }
 
+  // Each neighbor puts its own ideas in the hat, so two of a kind have to be listed twice.
+  claim every tile: Tile {
+    result.count(it => it == tile) == plot.neighbors().count(it => tile_at(ground, it) == tile)
+  }
+
   plot.neighbors().filter_map(other => tile_at(ground, other))
 }
 

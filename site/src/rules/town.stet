@@ -216,7 +216,7 @@ pub fn Town.build(edit self, plot: Plot, luck: Size) {
   claim if succeeds and @ground.get(plot) is some(piece) {
     match piece.work {
       :built(idea) => is_sound(idea, @examples, around) and idea == hat[luck % hat.size]
-      :green(_) => every tile: Tile { not fits(@examples, tile, around) }
+      :green(seen) => seen == around and every tile: Tile { not fits(@examples, tile, around) }
       :placed(_) => false
     }
   }
