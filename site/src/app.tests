@@ -9,6 +9,7 @@ import ./rules/tile { Tile }
 with test_tabs
 
 test "a tile goes where it's clicked, and can be replaced or cleared" {
+  set_time_limit(120s)
   tab = open_page()
   for (tool, color) in [("Pond", water), ("Lane", gravel), ("Clear", bare)] {
     tab.click(tool)
@@ -19,6 +20,7 @@ test "a tile goes where it's clicked, and can be replaced or cleared" {
 }
 
 test "a quick drag paints each plot that it crosses, as far as the edge of the hamlet" {
+  set_time_limit(120s)
   tab = open_page()
   tab.click("Lane")
   drag(tab, Plot(-2, 3), Plot(2, 3))

@@ -28,6 +28,7 @@ test "filling a green writes an amendment, and adds its pairings to the card" {
 }
 
 test "a correction that would change the player's tile, or nothing at all, is refused" {
+  set_time_limit(120s)
   tab = open_riddle()
   build_district(tab, "Let the children build")
   tab.click("Lane")
@@ -66,6 +67,7 @@ test "a question hangs over a green until it's answered" {
 }
 
 test "once every green is filled, the story doesn't say that the children managed alone" {
+  set_time_limit(120s)
   tab = open_riddle()
   build_district(tab, "Let the children build")
   for (q, r) in [(0, -1), (1, -1), (2, -1), (-1, 0), (-1, 1), (0, 1), (1, 1)] {

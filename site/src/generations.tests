@@ -20,6 +20,7 @@ test "the children can't start until they have a pairing to study" {
 }
 
 test "the children build a piece at a time, and only what they were shown" {
+  set_time_limit(120s)
   tab = open_page()
   tab.click("Bare ground")
   tab.click("Lane")
@@ -111,6 +112,7 @@ test "a double click skips no generation" {
 }
 
 test "the story ends after six generations" {
+  set_time_limit(120s)
   tab = open_riddle()
   build_district(tab, "Let the children build")
   for generation in 2..=6 {

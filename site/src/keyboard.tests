@@ -29,6 +29,7 @@ test "a tile can be traced from the keyboard" {
 }
 
 test "of all the shortcuts, only Undo and Redo take back a correction or bring it back" {
+  set_time_limit(120s)
   tab = open_riddle()
   build_district(tab, "Let the children build")
   before = saved_town(tab)

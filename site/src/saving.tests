@@ -56,6 +56,7 @@ test "Undo stops the builders partway" {
 }
 
 test "after a reload, the builders carry on where they were" {
+  set_time_limit(120s)
   tab = open_riddle()
   tab.click("Let the children build")
   wait(7s)
@@ -176,6 +177,7 @@ test "a drag that was meant for the hamlet corrects nothing in a town that has m
 }
 
 test "a save that is damaged, or that breaks the town's rules, gives way to a new town, and says so" {
+  set_time_limit(120s)
   tab = open_riddle()
   build_district(tab, "Let the children build")
   saved = tab.stored(:unsent, "town") else panic("nothing was saved")

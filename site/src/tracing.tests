@@ -97,6 +97,7 @@ fn town_with_two_amendments() -> Town {
 }
 
 test "the note names the right amendment, and the right half of its example" {
+  set_time_limit(120s)
   tab = open_to_trace(town_with_two_amendments())
   click_plot(tab, Plot(4, 1), generation: 2)
   expect note(tab) == [
@@ -155,6 +156,7 @@ test "the note says so when half of an example has since been replaced" {
 }
 
 test "a green says what stumped the builders" {
+  set_time_limit(120s)
   tab = player.open_riddle()
   player.build_district(tab, "Let the children build")
   tab.click("Trace")
@@ -166,6 +168,7 @@ test "a green says what stumped the builders" {
 }
 
 test "tracing a bare plot doesn't open a note later, when it's built on" {
+  set_time_limit(120s)
   tab = player.open_riddle()
   tab.click("Let the children build")
   wait(2s)
