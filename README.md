@@ -4,10 +4,10 @@ Lay out a small hamlet by hand. The children note which tiles sit beside which, 
 
 It's a web page that draws on a 2D canvas, written in Stet. Stet's pages are experimental, and this one has only been tried in Chromium.
 
-    stet run --watch    # serves the page, and prints its address (needs Node 22.15 or later)
-    stet test --scripts # runs the tests, which need Chromium and Python
-    stet prove          # proves the claims
-    stet release        # writes the site to site/dist
+    stet run --watch     # serves the page, and prints its address (needs Node 22.15 or later)
+    stet test --scripts  # runs the tests, which need Chromium and Python
+    stet prove           # proves the claims
+    stet release         # writes the site to site/dist
 
 ## How to play
 
@@ -17,6 +17,14 @@ It's a web page that draws on a 2D canvas, written in Stet. Stet's pages are exp
 4. **Hand down the card**, until six generations have built. Then save a postcard.
 
 The **Trace** tool, or a click on a line of the card, shows what came from what. The wheel or a pinch zooms, and once the hamlet is handed on, a drag moves the map. Help lists the keys. The town is kept in your browser, even through a crash.
+
+## Questions for the owner
+
+1. **Should one correction be able to erase another's lesson?** The next generation learns from the map as you hand it on. So if you put a pond among lanes, and then replace those lanes, its amendment is rewritten and ponds beside lanes aren't inherited. The alternative is to learn each pairing as it's made.
+2. **Should a correction discourage what it replaced?** "Not a lane, my loves" adds examples and takes none away, so later builders may do the same again. The alternative is to lower that pairing's tally.
+3. **Should a sketch ask before it replaces a hamlet that you've laid out?** It doesn't, and only Undo brings yours back. Nor is an old town kept after New town.
+4. **Should Trace turn into Clear when you're back in the hamlet?** They share a button, so after Undo or New town a click that would have traced a tile clears it. The alternative is to go back to the Cottage.
+5. **Should a zoom outlast a change in the map's size?** Resizing the window or turning a phone frames the district afresh.
 
 ## The rules, and what's proved
 
@@ -28,8 +36,9 @@ The claims are in `site/src/rules`, and those about the page are at the top of `
 - **They leave a green exactly when nothing fits.** Their asking for help is only tested.
 - **They always find a next plot until their district is full,** and lay one piece at each turn. The timing of their turns is only tested.
 - **A tile that you placed is never changed,** from the moment that you hand the hamlet on. No handler or task can save a town that changes one, or that drops an example or an amendment, apart from Undo, Redo and New town. New town needs your yes, and only the masthead and the keyboard shortcuts can reach Undo and Redo. Which button or key that takes, and which town comes back, are only tested.
-- **A correction adds one amendment, and later generations inherit its pairings.**
-- **Tracing works both ways.** A builder's tile leads to the example that was drawn from the hat. A tile of yours or a line of the card leads to all of its copies, once each, and to nothing else.
+- **Only the builders and your controls change the town,** even in the hamlet. Those are the map, the story's panel, Undo, Redo and New town. A correction comes only from the code for a tap or a key on the map.
+- **A correction adds one amendment, and later generations inherit its pairings,** as those stand when you hand the town on.
+- **Tracing works both ways.** A builder's tile leads to the example that was drawn from the hat. A tile of yours or a line of the card leads to each piece whose example has it, once, and to nothing else.
 - **The card has one line for each pairing,** with the right count, and the commonest comes first.
 - **The finished town's figures are right.** That's the count of each kind of tile, the most copied custom, and your most copied tile. The style's name is only tested.
 - **No town that loads can make the rules panic** in building, correcting or handing on, or in wording a note or an amendment. Drawing it isn't covered.
@@ -40,21 +49,22 @@ These are only tested:
 
 - That the page gives the rules the right things, and shows their answers: its words, what the canvas shows at sample pixels, the pointer, the keyboard, Undo and saving. `test/crash.py` kills a real browser, and looks for the town afterward.
 - That the page's builders really lay more of the commoner tile, whether they're watched or hurried.
-- Two tabs at once, including one that has missed the other's saves. A browser has no lock on its storage. So Hurry them or New town may need pressing again, if it falls within a few milliseconds of a piece that another tab lays.
+- That a press changes nothing out of sight, or in a town that has replaced the one that it began on.
+- Two tabs at once, including one that has missed the other's saves. The proof about your tiles compares a save with the town that the page has just read, and that this is the newest is only tested. A browser has no lock on its storage. So Hurry them or New town may need pressing again, if it falls within a few milliseconds of a piece that another tab lays.
 
 Generated games are also compared with a separate model.
 
 ## Where the brief was silent
 
 - Plots have six sides, so that six districts fit round the hamlet. A pairing has no direction.
-- You can rearrange the hamlet until you hand it on, which takes at least two tiles that touch. After that, not even you can replace a tile of yours, except by Undo, which lasts until a reload.
+- You can rearrange the hamlet until you hand it on, which takes at least two tiles that touch. After that, not even you can replace a tile of yours, except by Undo, which goes back 200 steps, and lasts until a reload or another tab's save.
 - The tiles that a new town or a sketch starts with count as yours. The first builders fill whatever you leave bare.
-- You correct once the builders are done, in any district so far. The next generation learns from the map as you hand it on, so a pairing that only lasted from one correction to the next teaches nothing.
-- A correction adds examples, and forbids nothing.
+- You correct once the builders are done, in any district so far.
 - A green isn't a tile, so it teaches nothing and limits nothing. You may leave it. With only greens beside a plot, builders may copy any example.
 - Builders don't look ahead. When they did, they almost never needed help.
 - A tile of yours is credited with the copies of every example that it's half of, including one that a later correction set beside it.
 - A save that's damaged, or that breaks the claims on `Town`, gives way to a new town, and a notice says so. Its text is set aside in the browser's storage, as `town.unread`.
+- A town that an earlier version of the page saved is carried on. That save is kept as it was, and stands in whenever there's no newer one that can be read.
 - With several tabs open, the one that saved last does the building, and the others watch. One of them takes over a few seconds after it goes quiet.
 - A tab that finds it has missed another's save shows the newer town, and drops the click, drag or key that was meant for the old one. Undo and Redo end a drag too.
 
