@@ -6,9 +6,7 @@ pub view Help(on.close) {
   <dialog.Dialog class="help" aria-label="How the family builds" on.close={on.close()}>
     <h2 tabindex="-1" autofocus>"How the family builds"</h2>
     <ul>
-      <li>
-        "Wherever you put a tile beside another, you set an example. The card tallies them."
-      </li>
+      <li>"Wherever you put a tile beside another, you set an example. The card tallies them."</li>
       <li>
         "Builders only put two tiles side by side if that pairing is on the card. The longer its tally, the more they favor it."
       </li>
