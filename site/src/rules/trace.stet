@@ -91,5 +91,13 @@ pub fn plots_concerned(ground: Ground, examples: [Example], subject: Subject) ->
   }
 
   threaded = threads_of(ground, subject).flat_map(it => it.example.plots() + [it.plot])
+
+  // The prover is slow to see through both flat_maps at once, so this does one of them first.
+  prove every plot: Plot {
+    threaded.has(plot) == any it in threads_of(ground, subject) {
+      it.plot == plot or it.example.plot == plot or it.example.neighbor_plot == plot
+    }
+  }
+
   ground.keys().filter(plot => own.has(plot) or threaded.has(plot))
 }
