@@ -13,18 +13,25 @@ It's a web page that draws on a 2D canvas, written in Stet. Stet's pages are exp
 
 1. Pick a tile, and click or drag on the land. Or start from one of the sketches.
 2. Press **Let the children build**, and watch them, or hurry them.
-3. Put a tile on a green where they ask for help, or over anything of theirs that you dislike.
+3. Put a tile on a green where they ask for help, or over anything of theirs that you dislike. To break a habit, **Strike** its line from the card.
 4. **Hand down the card**, until six generations have built. Then save a postcard.
 
 The **Trace** tool, or a click on a line of the card, shows what came from what. The wheel or a pinch zooms, and once the hamlet is handed on, a drag moves the map. Help lists the keys. The town is kept in your browser, even through a crash.
 
 ## Questions for the owner
 
-1. **Should one correction be able to erase another's lesson?** The next generation learns from the map as you hand it on. So if you put a pond among lanes, and then replace those lanes, its amendment is rewritten and ponds beside lanes aren't inherited. The alternative is to learn each pairing as it's made.
-2. **Should a correction discourage what it replaced?** "Not a lane, my loves" adds examples and takes none away, so later builders may do the same again. The alternative is to lower that pairing's tally.
-3. **Should a sketch ask before it replaces a hamlet that you've laid out?** It doesn't, and only Undo brings yours back. Nor is an old town kept after New town.
-4. **Should Trace turn into Clear when you're back in the hamlet?** They share a button, so after Undo or New town a click that would have traced a tile clears it. The alternative is to go back to the Cottage.
-5. **Should a zoom outlast a change in the map's size?** Resizing the window or turning a phone frames the district afresh.
+1. **In which order should lines with the same count come?** The ticket's fifth case lists "gardens beside ponds 6" before "gardens side by side 6", but it also says that counts order the lines as before, and the card has always had those two the other way round. They stay as they were, in the order of the tools. Changing that would reorder every card, and could change a finished town's motto.
+
+## Striking a custom
+
+- Whenever you may correct, you may strike any line of the card, or restore a struck one. Each is an amendment, numbered with the corrections, and one step of Undo. Neither changes a tile, or loses an example or an amendment.
+- A struck line keeps its count and its place. It stays on the card until it's restored, even at 0. You may still make its pairing yourself, which raises the count.
+- Builders go by what was struck when their generation began. They never make such a pairing or copy one of its examples, and they leave a green exactly when no tile fits by the other customs.
+- Where a tile would have fitted but for strikes, the green's note names each struck pairing that such a tile would have made. With only greens beside it, it says that every custom was struck. The note never changes.
+- A correction's amendment recommends only the pairings that are unstruck when it's handed on, and then keeps its words. A correction alone discourages nothing.
+- A tile that's held over a plot that it could correct shows the pairings that it would make, and marks those that are new or struck.
+- The family style lists what stands struck, with the generation to whom you last struck it. The motto is the most copied custom that isn't struck, if any such was copied.
+- A town that was saved before there were strikes opens with nothing struck.
 
 ## The rules, and what's proved
 
