@@ -1,14 +1,16 @@
 // Saves that no game could have made.
 import json { Json }
+import ./rules/amendments { Amendment }
 import ./rules/customs { Example }
 import ./rules/ground { Ground }
+import ./rules/helpers { corrected }
 import ./rules/land { Plot }
 import ./rules/piece { Piece }
-import ./rules/town { Amendment, Town }
+import ./rules/town { Town }
 
 // This is a town as it's saved, with no claims, so that a test can spoil it.
 data Save { ground: Ground, examples: List<Example>, amendments: List<Amendment>, generation: Int }
-Save is Json
+Save is Json { is_saved = true }
 
 fn read_back(save: Save) -> Town? { json.try_decode<Town>(json.encode(save)) }
 
@@ -66,25 +68,16 @@ fn spoil(edit save: Save, damage: Damage) {
     :needless_green => save.ground[Plot(10, -6)].work = :green([:lane])
     :green_among_nothing => save.ground[Plot(10, -6)].work = :green([])
     :amendment_off_the_land =>
-      save.amendments.push(Amendment { ..save.amendments[0], plot: Plot(2147483647, 2147483647) })
-    :amendment_of_another_tile => save.amendments[0].tile = :field
-    :amendment_that_changed_nothing => save.amendments[0].replaced = :pond
-    :amendment_of_grandmothers_tile => save.amendments.insert(0, Amendment {
-      plot: Plot(0, 0),
-      tile: :lane,
-      replaced: none,
-      generation: 0,
-    })
+      save.amendments.push(corrected(Plot(2147483647, 2147483647), :pond, :lane, 1))
+    :amendment_of_another_tile => save.amendments[0] = corrected(Plot(5, 0), :field, :lane, 1)
+    :amendment_that_changed_nothing => save.amendments[0] = corrected(Plot(5, 0), :pond, :pond, 1)
+    :amendment_of_grandmothers_tile =>
+      save.amendments.insert(0, corrected(Plot(0, 0), :lane, none, 0))
     :amendment_lost => _ = save.amendments.pop()
     :amendment_repeated => save.amendments.push(copy save.amendments[0])
     :correction_while_building => {
       save.ground[Plot(1, 3)] = Piece { work: :placed(:pond), generation: 2 }
-      save.amendments.push(Amendment {
-        plot: Plot(1, 3),
-        tile: :pond,
-        replaced: :lane,
-        generation: 2,
-      })
+      save.amendments.push(corrected(Plot(1, 3), :pond, :lane, 2))
     }
     :example_lost => save.examples.retain(example => example.tile != :well)
     :example_repeated => save.examples.push(copy save.examples[0])

@@ -60,7 +60,7 @@ fn source_of(town: Town, example: Example) -> Text {
 }
 
 fn amendment_at(town: Town, plot: Plot) -> Text {
-  index = town.amendments.find_where(it => it.plot == plot) else return "an amendment"
+  index = town.amendments.find_where(it => it.corrects(plot)) else return "an amendment"
   "amendment no. {index + 1}"
 }
 

@@ -1,5 +1,5 @@
 import json
-import test_tabs { css, open_blank_tab, role, wait }
+import test_tabs { TabStorageArea, css, open_blank_tab, role, wait }
 import ./player {
   bare, build_district, click_plot, color_of, drag, gap, gravel, long_grass, open_page, open_riddle,
   saved_town, water,
@@ -220,6 +220,34 @@ test "a town that an earlier version saved is carried on, and its save is left a
   expect tab.has_text(css(".story p"), "have finished Morningside")
   expect saved_town(tab).examples == older.examples
   expect tab.stored(:local, "town") == json.encode(older)
+}
+
+test "corrections that were saved before there were strikes are read as they were" {
+  set_time_limit(120s)
+  var town = hamlet_from("l l . . . . . . . . . . . . . . . . m")
+  town.hand_on()
+  town.build(Plot(1, 0), 0)
+  for plot in town.bare_plots() { town.build(plot, 0) }
+  town.correct(Plot(7, -3), :pond)
+  town.correct(Plot(1, 0), :well)
+  pond = `{"plot":{"q":7,"r":-3},"tile":"pond","replaced":"lane","generation":1}`
+  well = `{"plot":{"q":1,"r":0},"tile":"well","generation":1}`
+  older = json.fill(
+    `{"ground":?,"examples":?,"amendments":[],"generation":1}`,
+    town.ground,
+    town.examples,
+  ).replace(`"amendments":[]`, `"amendments":[` + pond + "," + well + "]")
+
+  tab = open_page()
+  tab.store(each(TabStorageArea.local, TabStorageArea.unsent), "town", older)
+  tab.reload()
+  expect tab.texts(css(".amendment .sr-only")) == [
+    "I would put a well on that green. It can go beside lanes and windmills.",
+    "No, dear. A pond here, not a lane. It can go beside lanes.",
+  ]
+
+  tab.click("Hand down the card")
+  expect saved_town(tab).amendments == town.amendments
 }
 
 test "a damaged save from an earlier version is announced, until there's a newer one" {

@@ -1,8 +1,9 @@
 // The sentences that the page makes from the town.
+import ./rules/amendments { Amendment, Correction }
 import ./rules/customs { Example }
 import ./rules/style { Share }
 import ./rules/tile { Tile }
-import ./rules/town { Amendment, Refusal }
+import ./rules/town { Refusal }
 
 pub fn capitalized(text: Str) -> Text { text[..1].upper_ascii() + text[1..] }
 
@@ -18,17 +19,23 @@ pub fn kinds(tiles: [Tile]) -> Text {
   "{names[..names.size - 1].join(", ")} and {names[names.size - 1]}"
 }
 
-pub fn amendment(correction: Amendment, examples: [Example]) -> Text {
+pub fn amendment(written: Amendment, examples: [Example]) -> Text {
   claim never panics
 
-  lessons = examples.filter(example => example.is_lesson_of(correction.plot, correction.generation))
+  match written.change {
+    :correction(correction) => lesson(correction, written.generation, examples)
+  }
+}
+
+fn lesson(correction: Correction, generation: Int, examples: [Example]) -> Text {
+  lessons = examples.filter(example => example.is_lesson_of(correction.plot, generation))
   neighbors = lessons.map(it => if it.plot == correction.plot { it.neighbor } else { it.tile })
   if neighbors.is_empty() { return advice(correction) }
   "{advice(correction)} It can go beside {kinds(neighbors)}."
 }
 
 // The wording varies with the plot, so that Grandmother doesn't always say the same thing.
-fn advice(correction: Amendment) -> Text {
+fn advice(correction: Correction) -> Text {
   wanted = correction.tile.one
   is_even = (Int(correction.plot.q) + correction.plot.r) % 2 == 0
   match correction.replaced {

@@ -1,3 +1,4 @@
+import ./rules/helpers { corrected }
 import ./rules/land { Plot }
 import ./views/handwriting { can_write }
 
@@ -14,7 +15,7 @@ test "an amendment names each kind of its own neighbors once" {
     beside(plot, :cottage),
     beside(Plot(1, 0), :field),
   ]
-  expect amendment(Amendment { plot, tile: :well, replaced: :orchard, generation: 1 }, examples)
+  expect amendment(corrected(plot, :well, :orchard, 1), examples)
     == "No, dear. A well here, not an orchard. It can go beside cottages, lanes and ponds."
 }
 
@@ -26,17 +27,16 @@ test "Grandmother can write any amendment" (
 ) {
   plot = Plot(q, 0)
   examples = neighbors.map(neighbor => beside(plot, neighbor))
-  expect can_write(amendment(Amendment { plot, tile, replaced, generation: 1 }, examples))
+  expect can_write(amendment(corrected(plot, tile, replaced, 1), examples))
 }
 
 test "the wording is chosen without overflow, wherever the plot is" {
   plot = Plot(2147483647, 2147483647)
-  expect amendment(Amendment { plot, tile: :pond, replaced: none, generation: 1 }, [])
-    == "When nothing fits, try a pond."
+  expect amendment(corrected(plot, :pond, none, 1), []) == "When nothing fits, try a pond."
 }
 
 test "two corrections that share a side each mention the other" {
-  second = Amendment { plot: Plot(9, 9), tile: :pond, replaced: none, generation: 1 }
+  second = corrected(Plot(9, 9), :pond, none, 1)
   expect amendment(second, [beside(Plot(8, 9), :pond)]).ends_with("It can go beside wells.")
   expect amendment(Amendment { ..second, generation: 2 }, [beside(Plot(8, 9), :lane)])
     == "When nothing fits, try a pond."

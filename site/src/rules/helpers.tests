@@ -1,6 +1,13 @@
 import random { Rng }
+import ./amendments { Amendment, Correction }
+import ./land { Plot }
 import ./planner { next_plot }
-import ./town { Town }
+import ./tile { Tile }
+import ./town { Generation, Town }
+
+pub fn corrected(plot: Plot, tile: Tile, replaced: Tile?, generation: Generation) -> Amendment {
+  Amendment { change: :correction(Correction { plot, tile, replaced }), generation }
+}
 
 pub fn build_district(edit town: Town, edit luck: Rng) {
   while next_plot(town, luck.below(1_000_000)) is some(plot) {

@@ -1,5 +1,6 @@
 // The town, and every way in which it can change.
 import json { Json }
+import ./amendments { Amendment, Correction }
 import ./customs { Example, fill_hat, fits, is_custom, is_sound }
 import ./ground { Ground, is_learned, study, tile_at, tiles_around }
 import ./land { Plot, all_plots }
@@ -19,10 +20,6 @@ pub type Refusal =
   | already_so
   | still_building
   | finished
-
-// A correction, as it's noted on the card. `replaced` is none where the player filled a green.
-pub data Amendment { plot: Plot, tile: Tile, replaced: Tile?, generation: Generation }
-pub Amendment is Json
 
 // A save is tested against these claims as it's read, in order.
 pub type Town {
@@ -49,36 +46,44 @@ pub type Town {
   }
   // Each earlier generation finished its district.
   claim @generation <= 1 or is_filled(@ground, @generation - 1)
-  // The amendments are the player's corrections, each noted once, and made once the district was
-  // done.
+  // The amendments are in the order made, and each was made once its district was done.
   claim every amendment in @amendments {
-    amendment.generation > 0
-      and amendment.replaced != amendment.tile
-      and @ground.get(amendment.plot)
-        == Piece { work: :placed(amendment.tile), generation: amendment.generation }
+    0 < amendment.generation <= min(@generation, last_generation)
+  }
+  // allow(slow-guard): It compares two numbers, and each amendment takes a click.
+  claim every later, amendment in @amendments {
+    every earlier in 0..later { @amendments[earlier].generation <= amendment.generation }
+  }
+  claim if any amendment in @amendments { amendment.generation == @generation } {
+    is_filled(@ground, @generation)
+  }
+  // They note each of the player's corrections, once.
+  claim every amendment in @amendments {
+    if amendment.change is :correction(correction) {
+      correction.replaced != correction.tile
+        and @ground.get(correction.plot)
+          == Piece { work: :placed(correction.tile), generation: amendment.generation }
+    }
   }
   // allow(slow-guard): The land has only 259 plots.
   claim every plot, piece in @ground {
     if piece.is_players() and piece.generation > 0 {
-      any amendment in @amendments { amendment.plot == plot }
+      any amendment in @amendments { amendment.corrects(plot) }
     }
   }
   // allow(slow-guard): The land has only 259 plots.
   claim every later, amendment in @amendments {
-    every earlier in 0..later {
-      @amendments[earlier].plot != amendment.plot
-        and @amendments[earlier].generation <= amendment.generation
+    if amendment.change is :correction(correction) {
+      every earlier in 0..later { not @amendments[earlier].corrects(correction.plot) }
     }
-  }
-  claim if any amendment in @amendments { amendment.generation == @generation } {
-    is_filled(@ground, @generation)
   }
   // The other half of an example still stands too, unless a later correction replaced it.
   // allow(slow-guard): The land has only 259 plots.
   claim every example in @examples {
     tile_at(@ground, example.neighbor_plot) == example.neighbor or any amendment in @amendments {
-      amendment.plot == example.neighbor_plot
-        and amendment.replaced == example.neighbor
+      amendment.change is :correction(correction)
+        and correction.plot == example.neighbor_plot
+        and correction.replaced == example.neighbor
         and amendment.generation > example.generation
     }
   }
@@ -140,7 +145,7 @@ pub type Town {
   }
   claim every pub method { carries_on(self, old self) }
 
-pub Town is Json
+pub Town is Json { is_saved = true }
 
 spec fn is_filled(ground: Ground, generation: Int) -> Bool {
   every plot in all_plots { ground.has(plot) or not plot.is_open_to(generation) }
@@ -245,6 +250,7 @@ pub fn Town.objection(self, plot: Plot, tile: Tile) -> Refusal? {
 // Replaces a piece of the builders' work with the player's tile, which then stays for good.
 pub fn Town.correct(edit self, plot: Plot, tile: Tile) {
   spec before = (old @ground).get(plot)
+  spec noted = Correction { plot, tile, replaced: tile_at(old @ground, plot) }
   spec is_our_turn = not (old @is_building() or old @is_finished())
   claim succeeds
     == (is_our_turn and before is some(piece) and not piece.is_players() and piece.tile() != tile)
@@ -252,9 +258,7 @@ pub fn Town.correct(edit self, plot: Plot, tile: Tile) {
   claim if succeeds {
     @ground.get(plot) == Piece { work: :placed(tile), generation: @generation }
       and @amendments
-        == old @amendments + [
-          Amendment { plot, tile, replaced: tile_at(old @ground, plot), generation: @generation },
-        ]
+        == old @amendments + [Amendment { change: :correction(noted), generation: @generation }]
   }
 
   claim every other: Plot {
@@ -269,8 +273,8 @@ pub fn Town.correct(edit self, plot: Plot, tile: Tile) {
   claim never panics
 
   if @objection(plot, tile) is some(refusal) { fail refusal }
-  replaced = tile_at(@ground, plot)
-  @amendments.push(Amendment { plot, tile, replaced, generation: @generation })
+  correction = Correction { plot, tile, replaced: tile_at(@ground, plot) }
+  @amendments.push(Amendment { change: :correction(correction), generation: @generation })
   @ground[plot] = Piece { work: :placed(tile), generation: @generation }
 }
 

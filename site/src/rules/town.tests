@@ -1,4 +1,5 @@
 import ./customs { times_seen }
+import ./helpers { corrected }
 
 // A cottage has two lanes to its south, which also touch each other, and a garden to its north.
 fn small_hamlet() -> Town {
@@ -86,8 +87,7 @@ fn first_district() -> Town {
 test "a correction is noted at once, and the next generation inherits it" {
   var town = first_district()
   town.correct(Plot(1, -1), :well)
-  expect town.amendments
-    == [Amendment { plot: Plot(1, -1), tile: :well, replaced: none, generation: 1 }]
+  expect town.amendments == [corrected(Plot(1, -1), :well, none, 1)]
   expect not is_custom(town.examples, :well, :garden)
   town.hand_on()
   expect is_custom(town.examples, :well, :garden) and is_custom(town.examples, :well, :cottage)

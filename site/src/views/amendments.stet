@@ -1,6 +1,7 @@
 // The back of the card, where the player's corrections are written down.
 import ../chapters { chapter_of }
-import ../rules/town { Amendment }
+import ../rules/amendments { Amendment }
+import ../rules/trace { Subject }
 import ../state/game
 import ../words
 import ./handwriting { Handwriting }
@@ -16,9 +17,9 @@ pub view Amendments() {
     </p>
   }
   <ul class="ruled">
-    for age, amendment in game.town.amendments.reversed() key amendment.plot {
+    for age, amendment in game.town.amendments.reversed() key (@count - age) {
       <li>
-        <Traceable subject={:plot(amendment.plot)}>
+        <Traceable subject={subject_of(amendment)}>
           <AmendmentLine amendment={amendment} number={@count - age} is_newest={age == 0}/>
         </Traceable>
       </li>
@@ -26,9 +27,17 @@ pub view Amendments() {
   </ul>
 }
 
+fn subject_of(amendment: Amendment) -> Subject {
+  match amendment.change {
+    :correction(correction) => :plot(correction.plot)
+  }
+}
+
 view AmendmentLine(amendment: Amendment, number: Int, is_newest: Bool) {
   <span class="amendment">
-    <TileIcon tile={amendment.tile}/>
+    match amendment.change {
+      :correction(correction) => <TileIcon tile={correction.tile}/>
+    }
     <span>
       <small>"No. {number}, to {chapter_of(amendment.generation).builders}"</small>
       <Handwriting text={words.amendment(amendment, game.examples)} is_wet={is_newest}/>
