@@ -4,9 +4,10 @@ import ./rules/amendments { Amendment }
 import ./rules/customs { Example }
 import ./rules/ground { Ground }
 import ./rules/helpers { corrected }
-import ./rules/land { Plot }
+import ./rules/land { Plot, all_plots }
+import ./rules/pairing { Pairing }
 import ./rules/piece { Piece }
-import ./rules/town { Town }
+import ./rules/town { Generation, Town }
 
 // This is a town as it's saved, with no claims, so that a test can spoil it.
 data Save { ground: Ground, examples: List<Example>, amendments: List<Amendment>, generation: Int }
@@ -51,9 +52,19 @@ type Damage =
   | amendment_lost
   | amendment_repeated
   | correction_while_building
+  | amendments_out_of_order
+  | strike_in_the_hamlet
+  | strike_while_building
+  | strike_from_the_future
+  | strike_repeated
+  | restoring_of_nothing
   | example_lost
   | example_repeated
   | example_with_another_neighbor
+
+fn wells_struck(generation: Generation) -> Amendment {
+  Amendment { change: :strike(Pairing(:lane, :well)), generation }
+}
 
 fn spoil(edit save: Save, damage: Damage) {
   match damage {
@@ -79,6 +90,19 @@ fn spoil(edit save: Save, damage: Damage) {
       save.ground[Plot(1, 3)] = Piece { work: :placed(:pond), generation: 2 }
       save.amendments.push(corrected(Plot(1, 3), :pond, :lane, 2))
     }
+    :amendments_out_of_order => {
+      for plot in all_plots.filter(it => it.district() == 2) {
+        save.ground[plot] = copy save.ground[Plot(1, 3)]
+      }
+
+      save.amendments.insert(0, wells_struck(2))
+    }
+    :strike_in_the_hamlet => save.amendments.insert(0, wells_struck(0))
+    :strike_while_building => save.amendments.push(wells_struck(2))
+    :strike_from_the_future => save.amendments.push(wells_struck(3))
+    :strike_repeated => save.amendments += [wells_struck(1), wells_struck(1)]
+    :restoring_of_nothing =>
+      save.amendments.push(Amendment { change: :restoring(Pairing(:lane, :well)), generation: 1 })
     :example_lost => save.examples.retain(example => example.tile != :well)
     :example_repeated => save.examples.push(copy save.examples[0])
     :example_with_another_neighbor => save.examples[2].neighbor = :field

@@ -24,6 +24,9 @@ pub fn amendment(written: Amendment, examples: [Example]) -> Text {
 
   match written.change {
     :correction(correction) => lesson(correction, written.generation, examples)
+    :strike(it) =>
+      "Never again, my loves. I strike out {pairing(it.first, it.second).lower_ascii()}."
+    :restoring(it) => "I was too hasty. I restore {pairing(it.first, it.second).lower_ascii()}."
   }
 }
 
@@ -55,6 +58,10 @@ pub fn refusal(reason: Refusal, tile: Tile) -> Text {
     :already_so => "That’s {tile.one} already."
     :still_building => "Let them finish first, or hurry them along."
     :finished => "The town is finished."
+    :not_handed_on => "Let the children build first."
+    :not_on_the_card => "That isn’t on the card."
+    :not_struck => "That line isn’t struck."
+    :already_struck => "That line is struck already."
   }
 }
 

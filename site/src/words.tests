@@ -1,5 +1,7 @@
+import ./rules/amendments { Change }
 import ./rules/helpers { corrected }
 import ./rules/land { Plot }
+import ./rules/pairing { Pairing }
 import ./views/handwriting { can_write }
 
 fn beside(plot: Plot, neighbor: Tile) -> Example {
@@ -44,4 +46,11 @@ test "two corrections that share a side each mention the other" {
 
 test "she can write any motto" (first: Tile, second: Tile) {
   expect can_write(motto(first, second))
+}
+
+test "she can write any strike or restoring" (a: Tile, b: Tile) {
+  for change in [Change.strike(Pairing(a, b)), Change.restoring(Pairing(a, b))] {
+    text = amendment(Amendment { change, generation: 1 }, [])
+    expect can_write(text) and text.contains(a.plural) and text.contains(b.plural)
+  }
 }

@@ -1,13 +1,14 @@
 // What the player has written on the back of the card.
 import json { Json }
 import ./land { Plot }
+import ./pairing { Pairing }
 import ./tile { Tile }
 import ./town { Generation }
 
 // `generation` is the one that it was written to. Those after it inherit it.
 pub data Amendment { change: Change, generation: Generation }
 
-pub type Change = correction(Correction)
+pub type Change = correction(Correction) | strike(Pairing) | restoring(Pairing)
 
 // `replaced` is none where the player filled a green.
 pub data Correction { plot: Plot, tile: Tile, replaced: Tile? }
@@ -29,4 +30,28 @@ pub AmendmentV1 is Json
 
 pub fn Amendment.corrects(self, plot: Plot) -> Bool {
   @change is :correction(correction) and correction.plot == plot
+}
+
+pub fn Amendment.is_about(self, pairing: Pairing) -> Bool {
+  @change is :strike(it) | :restoring(it) and it == pairing
+}
+
+// Returns the generation to whom a pairing was last struck, or none if it doesn't stand struck.
+pub fn struck_in(amendments: [Amendment], pairing: Pairing) -> Generation? {
+  // The builders and the claims about them both go by this, so it's spelled out without the helper.
+  claim (result is not none) == any at, amendment in amendments {
+    amendment.change == :strike(pairing)
+      and every later in at + 1..amendments.size { amendments[later].change != :restoring(pairing) }
+  }
+
+  claim if result is some(generation) {
+    amendments.last_where(it => it.change == :strike(pairing))?.generation == generation
+  }
+
+  last_word = try amendments.last_where(it => it.is_about(pairing))
+  if last_word.change is :strike(_) { last_word.generation } else { none }
+}
+
+pub fn is_struck(amendments: [Amendment], pairing: Pairing) -> Bool {
+  struck_in(amendments, pairing) is not none
 }

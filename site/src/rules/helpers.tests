@@ -15,6 +15,22 @@ pub fn build_district(edit town: Town, edit luck: Rng) {
   }
 }
 
+// Grandmother lays two lanes, and the children copy them on the other 72 plots.
+pub fn two_lanes() -> Town {
+  var town = Town()
+  town.lay_out(Plot(0, 0), :lane)
+  town.lay_out(Plot(1, 0), :lane)
+  hand_down(edit town)
+  town
+}
+
+// Hands the town on, and has the next district built.
+pub fn hand_down(edit town: Town, seed: Int = 1) {
+  var luck = random.new(seed)
+  town.hand_on()
+  build_district(edit town, edit luck)
+}
+
 // Hands a hamlet down through all six generations, with no corrections.
 pub fn grown(take town: Town, seed: Int) -> Town {
   var luck = random.new(seed)

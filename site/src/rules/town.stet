@@ -1,9 +1,10 @@
 // The town, and every way in which it can change.
 import json { Json }
-import ./amendments { Amendment, Correction }
+import ./amendments { Amendment, Change, Correction, is_struck }
 import ./customs { Example, fill_hat, fits, is_custom, is_sound }
 import ./ground { Ground, is_learned, study, tile_at, tiles_around }
 import ./land { Plot, all_plots }
+import ./pairing { Pairing }
 import ./piece { Piece, Work }
 import ./tile { Tile }
 
@@ -20,6 +21,10 @@ pub type Refusal =
   | already_so
   | still_building
   | finished
+  | not_handed_on
+  | not_on_the_card
+  | not_struck
+  | already_struck
 
 // A save is tested against these claims as it's read, in order.
 pub type Town {
@@ -75,6 +80,15 @@ pub type Town {
   claim every later, amendment in @amendments {
     if amendment.change is :correction(correction) {
       every earlier in 0..later { not @amendments[earlier].corrects(correction.plot) }
+    }
+  }
+  // Only what stood unstruck was struck, and only what stood struck was restored.
+  // allow(slow-guard): Each search stops at the last amendment about that pairing.
+  claim every at, amendment in @amendments {
+    match amendment.change {
+      :correction(_) => true
+      :strike(pairing) => not is_struck(@amendments[..at], pairing)
+      :restoring(pairing) => is_struck(@amendments[..at], pairing)
     }
   }
   // The other half of an example still stands too, unless a later correction replaced it.
@@ -276,6 +290,64 @@ pub fn Town.correct(edit self, plot: Plot, tile: Tile) {
   correction = Correction { plot, tile, replaced: tile_at(@ground, plot) }
   @amendments.push(Amendment { change: :correction(correction), generation: @generation })
   @ground[plot] = Piece { work: :placed(tile), generation: @generation }
+}
+
+// Strikes a line from the card, so that later generations don't follow it.
+pub fn Town.strike(edit self, pairing: Pairing) {
+  spec is_our_turn = not (old @is_founding() or old @is_building() or old @is_finished())
+  spec is_listed = is_custom(old @examples + old @new_examples(), pairing.first, pairing.second)
+  claim succeeds == (is_our_turn and is_listed and not is_struck(old @amendments, pairing))
+  claim if fails { identical(self, old self) } else { only_adds(self, old self, :strike(pairing)) }
+  claim if succeeds { is_struck(@amendments, pairing) }
+  claim every other: Pairing {
+    other == pairing or is_struck(@amendments, other) == is_struck(old @amendments, other)
+  }
+
+  claim never panics
+
+  if @objection_to_amending() is some(refusal) { fail refusal }
+  if is_struck(@amendments, pairing) { fail Refusal.already_struck }
+  if not is_custom(@examples + @new_examples(), pairing.first, pairing.second) {
+    fail Refusal.not_on_the_card
+  }
+
+  @amendments.push(Amendment { change: :strike(pairing), generation: @generation })
+}
+
+// Takes back a strike, by a further amendment.
+pub fn Town.restore(edit self, pairing: Pairing) {
+  spec is_our_turn = not (old @is_founding() or old @is_building() or old @is_finished())
+  claim succeeds == (is_our_turn and is_struck(old @amendments, pairing))
+  claim if fails {
+    identical(self, old self)
+  } else {
+    only_adds(self, old self, :restoring(pairing))
+  }
+
+  claim if succeeds { not is_struck(@amendments, pairing) }
+  claim every other: Pairing {
+    other == pairing or is_struck(@amendments, other) == is_struck(old @amendments, other)
+  }
+
+  claim never panics
+
+  if @objection_to_amending() is some(refusal) { fail refusal }
+  if not is_struck(@amendments, pairing) { fail Refusal.not_struck }
+  @amendments.push(Amendment { change: :restoring(pairing), generation: @generation })
+}
+
+fn Town.objection_to_amending(self) -> Refusal? {
+  if @is_founding() { return :not_handed_on }
+  if @is_finished() { return :finished }
+  if @is_building() { :still_building } else { none }
+}
+
+// Whether a town has one more amendment than an earlier one, and is otherwise just the same.
+spec fn only_adds(town: Town, earlier: Town, change: Change) -> Bool {
+  identical(town.ground, earlier.ground)
+    and town.examples == earlier.examples
+    and town.generation == earlier.generation
+    and town.amendments == earlier.amendments + [Amendment { change, generation: town.generation }]
 }
 
 // Lists the examples that the player has set in this generation, which the next will inherit.

@@ -1,5 +1,6 @@
 import ./customs { times_seen }
-import ./helpers { corrected }
+import ./helpers { corrected, grown, hand_down, two_lanes }
+import ./amendments { struck_in }
 
 // A cottage has two lanes to its south, which also touch each other, and a garden to its north.
 fn small_hamlet() -> Town {
@@ -106,4 +107,48 @@ test "corrections wait until the builders are done" {
   town.hand_on()
   town.build(Plot(1, -1), 0)
   expect town.correct(Plot(1, -1), :well) fails Refusal.still_building
+}
+
+test "a strike and a restoring each add an amendment, and change nothing else" {
+  var town = two_lanes()
+  town.correct(Plot(7, -3), :pond)
+  before = copy town
+  ponds = Pairing(:pond, :lane)
+  town.strike(ponds)
+  expect struck_in(town.amendments, Pairing(:lane, :pond)) == 1
+  expect not is_struck(town.amendments, Pairing(:lane, :lane))
+  town.restore(ponds)
+  expect not is_struck(town.amendments, ponds)
+  expect town.amendments.map(it => it.change)
+    == [before.amendments[0].change, :strike(ponds), :restoring(ponds)]
+  expect town.ground == before.ground and town.new_examples() == before.new_examples()
+
+  hand_down(edit town)
+  town.strike(ponds)
+  expect struck_in(town.amendments, ponds) == 2
+}
+
+test "only an unstruck line of the card can be struck, and only a struck one restored" {
+  var town = two_lanes()
+  lanes = Pairing(:lane, :lane)
+  expect town.strike(Pairing(:lane, :pond)) fails Refusal.not_on_the_card
+  expect town.restore(lanes) fails Refusal.not_struck
+  town.strike(lanes)
+  expect town.strike(lanes) fails Refusal.already_struck
+}
+
+test "nothing is struck or restored in the hamlet, while they build, or in a finished town" {
+  (lanes, gardens) = (Pairing(:lane, :lane), Pairing(:cottage, :garden))
+  var hamlet = small_hamlet()
+  expect hamlet.strike(lanes) fails Refusal.not_handed_on
+
+  var town = first_district()
+  town.strike(lanes)
+  town.hand_on()
+  expect town.strike(gardens) fails Refusal.still_building
+  expect town.restore(lanes) fails Refusal.still_building
+  for plot in town.bare_plots() { town.build(plot, 0) }
+  town = grown(town, 1)
+  expect town.strike(gardens) fails Refusal.finished
+  expect town.restore(lanes) fails Refusal.finished
 }

@@ -11,3 +11,5 @@
 }
 
 small { display: block; margin-bottom: 0.15rem; color: var(--faded); font-style: italic; }
+
+.mark { flex: none; width: var(--tile-width); padding-top: 0.6rem; color: var(--blue-ink); font-size: 1.3rem; text-align: center; }

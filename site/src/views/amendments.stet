@@ -1,4 +1,5 @@
-// The back of the card, where the player's corrections are written down.
+// The back of the card, where the player's corrections, strikes and restorings are written down.
+import icons { Icon }
 import ../chapters { chapter_of }
 import ../rules/amendments { Amendment }
 import ../rules/trace { Subject }
@@ -30,6 +31,7 @@ pub view Amendments() {
 fn subject_of(amendment: Amendment) -> Subject {
   match amendment.change {
     :correction(correction) => :plot(correction.plot)
+    :strike(pairing) | :restoring(pairing) => :custom(pairing.first, pairing.second)
   }
 }
 
@@ -37,6 +39,8 @@ view AmendmentLine(amendment: Amendment, number: Int, is_newest: Bool) {
   <span class="amendment">
     match amendment.change {
       :correction(correction) => <TileIcon tile={correction.tile}/>
+      :strike(_) => <span class="mark"><Icon name={icons.strikethrough}/></span>
+      :restoring(_) => <span class="mark"><Icon name={icons.rotate_ccw}/></span>
     }
     <span>
       <small>"No. {number}, to {chapter_of(amendment.generation).builders}"</small>
