@@ -58,6 +58,8 @@ type Damage =
   | strike_from_the_future
   | strike_repeated
   | restoring_of_nothing
+  | strike_ignored
+  | green_for_a_strike_that_was_restored
   | example_lost
   | example_repeated
   | example_with_another_neighbor
@@ -103,6 +105,18 @@ fn spoil(edit save: Save, damage: Damage) {
     :strike_repeated => save.amendments += [wells_struck(1), wells_struck(1)]
     :restoring_of_nothing =>
       save.amendments.push(Amendment { change: :restoring(Pairing(:lane, :well)), generation: 1 })
+    :strike_ignored =>
+      save.amendments.push(Amendment { change: :strike(Pairing(:lane, :lane)), generation: 1 })
+    :green_for_a_strike_that_was_restored => {
+      lanes = Pairing(:lane, :lane)
+      for pairing in [lanes, Pairing(:lane, :pond), Pairing(:lane, :well)] {
+        save.amendments.push(Amendment { change: :strike(pairing), generation: 1 })
+      }
+
+      save.ground[Plot(1, 3)].work = :green([:lane])
+      expect read_back(save) is not none
+      save.amendments.push(Amendment { change: :restoring(lanes), generation: 1 })
+    }
     :example_lost => save.examples.retain(example => example.tile != :well)
     :example_repeated => save.examples.push(copy save.examples[0])
     :example_with_another_neighbor => save.examples[2].neighbor = :field

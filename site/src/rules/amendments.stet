@@ -1,5 +1,6 @@
 // What the player has written on the back of the card.
 import json { Json }
+import ./customs { Example, times_seen }
 import ./land { Plot }
 import ./pairing { Pairing }
 import ./tile { Tile }
@@ -54,4 +55,22 @@ pub fn struck_in(amendments: [Amendment], pairing: Pairing) -> Generation? {
 
 pub fn is_struck(amendments: [Amendment], pairing: Pairing) -> Bool {
   struck_in(amendments, pairing) is not none
+}
+
+// Lists the amendments that were on the card when a generation began.
+pub fn inherited_by(amendments: [Amendment], generation: Int) -> List<Amendment> {
+  amendments.filter(amendment => amendment.generation < generation)
+}
+
+// Leaves out the examples of the customs that stand struck.
+pub fn unstruck(examples: [Example], amendments: [Amendment]) -> List<Example> {
+  // The other customs keep their whole counts, so the odds among them are as they were.
+  claim every a: Tile {
+    every b: Tile {
+      times_seen(result, a, b)
+        == if is_struck(amendments, Pairing(a, b)) { 0 } else { times_seen(examples, a, b) }
+    }
+  }
+
+  examples.filter(example => not is_struck(amendments, example.pairing()))
 }

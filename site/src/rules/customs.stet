@@ -1,6 +1,7 @@
 // What the builders learn from examples, and how they choose a tile by it.
 import json { Json }
 import ./land { Plot }
+import ./pairing { Pairing }
 import ./tile { Tile }
 
 // One of the player's tiles, and a tile that stood beside it when the builders studied it.
@@ -11,6 +12,8 @@ pub Example is Json
 pub fn Example.shows(self, a: Tile, b: Tile) -> Bool {
   (@tile == a and @neighbor == b) or (@tile == b and @neighbor == a)
 }
+
+pub fn Example.pairing(self) -> Pairing { Pairing(@tile, @neighbor) }
 
 pub fn Example.has(self, tile: Tile) -> Bool { @tile == tile or @neighbor == tile }
 

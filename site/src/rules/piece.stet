@@ -8,7 +8,7 @@ pub data Piece { work: Work, generation: Int }
 pub type Work =
   | placed(tile: Tile)         // The player put it there, in the hamlet or as a correction.
   | built(idea: Idea)          // The builders copied it from an example.
-  | green(around: List<Tile>)  // The builders knew of nothing that fits among these tiles.
+  | green(around: List<Tile>)  // The builders had no unstruck custom that fits among these tiles.
 
 pub Piece is Json
 pub Work is Json

@@ -4,6 +4,7 @@ import ./customs { times_seen }
 import ./ground { tile_at }
 import ./helpers { grown }
 import ./land { plots_within }
+import ./pairing { Pairing }
 import ./sketch { Sketch, hamlet_from }
 import ./tile { Tile }
 
@@ -14,8 +15,13 @@ test "six generations fill the land, and need help now and then" {
   expect 0 < town.ground.count((_, piece) => piece.is_green()) < 40
 }
 
-// This model shares no code with the rules. It keeps its own tally of the sides that it was shown.
-type Model { tiles: Map<Plot, Tile> = Map(), tally: Map<(Tile, Tile), Int> = Map() }
+// This model shares no code with the rules. It keeps its own tally of the sides that it was shown,
+// and its own list of what's struck, both ways round.
+type Model {
+  tiles: Map<Plot, Tile> = Map(),
+  tally: Map<(Tile, Tile), Int> = Map(),
+  struck: Set<(Tile, Tile)> = Set(),
+}
 
 fn Model.around(self, plot: Plot) -> List<(Plot, Tile)> {
   [(1, 0), (-1, 0), (0, 1), (0, -1), (1, -1), (-1, 1)].filter_map(((across, down)) => {
@@ -35,13 +41,17 @@ fn Model.learn(edit self, plots: [Plot]) {
   }
 }
 
+fn Model.follows(self, a: Tile, b: Tile) -> Bool { @tally.has((a, b)) and not @struck.has((a, b)) }
+
 fn Model.allows(self, plot: Plot, tile: Tile) -> Bool {
-  @around(plot).all(((_, neighbor)) => @tally.has((tile, neighbor)))
+  Tile.all.any(other => @follows(tile, other))
+    and @around(plot).all(((_, neighbor)) => @follows(tile, neighbor))
 }
 
 test "whatever the player does, the builders agree with a plain model" (
   hamlet: List<(u8, Tile)>,
   corrections: List<(u8, Tile)>,
+  second_thoughts: List<u8>,
   seed: Int,
 ) {
   var town = Town(), model = Model {}, taught = List<Plot>(), luck = random.new(seed)
@@ -52,9 +62,9 @@ test "whatever the player does, the builders agree with a plain model" (
     taught.push(plot)
   }
 
-  for _ in 1..=3 {
+  model.learn(replace(edit taught, []))
+  for round in 1..=3 {
     town.hand_on()
-    model.learn(replace(edit taught, []))
     for a in Tile.all {
       for b in Tile.all {
         expect times_seen(town.examples, a, b) == (model.tally.get((a, b)) else 0)
@@ -65,6 +75,8 @@ test "whatever the player does, the builders agree with a plain model" (
       town.build(plot, luck.below(1000))
       if tile_at(town.ground, plot) is some(tile) {
         expect model.allows(plot, tile) and not model.tiles.has(plot)
+        expect town.ground[plot].work is :built(idea)
+          and model.follows(idea.example.tile, idea.example.neighbor)
         model.tiles[plot] = tile
       } else {
         expect not Tile.all.any(tile => model.allows(plot, tile))
@@ -77,6 +89,19 @@ test "whatever the player does, the builders agree with a plain model" (
       town.correct(plot, tile)
       model.tiles[plot] = tile
       taught.push(plot)
+    }
+
+    model.learn(replace(edit taught, []))
+    lines = model.tally.keys()
+    for at in second_thoughts {
+      (a, b) = lines[(Int(at) * round) % lines.size]
+      if model.struck.has((a, b)) {
+        town.restore(Pairing(a, b))
+        for way in [(a, b), (b, a)] { _ = model.struck.swap_remove(way) }
+      } else {
+        town.strike(Pairing(a, b))
+        for way in [(a, b), (b, a)] { _ = model.struck.add(way) }
+      }
     }
 
     // However the game has gone, its save isn't taken for a damaged one.

@@ -1,6 +1,6 @@
 // The town, and every way in which it can change.
 import json { Json }
-import ./amendments { Amendment, Change, Correction, is_struck }
+import ./amendments { Amendment, Change, Correction, inherited_by, is_struck, unstruck }
 import ./customs { Example, fill_hat, fits, is_custom, is_sound }
 import ./ground { Ground, is_learned, study, tile_at, tiles_around }
 import ./land { Plot, all_plots }
@@ -122,14 +122,22 @@ pub type Town {
       }
     }
   }
-  // Wherever the builders left a green, no tile had been shown beside all that stood around it.
+  // Wherever the builders left a green, no tile had an unstruck custom with all that stood around
+  // it. If nothing stood there, every custom was struck.
   // allow(slow-guard): The land has only 259 plots.
   claim every _, piece in @ground {
     if piece.work is :green(around) {
-      every tile in Tile.all {
-        any neighbor in around {
-          every example in @examples {
-            example.generation >= piece.generation or not example.shows(tile, neighbor)
+      inherited = inherited_by(@amendments, piece.generation)
+      if around.is_empty() {
+        every example in @examples {
+          example.generation >= piece.generation or is_struck(inherited, example.pairing())
+        }
+      } else {
+        every tile in Tile.all {
+          any neighbor in around {
+            is_struck(inherited, Pairing(tile, neighbor)) or every example in @examples {
+              example.generation >= piece.generation or not example.shows(tile, neighbor)
+            }
           }
         }
       }
@@ -154,6 +162,20 @@ pub type Town {
           and other.tile() is some(neighbor) {
         is_custom(@examples, idea.tile, neighbor)
           or (other.is_players() and other.generation >= piece.generation)
+      }
+    }
+  }
+  // No builder copied an example, or made a pairing, that was struck when their generation began.
+  // allow(slow-guard): The land has only 259 plots.
+  claim every plot, piece in @ground {
+    if piece.work is :built(idea) {
+      inherited = inherited_by(@amendments, piece.generation)
+      not is_struck(inherited, idea.example.pairing()) and every other_plot, other in @ground {
+        if plot.is_beside(other_plot) and other.tile() is some(neighbor) {
+          other.generation > piece.generation
+            or other.is_lesson_of(piece.generation)
+            or not is_struck(inherited, Pairing(idea.tile, neighbor))
+        }
       }
     }
   }
@@ -219,7 +241,9 @@ pub fn Town.lay_out(edit self, plot: Plot, tile: Tile?) {
 // Has the builders lay one piece. `luck` decides which idea they draw from the hat.
 pub fn Town.build(edit self, plot: Plot, luck: Size) {
   spec around = tiles_around(old @ground, plot)
-  spec hat = fill_hat(old @examples, around)
+  spec inherited = inherited_by(old @amendments, old @generation)
+  spec heeded = unstruck(old @examples, inherited)
+  spec hat = fill_hat(heeded, around)
   claim succeeds
     == (1 <= old @generation <= last_generation
       and plot.is_open_to(old @generation)
@@ -231,19 +255,26 @@ pub fn Town.build(edit self, plot: Plot, luck: Size) {
   claim every other, _ in @ground { other == plot or (old @ground).has(other) }
   claim identical(self, Town { ..old self, ground: @ground })
 
-  // They leave a green exactly when nothing fits.
+  // They leave a green exactly when nothing fits by the unstruck customs.
   claim if succeeds and @ground.get(plot) is some(piece) {
     match piece.work {
-      :built(idea) => is_sound(idea, @examples, around) and idea == hat[luck % hat.size]
-      :green(seen) => seen == around and every tile: Tile { not fits(@examples, tile, around) }
+      :built(idea) => is_sound(idea, heeded, around) and idea == hat[luck % hat.size]
+      :green(seen) => seen == around and every tile: Tile { not fits(heeded, tile, around) }
       :placed(_) => false
     }
+  }
+
+  // What the player said never to do isn't done, whatever was in the hat.
+  claim if succeeds and @ground.get(plot)?.work is some(:built(idea)) {
+    not is_struck(@amendments, idea.example.pairing())
+      and every neighbor in around { not is_struck(@amendments, Pairing(idea.tile, neighbor)) }
   }
 
   if @is_finished() { fail Refusal.finished }
   if @is_founding() or not plot.is_open_to(@generation) { fail Refusal.not_our_land }
   if @ground.has(plot) { fail Refusal.occupied }
-  work = choose_work(@examples, tiles_around(@ground, plot), luck)
+  examples = unstruck(@examples, inherited_by(@amendments, @generation))
+  work = choose_work(examples, tiles_around(@ground, plot), luck)
   @ground[plot] = Piece { work, generation: @generation }
 }
 

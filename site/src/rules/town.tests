@@ -152,3 +152,43 @@ test "nothing is struck or restored in the hamlet, while they build, or in a fin
   expect town.strike(gardens) fails Refusal.finished
   expect town.restore(lanes) fails Refusal.finished
 }
+
+fn count_in(town: Town, district: Int, tile: Tile?) -> Int {
+  town.ground.count((plot, piece) => plot.district() == district and piece.tile() == tile)
+}
+
+test "with every custom struck they leave only greens, until one is restored" {
+  var town = two_lanes()
+  town.strike(Pairing(:lane, :lane))
+  hand_down(edit town)
+  expect count_in(town, 2, none) == 37
+  expect count_in(town, 0, :lane) + count_in(town, 1, :lane) == 74
+  town.restore(Pairing(:lane, :lane))
+  hand_down(edit town)
+  expect count_in(town, 3, :lane) == 37 and count_in(town, 2, none) == 37
+}
+
+// Lists what the grandchildren lay on a plot, for each of the first few draws.
+fn draws(town: Town, plot: Plot, count: Size) -> List<Tile?> {
+  List.filled_by(count, luck => {
+    var tried = copy town
+    tried.hand_on()
+    tried.build(plot, luck)
+    tile_at(tried.ground, plot)
+  })
+}
+
+test "a strike leaves the other odds alone, and a restored custom has its whole count" {
+  var town = two_lanes()
+  town.correct(Plot(7, -3), :pond)   // This has six lanes beside it.
+  town.correct(Plot(10, -6), :well)  // This has three.
+
+  // One plot has a single lane beside it, and the other has nothing.
+  (edge, middle) = (Plot(0, 4), Plot(3, 4))
+  town.strike(Pairing(:lane, :pond))
+  expect draws(town, edge, 8) == [:lane, :well, :well, :well, :lane, :well, :well, :well]
+  expect not draws(town, middle, 20).has(:pond)
+  town.restore(Pairing(:lane, :pond))
+  expect draws(town, edge, 10).count(tile => tile == :pond) == 6
+  expect draws(town, middle, 20).has(:pond)
+}
