@@ -5,7 +5,7 @@ import ./rules/town { Town, carries_on }
 import ./state/game
 import ./state/keyboard
 import ./state/pointer
-import ./views/card { Card }
+import ./views/card { Card, StrikeButton }
 import ./views/map { TownMap }
 import ./views/masthead { Masthead }
 import ./views/note { Note }
@@ -15,18 +15,23 @@ import ./views/toolbox { Toolbox }
 // The builders lay nothing but by a fair draw.
 claim never uses Town.build except [game.draw_from_hat]
 
-// Even in the hamlet, the town changes only by the map, the story's buttons and the builders'
-// turns.
+// Even in the hamlet, the town changes only by the map, the story's buttons, Strike and Restore,
+// and the builders' turns.
 claim never uses game.change except [
   pointer.move,
   pointer.lift,
   keyboard.press_on_map,
   Story,
+  StrikeButton,
   game.build_district,
 ]
 
 // A correction is for good, so it takes a tap or a key on the map, and never a drag or a task.
 claim never uses Town.correct except [pointer.lift, keyboard.press_on_map]
+
+// Only a line's own button strikes or restores it, so tracing a line never does.
+claim never uses Town.strike except [StrikeButton]
+claim never uses Town.restore except [StrikeButton]
 
 // No handler or task changes a tile of the player's, or drops an example or an amendment.
 claim before game.save_change(changed) {

@@ -1,37 +1,59 @@
 // The card, on which the children tally the examples.
-import ./customs { Example, is_custom, times_seen }
+import ./amendments { Amendment, is_struck, struck_in }
+import ./customs { Example, times_seen }
+import ./pairing { Pairing }
 import ./tile { Tile }
+import ./town { Generation }
 
-pub data Custom { first: Tile, second: Tile, times: Int }
+// If the line stands struck, `struck_in` is the generation to whom it was last struck.
+pub data Custom { first: Tile, second: Tile, times: Int, struck_in: Generation? }
 
-// Lists each pairing that has been seen, with the most frequent first.
-pub fn customs_from(examples: [Example]) -> List<Custom> {
+pub fn Custom.pairing(self) -> Pairing { Pairing(@first, @second) }
+
+pub fn Custom.is_struck(self) -> Bool { @struck_in is not none }
+
+// Lists each pairing that has been seen or stands struck, with the most frequent first.
+pub fn customs_from(examples: [Example], amendments: [Amendment]) -> List<Custom> {
   claim every custom in result {
-    0 < custom.times == times_seen(examples, custom.first, custom.second)
+    custom.times == times_seen(examples, custom.first, custom.second)
+      and custom.struck_in == struck_in(amendments, custom.pairing())
+      and (custom.times > 0 or custom.is_struck())
   }
 
   claim every at in 1..result.size { result[at - 1].times >= result[at].times }
 
   // No pairing is left out, and none is listed twice, whichever way round.
-  claim every example in examples { lines_for(result, example) == 1 }
+  claim every example in examples { lines_for(result, example.pairing()) == 1 }
+  claim every pairing: Pairing {
+    if is_struck(amendments, pairing) { lines_for(result, pairing) == 1 }
+  }
 
   var customs = List<Custom>()
   for at, first in Tile.all {
     for step, second in Tile.all[at..] {
-      invariant every example in examples {
-        low = min(Int(example.tile), Int(example.neighbor))
-        high = max(Int(example.tile), Int(example.neighbor))
-        lines_for(customs, example) == Int(low < at or (low == at and high < at + step))
+      invariant every pairing: Pairing {
+        (low, high) = (Int(pairing.first), Int(pairing.second))
+        is_due =
+          times_seen(examples, pairing.first, pairing.second) > 0 or is_struck(amendments, pairing)
+        lines_for(customs, pairing)
+          == Int(is_due and (low < at or (low == at and high < at + step)))
       }
 
       times = times_seen(examples, first, second)
-      if times > 0 { customs.push(Custom { first, second, times }) }
+      custom = Custom {
+        first,
+        second,
+        times,
+        struck_in: struck_in(amendments, Pairing(first, second)),
+      }
+
+      if times > 0 or custom.is_struck() { customs.push(custom) }
     }
   }
 
   customs.sorted_by(custom => -custom.times)
 }
 
-spec fn lines_for(customs: [Custom], example: Example) -> Int {
-  customs.count(custom => example.shows(custom.first, custom.second))
+spec fn lines_for(customs: [Custom], pairing: Pairing) -> Int {
+  customs.count(custom => custom.pairing() == pairing)
 }

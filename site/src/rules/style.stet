@@ -57,7 +57,7 @@ pub fn favorite_custom(ground: Ground) -> Custom? {
       }
   }
 
-  customs_from(all_threads(ground).map(thread => thread.example)).first()
+  customs_from(all_threads(ground).map(thread => thread.example), []).first()
 }
 
 // Finds the player's tile that inspired the most others.

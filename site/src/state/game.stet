@@ -5,6 +5,7 @@ import widgets/toasts
 import ../rules/card { customs_from }
 import ../rules/ground { tile_at }
 import ../rules/land { Plot }
+import ../rules/pairing { Pairing }
 import ../rules/planner { next_plot }
 import ../rules/sketch { Sketch, doorstep_plan, hamlet_from }
 import ../rules/tile { Tile }
@@ -22,8 +23,8 @@ const luck_range = 1_000_000_000
 
 pub type Phase = founding | building | correcting | finished
 
-// A stroke is one press on the map. It's meant for the town that it began on, so it's cut off if
-// another town takes that one's place.
+// A stroke is one press on the map, or on Strike or Restore. It's meant for the town that it began
+// on, so it's cut off if another town takes that one's place.
 type Stroke = begun | recorded | cut_off
 
 var history = History<Town>.new(max_steps: 200)
@@ -55,10 +56,11 @@ pub live phase: Phase = if @town.is_founding() {
 
 // The card also counts the examples that the next generation is about to inherit.
 pub live examples = @town.examples + @town.new_examples()
-pub live customs = customs_from(@examples)
+pub live customs = customs_from(@examples, @town.amendments)
 
 pub live can_hand_on = @phase == :correcting or (@phase == :founding and not @examples.is_empty())
 
+pub live corrections = @town.amendments.count(it => it.change is :correction(_))
 pub live is_amended = @town.amendments.last()?.generation == @town.generation
 
 // These are the plots where this generation asks for help.
@@ -112,6 +114,14 @@ pub fn start_again() {
 
 pub fn correct(plot: Plot, tile: Tile) {
   if @stroke != :cut_off { take_step(it => it.correct(plot, tile)) }
+}
+
+pub fn strike(pairing: Pairing) {
+  if @stroke != :cut_off { take_step(it => it.strike(pairing)) }
+}
+
+pub fn restore(pairing: Pairing) {
+  if @stroke != :cut_off { take_step(it => it.restore(pairing)) }
 }
 
 pub fn hand_on() {

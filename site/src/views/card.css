@@ -12,12 +12,24 @@
 
 .lines { margin: 0; padding: 0 0.8rem 0.6rem; overflow-y: auto; scrollbar-width: thin; }
 
-.custom { display: flex; align-items: center; width: 100%; min-height: 2.1rem; }
+.line { display: grid; grid-template-columns: minmax(0, 1fr); grid-auto-flow: column; align-items: center; gap: 0.4rem; }
+
+.strike { width: 3.7rem; padding-inline: 0; background: none; box-shadow: inset 0 0 0 1px #b4c3e3; color: var(--blue-ink); }
+.strike:enabled:hover { background: #e6ecf8; }
+
+.custom { position: relative; display: flex; align-items: center; width: 100%; min-height: 2.1rem; }
+
+.struck { color: var(--faded); }
+.struck .pairing { text-decoration: line-through 1.5px var(--blue-ink); }
 
 .in-use { color: var(--thread); }
 
-.pairing { flex: 1; padding-left: 0.35rem; font-size: 0.95rem; line-height: 1.1; text-align: start; }
+.pairing { flex: 1; padding: 0.15rem 0.25rem 0.15rem 0.35rem; font-size: 0.95rem; line-height: 1.1; text-align: start; }
 
 .tally { flex: none; width: 3.5rem; fill: none; stroke: var(--faded); stroke-width: 1.4; stroke-linecap: round; }
 
 .times { min-width: 1.4rem; text-align: end; font-variant-numeric: tabular-nums; }
+
+@media (width < 860px), (pointer: coarse) {
+  .strike { min-height: 2.4rem; margin-block: 0.15rem; }
+}

@@ -16,9 +16,10 @@ pub view Card() {
   var side = Side.customs
   live sides = Side.all.filter(it => it != :style or game.phase == :finished)
 
-  // The card turns over to show a new amendment, and back again when it's handed down.
+  // The card turns over to show a new correction, and back again when it's handed down. A strike
+  // leaves it as it lies, so that the player sees the line ruled through and can go on to the next.
   task turn_over {
-    restart on game.town.amendments.size, game.town.generation
+    restart on game.corrections, game.town.generation
 
     @side = if game.phase == :finished {
       :style
@@ -45,7 +46,7 @@ pub view Card() {
         }
       }
     </tabs.Tabs>
-    <tabs.Panel id="card" class="lines" key={(@side, game.town.amendments.size)}>
+    <tabs.Panel id="card" class="lines" key={(@side, game.corrections)}>
       match @side {
         :customs => <Customs/>
         :amendments => <Amendments/>
@@ -61,10 +62,11 @@ view Customs() {
   }
   <ul class="ruled">
     for custom in game.customs key (custom.first, custom.second) {
-      <li>
+      <li class="line">
         <Traceable subject={:custom(custom.first, custom.second)}>
           <CustomLine custom={custom}/>
         </Traceable>
+        if game.phase is :building | :correcting { <StrikeButton custom={custom}/> }
       </li>
     }
   </ul>
@@ -73,7 +75,7 @@ view Customs() {
 view CustomLine(custom: Custom) {
   live is_in_use = game.latest_thread?.example.shows(custom.first, custom.second) == true
 
-  <span class="custom" class.in-use={@is_in_use}>
+  <span class="custom" class.in-use={@is_in_use} class.struck={custom.is_struck()}>
     <TileIcon tile={custom.first}/>
     <TileIcon tile={custom.second}/>
     <span class="pairing">{words.pairing(custom.first, custom.second)}</span>
@@ -81,7 +83,37 @@ view CustomLine(custom: Custom) {
       <path d={tally_marks(custom.times)}/>
     </svg>
     <span class="times">{custom.times}</span>
+    if custom.is_struck() { <span class="sr-only">"struck"</span> }
   </span>
+}
+
+pub view StrikeButton(custom: Custom) {
+  var is_held = false
+  live verb = if custom.is_struck() { "Restore" } else { "Strike" }
+
+  fn hold() {
+    @is_held = true
+    game.begin_stroke()
+  }
+
+  fn amend() {
+    // A key or a screen reader clicks without holding the button first.
+    if not @is_held { game.begin_stroke() }
+    @is_held = false
+    if custom.is_struck() { game.restore(custom.pairing()) } else { game.strike(custom.pairing()) }
+  }
+
+  <button
+    class="small strike"
+    aria-label="{@verb} {words.pairing(custom.first, custom.second).lower_ascii()}"
+    disabled={game.phase != :correcting}
+    on.pointerdown={hold()}
+    on.pointerleave={@is_held = false}
+    on.keydown.enter={if event.repeat { event.prevent_default() }}
+    on.click={amend()}
+  >
+    {@verb}
+  </button>
 }
 
 // Every fifth mark strikes through the four before it.
