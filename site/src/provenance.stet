@@ -1,5 +1,6 @@
 // Tells the story of whatever is being traced.
 import ./chapters { chapter_of }
+import ./rules/amendments { hindrances, inherited_by }
 import ./rules/customs { Example, Idea, times_seen }
 import ./rules/ground { tile_at }
 import ./rules/land { Plot }
@@ -7,7 +8,7 @@ import ./rules/piece { Piece }
 import ./rules/tile { Tile }
 import ./rules/town { Town }
 import ./rules/trace { Subject, threads_of }
-import ./words { capitalized, kinds, pairing }
+import ./words { capitalized, kinds, listed, pairing }
 
 pub data Provenance { title: Text, story: Text }
 
@@ -31,13 +32,24 @@ fn of_piece(town: Town, plot: Plot, piece: Piece, legacy: Str) -> Provenance {
     :placed(_) if piece.generation == 0 => "You placed it yourself. {legacy}"
     :placed(_) => "You placed it with {amendment_at(town, plot)}. {legacy}"
     :built(idea) => "{builders} laid it, {inspiration(town, idea)}"
-    :green(around) => {
-      together = if Tile.all.count(tile => around.has(tile)) > 1 { " at once" } else { "" }
-      "{builders} knew of nothing that goes beside {kinds(around)}{together}."
-    }
+    :green(around) => "{builders} {excuse(town, piece.generation, around)}"
   }
 
   Provenance { title: plot_name(town, plot), story }
+}
+
+// A green is explained by the card as its builders had it, so later amendments don't change this.
+fn excuse(town: Town, generation: Int, around: [Tile]) -> Text {
+  if around.is_empty() { return "had nothing to copy, since every custom was struck." }
+  known = town.examples.filter(example => example.generation < generation)
+  struck = hindrances(known, inherited_by(town.amendments, generation), around)
+  if not struck.is_empty() {
+    names = struck.map(it => "“{pairing(it.first, it.second)}”")
+    return "would have built here, but you had struck {listed(names)}."
+  }
+
+  together = if Tile.all.count(tile => around.has(tile)) > 1 { " at once" } else { "" }
+  "knew of nothing that goes beside {kinds(around)}{together}."
 }
 
 // Names a plot by what stands on it, as in "A pond in Southfold".

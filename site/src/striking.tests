@@ -45,14 +45,16 @@ test "a line that a correction has just added can be struck, and stays struck wh
   set_time_limit(120s)
   tab = open_with_pond_struck()
   expect tab.texts(css(".custom")) == ["Lanes beside ponds 6 struck", "Lanes side by side 1"]
-  expect amendments(tab)[1]
-    == "No. 2, to Ada, Bram and Clem Never again, my loves. I strike out lanes beside ponds."
+  expect amendments(tab) == [
+    "No. 1, to Ada, Bram and Clem No, dear. A pond here, not a lane.",
+    "No. 2, to Ada, Bram and Clem Never again, my loves. I strike out lanes beside ponds.",
+  ]
+
   build_district(tab, "Hand down the card")
   expect count_in(tab, 2, :lane) == 37
 
   click_plot(tab, Plot(3, 4), generation: 2)
-  expect amendments(tab)[2]
-    .starts_with("No. 3, to Dot, Ezra and Fern Not a lane, my loves, but a pond.")
+  expect amendments(tab)[2] == "No. 3, to Dot, Ezra and Fern Not a lane, my loves, but a pond."
   expect lines(tab) == ["Lanes beside ponds 12 struck", "Lanes side by side 1"]
   tab.click("Trace")
   click_plot(tab, Plot(3, 4), generation: 2)

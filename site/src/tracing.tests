@@ -3,8 +3,11 @@ import ./player { click_plot, color_at, open_town, pixel_of }
 import ./provenance { provenance_of }
 import ./rules/customs { fill_hat }
 import ./rules/ground { tiles_around }
-import ./rules/land { Plot }
+import ./rules/helpers { hand_down }
+import ./rules/land { Plot, all_plots }
+import ./rules/pairing { Pairing }
 import ./rules/town { Town }
+import ./rules/tile { Tile }
 
 with test_tabs
 
@@ -214,4 +217,69 @@ test "a green that only one kind of tile stumped names that kind plainly" {
   town.build(Plot(-3, 0), 0)
   expect provenance_of(town, :plot(Plot(-3, 0)))?.story
     == "Ada, Bram and Clem knew of nothing that goes beside windmills."
+}
+
+fn story_of(town: Town, plot: Plot) -> Text {
+  (provenance_of(town, :plot(plot)) else panic("the plot is bare")).story
+}
+
+test "each green blames the strike, and goes on doing so once the line is restored" {
+  set_time_limit(120s)
+  var town = town_of_lanes()
+  town.strike(Pairing(:lane, :lane))
+  hand_down(edit town)
+  greens = all_plots.filter(plot => plot.district() == 2)
+  notes: List<Text> = greens.map(plot => {
+    if plot.neighbors().any(other => other.is_open_to(1)) {
+      "Dot, Ezra and Fern would have built here, but you had struck “Lanes side by side”."
+    } else {
+      "Dot, Ezra and Fern had nothing to copy, since every custom was struck."
+    }
+  })
+
+  expect greens.map(plot => story_of(town, plot)) == notes
+  town.restore(Pairing(:lane, :lane))
+  hand_down(edit town)
+  expect greens.map(plot => story_of(town, plot)) == notes
+
+  tab = open_to_trace(town)
+  click_plot(tab, Plot(0, 4), generation: 3)
+  expect note(tab) == [
+    "A green in Nether End",
+    "Dot, Ezra and Fern would have built here, but you had struck “Lanes side by side”.",
+  ]
+}
+
+test "a green names every strike that was in the way, and no other" {
+  var town = town_of_lanes()
+  town.correct(Plot(4, 0), :pond)
+  town.correct(Plot(3, 0), :pond)
+  town.correct(Plot(7, -3), :well)
+  for tile in [Tile.lane, Tile.pond, Tile.well] { town.strike(Pairing(:lane, tile)) }
+  town.hand_on()
+  build_rest(edit town)
+
+  // This is beside a pond and a lane. A well was never seen beside a pond, so its strike is no
+  // matter.
+  blame = "Dot, Ezra and Fern would have built here, but you had struck “Lanes side by side” and “Lanes beside ponds”."
+  expect story_of(town, Plot(4, 1)) == blame
+
+  // Nor does it become one when that pairing is taught later, or another is struck.
+  town.correct(Plot(4, -1), :well)
+  town.strike(Pairing(:pond, :pond))
+  town.hand_on()
+  expect story_of(town, Plot(4, 1)) == blame
+}
+
+test "a green doesn't blame a strike if nothing would have fitted anyway" {
+  var town = Town()
+  town.lay_out(Plot(0, 0), :lane)
+  town.lay_out(Plot(1, 0), :lane)
+  town.lay_out(Plot(2, 1), :windmill)
+  town.hand_on()
+  build_rest(edit town)
+  town.strike(Pairing(:lane, :lane))
+  hand_down(edit town)
+  expect story_of(town, Plot(3, 1))
+    == "Dot, Ezra and Fern knew of nothing that goes beside lanes and windmills at once."
 }

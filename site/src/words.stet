@@ -1,9 +1,9 @@
 // The sentences that the page makes from the town.
-import ./rules/amendments { Amendment, Correction }
+import ./rules/amendments { Amendment, Correction, inherited_by, unstruck }
 import ./rules/customs { Example }
 import ./rules/style { Share }
 import ./rules/tile { Tile }
-import ./rules/town { Refusal }
+import ./rules/town { Generation, Refusal }
 
 pub fn capitalized(text: Str) -> Text { text[..1].upper_ascii() + text[1..] }
 
@@ -14,24 +14,35 @@ pub fn pairing(first: Tile, second: Tile) -> Text {
 
 // Names each kind once, as in "cottages, lanes and ponds".
 pub fn kinds(tiles: [Tile]) -> Text {
-  names = Tile.all.filter(tile => tiles.has(tile)).map(tile => tile.plural)
+  listed(Tile.all.filter(tile => tiles.has(tile)).map(tile => "{tile.plural}"))
+}
+
+pub fn listed(names: [Text]) -> Text {
   if names.size < 2 { return names.join("") }
   "{names[..names.size - 1].join(", ")} and {names[names.size - 1]}"
 }
 
-pub fn amendment(written: Amendment, examples: [Example]) -> Text {
+pub fn amendment(written: Amendment, examples: [Example], amendments: [Amendment]) -> Text {
   claim never panics
 
   match written.change {
-    :correction(correction) => lesson(correction, written.generation, examples)
+    :correction(correction) => lesson(correction, written.generation, examples, amendments)
     :strike(it) =>
       "Never again, my loves. I strike out {pairing(it.first, it.second).lower_ascii()}."
     :restoring(it) => "I was too hasty. I restore {pairing(it.first, it.second).lower_ascii()}."
   }
 }
 
-fn lesson(correction: Correction, generation: Int, examples: [Example]) -> Text {
-  lessons = examples.filter(example => example.is_lesson_of(correction.plot, generation))
+// It recommends what the next generation inherits unstruck, so its words are settled once it's
+// handed on.
+fn lesson(
+  correction: Correction,
+  generation: Generation,
+  examples: [Example],
+  amendments: [Amendment],
+) -> Text {
+  made = examples.filter(example => example.is_lesson_of(correction.plot, generation))
+  lessons = unstruck(made, inherited_by(amendments, generation + 1))
   neighbors = lessons.map(it => if it.plot == correction.plot { it.neighbor } else { it.tile })
   if neighbors.is_empty() { return advice(correction) }
   "{advice(correction)} It can go beside {kinds(neighbors)}."

@@ -1,6 +1,6 @@
 // What the player has written on the back of the card.
 import json { Json }
-import ./customs { Example, times_seen }
+import ./customs { Example, fits, times_seen }
 import ./land { Plot }
 import ./pairing { Pairing }
 import ./tile { Tile }
@@ -73,4 +73,27 @@ pub fn unstruck(examples: [Example], amendments: [Amendment]) -> List<Example> {
   }
 
   examples.filter(example => not is_struck(amendments, example.pairing()))
+}
+
+// Lists the struck pairings that kept a tile off a plot, though it had an example with each of the
+// tiles around.
+pub fn hindrances(examples: [Example], amendments: [Amendment], around: [Tile]) -> List<Pairing> {
+  claim every pairing: Pairing {
+    result.has(pairing) == (is_struck(amendments, pairing) and any tile: Tile {
+      fits(examples, tile, around) and any neighbor in around { pairing == Pairing(tile, neighbor) }
+    })
+  }
+
+  claim result.all_distinct(pairing => pairing)
+
+  var struck = List<Pairing>()
+  for tile in Tile.all {
+    if not fits(examples, tile, around) { continue }
+    for neighbor in around {
+      pairing = Pairing(tile, neighbor)
+      if is_struck(amendments, pairing) and not struck.has(pairing) { struck.push(pairing) }
+    }
+  }
+
+  struck.sorted_by(pairing => (Int(pairing.first), Int(pairing.second)))
 }
