@@ -1,6 +1,10 @@
 import test_tabs { css, role, wait }
-import ./player { click_plot, open_town }
+import ./player { build_district, click_plot, open_town, saved_town }
+import ./rules/helpers { grown, hand_down, two_lanes }
 import ./rules/land { Plot }
+import ./rules/pairing { Pairing }
+import ./rules/sketch { Sketch, hamlet_from }
+import ./rules/trace { threads_of }
 import ./rules/town { Town }
 
 with test_tabs
@@ -80,4 +84,62 @@ test "whatever has a tooltip can take the focus, on each side of the card" {
     expect tab.count(css("[data-tip]")) > 0
     expect tab.count(css(`[data-tip]:not(button, [tabindex="0"])`)) == 0
   }
+}
+
+test "once Mill pond's windmills are struck, none is built again, and the family style says so" {
+  set_time_limit(120s)
+  tab = open_town(hamlet_from(Sketch.mill_pond.plan))
+  build_district(tab, "Let the children build")
+  lines = [
+    "Fields beside windmills", "Ponds beside windmills", "Lanes beside windmills",
+    "Gardens beside windmills", "Windmills side by side",
+  ]
+
+  for line in lines { tab.click("Strike {line.lower_ascii()}") }
+  for _ in 2..=6 { build_district(tab, "Hand down the card") }
+  tab.click("See the family style")
+  expect not saved_town(tab).ground
+    .any((plot, piece) => piece.tile() == :windmill and not plot.is_open_to(1))
+  expect tab.texts(css(".struck-custom"))
+    == lines.map(line => "Struck in the children’s time {line}")
+  tab.click(css(".struck-custom button", showing: "Ponds beside windmills"))
+  expect tab.texts(css(".note h3")) == ["Ponds beside windmills"]
+}
+
+test "with its only custom struck, the town has no motto, and the line can be traced but not restored" {
+  set_time_limit(120s)
+  var town = two_lanes()
+  town.strike(Pairing(:lane, :lane))
+  tab = open_town(grown(town, 1))
+  expect saved_town(tab).ground.count((_, piece) => piece.is_green()) == 185
+  expect tab.count(css(".motto")) == 0
+  tab.click(css(".struck-custom button"))
+  expect tab.has_text(css(".note"), "It has inspired 72 pieces.")
+  tab.click("Customs (1)")
+  expect tab.texts(css(".custom")) == ["Lanes side by side 1 struck"]
+    and tab.count(css(".strike")) == 0
+}
+
+test "the motto passes over a struck custom, which is listed by its last strike" {
+  set_time_limit(120s)
+  var town = two_lanes()
+  (lanes, ponds) = (Pairing(:lane, :lane), Pairing(:lane, :pond))
+  town.correct(Plot(7, -3), :pond)
+  town.strike(lanes)
+  town.strike(ponds)
+  hand_down(edit town)
+  town.restore(lanes)
+  for _ in 3..=5 { hand_down(edit town) }
+  town.restore(ponds)
+  hand_down(edit town)
+  town.strike(lanes)
+  town.hand_on()
+  copies = threads_of(town.ground, :custom(:lane, :pond)).size
+  expect 1 < copies <= 37
+
+  tab = open_town(town)
+  expect tab.texts(css(".motto"))
+    == ["The family motto, followed {copies} times When in doubt, lanes beside ponds."]
+  expect tab.texts(css(".struck-custom"))
+    == ["Struck in the sixth generation’s time Lanes side by side"]
 }

@@ -1,4 +1,5 @@
 // The family style is whatever the town has most of, and whatever its builders copied most.
+import ./amendments { Amendment, is_struck }
 import ./card { Custom, customs_from }
 import ./customs { times_seen }
 import ./ground { Ground }
@@ -46,18 +47,21 @@ pub fn style_name(ground: Ground) -> Text {
   }
 }
 
-// Finds the custom that inspired the most tiles. Its `times` is how many.
-pub fn favorite_custom(ground: Ground) -> Custom? {
+// Finds the unstruck custom that inspired the most tiles. Its `times` is how many.
+pub fn favorite_custom(ground: Ground, amendments: [Amendment]) -> Custom? {
   spec copied = all_threads(ground).map(thread => thread.example)
-  claim (result is none) == copied.is_empty()
+  claim (result is none) == every example in copied { is_struck(amendments, example.pairing()) }
   claim if result is some(favorite) {
-    favorite.times == times_seen(copied, favorite.first, favorite.second)
+    not is_struck(amendments, favorite.pairing())
+      and 0 < favorite.times == times_seen(copied, favorite.first, favorite.second)
       and every example in copied {
-        times_seen(copied, example.tile, example.neighbor) <= favorite.times
+        is_struck(amendments, example.pairing())
+          or times_seen(copied, example.tile, example.neighbor) <= favorite.times
       }
   }
 
-  customs_from(all_threads(ground).map(thread => thread.example), []).first()
+  customs = customs_from(all_threads(ground).map(thread => thread.example), amendments)
+  customs.first_where(custom => not custom.is_struck())
 }
 
 // Finds the player's tile that inspired the most others.

@@ -23,7 +23,7 @@ table color_of(tile: Tile) -> Literal {
 
 pub view FamilyStyle() {
   <ul class="ruled">
-    if favorite_custom(game.town.ground) is some(custom) {
+    if favorite_custom(game.town.ground, game.town.amendments) is some(custom) {
       <li class="motto">
         <Traceable subject={:custom(custom.first, custom.second)}>
           <small>"The family motto, followed {custom.times.with_noun("time", "times")}"</small>
@@ -47,6 +47,15 @@ pub view FamilyStyle() {
         }
       </p>
     </li>
+    for custom in game.customs key (custom.first, custom.second) {
+      generation = custom.struck_in else continue
+      <li class="struck-custom">
+        <Traceable subject={:custom(custom.first, custom.second)}>
+          <small>"Struck in {chapter_of(generation).title.lower_ascii()}’s time"</small>
+          <s>{words.pairing(custom.first, custom.second)}</s>
+        </Traceable>
+      </li>
+    }
   </ul>
 }
 
