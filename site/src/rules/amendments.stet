@@ -79,9 +79,11 @@ pub fn unstruck(examples: [Example], amendments: [Amendment]) -> List<Example> {
 // tiles around.
 pub fn hindrances(examples: [Example], amendments: [Amendment], around: [Tile]) -> List<Pairing> {
   claim every pairing: Pairing {
-    result.has(pairing) == (is_struck(amendments, pairing) and any tile: Tile {
-      fits(examples, tile, around) and any neighbor in around { pairing == Pairing(tile, neighbor) }
-    })
+    result.has(pairing)
+      == (is_struck(amendments, pairing) and any tile: Tile {
+        fits(examples, tile, around)
+          and any neighbor in around { pairing == Pairing(tile, neighbor) }
+      })
   }
 
   claim result.all_distinct(pairing => pairing)

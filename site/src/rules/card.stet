@@ -57,3 +57,30 @@ pub fn customs_from(examples: [Example], amendments: [Amendment]) -> List<Custom
 spec fn lines_for(customs: [Custom], pairing: Pairing) -> Int {
   customs.count(custom => custom.pairing() == pairing)
 }
+
+// A pairing that a correction would make, and how it stands on the card.
+pub data Prospect { pairing: Pairing, standing: Standing }
+
+pub type Standing = listed | new | struck
+
+// Lists the pairings that a tile would make with those around it, each once.
+pub fn prospects(card: [Custom], tile: Tile, around: [Tile]) -> List<Prospect> {
+  claim every pairing: Pairing {
+    result.any(it => it.pairing == pairing) == around.any(it => Pairing(tile, it) == pairing)
+  }
+
+  claim result.all_distinct(it => it.pairing)
+  claim every it in result { it.standing == standing_on(card, it.pairing) }
+
+  Tile.all.filter(kind => around.has(kind)).map(kind => {
+    pairing = Pairing(tile, kind)
+    Prospect { pairing, standing: standing_on(card, pairing) }
+  })
+}
+
+fn standing_on(card: [Custom], pairing: Pairing) -> Standing {
+  claim (result == :new) == (lines_for(card, pairing) == 0)
+
+  line = card.first_where(custom => custom.pairing() == pairing) else return :new
+  if line.is_struck() { :struck } else { :listed }
+}

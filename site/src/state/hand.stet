@@ -1,5 +1,7 @@
 // What the player is holding, and where they are pointing.
 import widgets/toasts
+import ../rules/card { Prospect, prospects }
+import ../rules/ground { tiles_around }
 import ../rules/land { Plot }
 import ../rules/tile { Tile }
 import ../words
@@ -31,6 +33,13 @@ pub live tool: Tool = match (@held, game.phase) {
 pub live tile_to_place: Tile? = match (@tool, @cursor) {
   (:place(tile), some(plot))
     if game.phase == :founding or game.town.objection(plot, tile) is none => tile
+  else => none
+}
+
+// These are the pairings that a click would make, or none if it wouldn't make a correction.
+pub live foreseen: List<Prospect>? = match (@tile_to_place, @cursor) {
+  (some(tile), some(plot)) if game.phase == :correcting =>
+    prospects(game.customs, tile, tiles_around(game.town.ground, plot))
   else => none
 }
 

@@ -16,11 +16,17 @@ pub fn press(event: PointerEvent) {
   @pointers.press(event)
   @has_pinched = @pointers.count() > 1
   game.begin_stroke()
+
+  // A finger can't hover, so it holds the tile over a plot by resting there, until it slides away.
+  if event.touch and game.phase == :correcting {
+    hand.point_at(viewport.plot_at(Point(event.x, event.y)))
+  }
 }
 
 pub fn move(event: PointerEvent) {
   if not event.touch { hand.point_at(viewport.plot_at(Point(event.x, event.y))) }
   motion = @pointers.move(event) else return
+  if event.touch { hand.point_at(none) }
   if game.phase == :founding and not @has_pinched {
     paint_along(motion)
   } else {

@@ -44,7 +44,10 @@ view AmendmentLine(amendment: Amendment, number: Int, is_newest: Bool) {
     }
     <span>
       <small>"No. {number}, to {chapter_of(amendment.generation).builders}"</small>
-      <Handwriting text={words.amendment(amendment, game.examples, game.town.amendments)} is_wet={is_newest}/>
+      <Handwriting
+        text={words.amendment(amendment, game.examples, game.town.amendments)}
+        is_wet={is_newest}
+      />
     </span>
   </span>
 }

@@ -14,7 +14,7 @@ pub view Help(on.close) {
         "When nothing fits, they leave a green and ask for help. You can fill it, or let it be."
       </li>
       <li>
-        "Each correction is an amendment, which the next generation inherits. It can even teach them a new kind of tile."
+        "Each correction is an amendment, which the next generation inherits. It can even teach them a new kind of tile. Hold a tile over a plot first, to see the pairings that it would make."
       </li>
       <li>
         "To say “never”, press Strike beside a line of the card, whenever you may correct. Later builders won’t make that pairing until you press Restore. Each is an amendment, and what already stands is left alone."

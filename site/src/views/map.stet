@@ -12,6 +12,7 @@ import ../state/pointer
 import ../state/viewport
 import ./frames { Frame, next_frame }
 import ./overlay { draw_overlay }
+import ./preview { Preview }
 
 pub view TownMap() {
   var arrivals = Arrivals(game.town.ground)
@@ -68,6 +69,7 @@ pub view TownMap() {
   <p id="cursor" class="sr-only" aria-live="polite">
     if hand.cursor is some(plot) { {plot_name(game.town, plot)} }
   </p>
+  <Preview/>
   <Buttons
     can_zoom_in={viewport.can_zoom_in}
     can_zoom_out={viewport.can_zoom_out}
