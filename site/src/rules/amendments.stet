@@ -1,6 +1,6 @@
 // What the player has written on the back of the card.
 import json { Json }
-import ./customs { Example, fits, times_seen }
+import ./customs { Example, fits, is_custom, times_seen }
 import ./land { Plot }
 import ./pairing { Pairing }
 import ./tile { Tile }
@@ -72,6 +72,13 @@ pub fn unstruck(examples: [Example], amendments: [Amendment]) -> List<Example> {
     }
   }
 
+  claim every a: Tile {
+    every b: Tile {
+      is_custom(result, a, b)
+        == (is_custom(examples, a, b) and not is_struck(amendments, Pairing(a, b)))
+    }
+  }
+
   examples.filter(example => not is_struck(amendments, example.pairing()))
 }
 
@@ -88,14 +95,31 @@ pub fn hindrances(examples: [Example], amendments: [Amendment], around: [Tile]) 
 
   claim result.all_distinct(pairing => pairing)
 
-  var struck = List<Pairing>()
-  for tile in Tile.all {
-    if not fits(examples, tile, around) { continue }
-    for neighbor in around {
-      pairing = Pairing(tile, neighbor)
-      if is_struck(amendments, pairing) and not struck.has(pairing) { struck.push(pairing) }
+  tiles = Tile.all.filter(tile => fits(examples, tile, around))
+  wanted = tiles.flat_map(tile => around.map(neighbor => Pairing(tile, neighbor)))
+  prove every pairing: Pairing {
+    wanted.has(pairing) == any tile in tiles {
+      any neighbor in around { pairing == Pairing(tile, neighbor) }
     }
   }
 
-  struck.sorted_by(pairing => (Int(pairing.first), Int(pairing.second)))
+  prove every tile: Tile { tiles.has(tile) == fits(examples, tile, around) }
+
+  var struck = List<Pairing>()
+  for at, pairing in wanted {
+    invariant every it: Pairing {
+      struck.has(it) == (wanted[..at].has(it) and is_struck(amendments, it))
+    }
+
+    invariant struck.all_distinct(it => it)
+
+    if is_struck(amendments, pairing) and not struck.has(pairing) { struck.push(pairing) }
+  }
+
+  sorted = struck.sorted_by(pairing => (Int(pairing.first), Int(pairing.second)))
+  prove every it: Pairing {
+    sorted.has(it) == (wanted.has(it) and is_struck(amendments, it))
+  }
+
+  sorted
 }

@@ -80,7 +80,10 @@ pub fn prospects(card: [Custom], tile: Tile, around: [Tile]) -> List<Prospect> {
 
 fn standing_on(card: [Custom], pairing: Pairing) -> Standing {
   claim (result == :new) == (lines_for(card, pairing) == 0)
+  claim result == :new or any line in card {
+    line.pairing() == pairing and line.is_struck() == (result == :struck)
+  }
 
-  line = card.first_where(custom => custom.pairing() == pairing) else return :new
-  if line.is_struck() { :struck } else { :listed }
+  found = card.first_where(custom => custom.pairing() == pairing) else return :new
+  if found.is_struck() { :struck } else { :listed }
 }

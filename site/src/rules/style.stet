@@ -61,6 +61,21 @@ pub fn favorite_custom(ground: Ground, amendments: [Amendment]) -> Custom? {
   }
 
   customs = customs_from(all_threads(ground).map(thread => thread.example), amendments)
+  prove every example in copied {
+    any custom in customs { custom.pairing() == example.pairing() }
+  }
+
+  prove every example in copied {
+    any custom in customs {
+      custom.times == times_seen(copied, example.tile, example.neighbor)
+        and custom.is_struck() == is_struck(amendments, example.pairing())
+    }
+  }
+
+  prove every later in 0..customs.size {
+    every earlier in 0..later { customs[earlier].times >= customs[later].times }
+  }
+
   customs.first_where(custom => not custom.is_struck())
 }
 

@@ -122,25 +122,11 @@ pub type Town {
       }
     }
   }
-  // Wherever the builders left a green, no tile had an unstruck custom with all that stood around
-  // it. If nothing stood there, every custom was struck.
+  // Wherever the builders left a green, nothing fitted by the card that they inherited.
   // allow(slow-guard): The land has only 259 plots.
   claim every _, piece in @ground {
     if piece.work is :green(around) {
-      inherited = inherited_by(@amendments, piece.generation)
-      if around.is_empty() {
-        every example in @examples {
-          example.generation >= piece.generation or is_struck(inherited, example.pairing())
-        }
-      } else {
-        every tile in Tile.all {
-          any neighbor in around {
-            is_struck(inherited, Pairing(tile, neighbor)) or every example in @examples {
-              example.generation >= piece.generation or not example.shows(tile, neighbor)
-            }
-          }
-        }
-      }
+      nothing_fits(@examples, inherited_by(@amendments, piece.generation), piece.generation, around)
     }
   }
   // Every tile that the builders laid can be traced to an earlier example that has a tile of its
@@ -185,6 +171,29 @@ pub Town is Json { is_saved = true }
 
 spec fn is_filled(ground: Ground, generation: Int) -> Bool {
   every plot in all_plots { ground.has(plot) or not plot.is_open_to(generation) }
+}
+
+// Whether no tile had an unstruck custom, from before this generation, with each of those around.
+// With none around, every custom has to be struck.
+spec fn nothing_fits(
+  examples: [Example],
+  amendments: [Amendment],
+  generation: Int,
+  around: [Tile],
+) -> Bool {
+  if around.is_empty() {
+    return every example in examples {
+      example.generation >= generation or is_struck(amendments, example.pairing())
+    }
+  }
+
+  every tile in Tile.all {
+    any neighbor in around {
+      is_struck(amendments, Pairing(tile, neighbor)) or every example in examples {
+        example.generation >= generation or not example.shows(tile, neighbor)
+      }
+    }
+  }
 }
 
 // Whether a town still has all the player's tiles, examples and amendments from an earlier one.
@@ -273,14 +282,75 @@ pub fn Town.build(edit self, plot: Plot, luck: Size) {
   if @is_finished() { fail Refusal.finished }
   if @is_founding() or not plot.is_open_to(@generation) { fail Refusal.not_our_land }
   if @ground.has(plot) { fail Refusal.occupied }
-  examples = unstruck(@examples, inherited_by(@amendments, @generation))
-  work = choose_work(examples, tiles_around(@ground, plot), luck)
+
+  // Nothing is amended while they build, so the card is just as they inherited it.
+  prove every amendment in @amendments { amendment.generation < @generation } by {
+    land.all_plots_are_listed(plot)
+  }
+
+  prove identical(inherited, @amendments) by {
+    filter_all(@amendments, it => it.generation < @generation)
+  }
+
+  work = choose_work(@examples, @amendments, tiles_around(@ground, plot), luck)
+  prove if work is :green(seen) { nothing_fits(@examples, inherited, @generation, seen) }
+  prove match work {
+    :built(idea) => is_sound(idea, heeded, around) and idea == hat[luck % hat.size]
+    :green(seen) => seen == around and every tile: Tile { not fits(heeded, tile, around) }
+    :placed(_) => false
+  }
+
+  prove if work is :built(idea) {
+    every other_plot, other in @ground {
+      if other_plot.is_beside(plot) and other.tile() is some(neighbor) {
+        is_custom(@examples, idea.tile, neighbor) and is_custom(@examples, neighbor, idea.tile)
+      }
+    }
+  }
+
+  prove if work is :built(idea) {
+    every other_plot, other in @ground {
+      if other_plot.is_beside(plot) and other.tile() is some(neighbor) {
+        not is_struck(inherited, Pairing(idea.tile, neighbor))
+          and not is_struck(inherited, Pairing(neighbor, idea.tile))
+      }
+    }
+  }
+
   @ground[plot] = Piece { work, generation: @generation }
 }
 
-fn choose_work(examples: [Example], around: [Tile], luck: Size) -> Work {
-  hat = fill_hat(examples, around)
-  if hat.is_empty() { :green(around) } else { :built(hat[luck % hat.size]) }
+fn choose_work(examples: [Example], amendments: [Amendment], around: [Tile], luck: Size) -> Work {
+  claim if result is :built(idea) {
+    examples.has(idea.example) and not is_struck(amendments, idea.example.pairing())
+  }
+
+  claim if result is :built(idea) {
+    every neighbor in around {
+      is_custom(examples, idea.tile, neighbor)
+        and not is_struck(amendments, Pairing(idea.tile, neighbor))
+    }
+  }
+
+  claim if result is :green(seen) {
+    every generation: Int { nothing_fits(examples, amendments, generation, seen) }
+  }
+
+  heeded = unstruck(examples, amendments)
+  hat = fill_hat(heeded, around)
+  if not hat.is_empty() { return :built(hat[luck % hat.size]) }
+
+  prove around.is_empty() or every tile: Tile {
+    any neighbor in around { not is_custom(heeded, tile, neighbor) }
+  }
+
+  prove around.is_empty() or every tile: Tile {
+    any neighbor in around {
+      is_struck(amendments, Pairing(tile, neighbor)) or not is_custom(examples, tile, neighbor)
+    }
+  }
+
+  :green(around)
 }
 
 // Says why the player can't put this tile in place of what's on the plot, or none if they can.
@@ -326,7 +396,8 @@ pub fn Town.correct(edit self, plot: Plot, tile: Tile) {
 // Strikes a line from the card, so that later generations don't follow it.
 pub fn Town.strike(edit self, pairing: Pairing) {
   spec is_our_turn = not (old @is_founding() or old @is_building() or old @is_finished())
-  spec is_listed = is_custom(old @examples + old @new_examples(), pairing.first, pairing.second)
+  spec is_listed = is_custom(old @examples, pairing.first, pairing.second)
+    or is_custom(old @new_examples(), pairing.first, pairing.second)
   claim succeeds == (is_our_turn and is_listed and not is_struck(old @amendments, pairing))
   claim if fails { identical(self, old self) } else { only_adds(self, old self, :strike(pairing)) }
   claim if succeeds { is_struck(@amendments, pairing) }
@@ -338,7 +409,8 @@ pub fn Town.strike(edit self, pairing: Pairing) {
 
   if @objection_to_amending() is some(refusal) { fail refusal }
   if is_struck(@amendments, pairing) { fail Refusal.already_struck }
-  if not is_custom(@examples + @new_examples(), pairing.first, pairing.second) {
+  (a, b) = (pairing.first, pairing.second)
+  if not (is_custom(@examples, a, b) or is_custom(@new_examples(), a, b)) {
     fail Refusal.not_on_the_card
   }
 
