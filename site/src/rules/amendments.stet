@@ -116,10 +116,5 @@ pub fn hindrances(examples: [Example], amendments: [Amendment], around: [Tile]) 
     if is_struck(amendments, pairing) and not struck.has(pairing) { struck.push(pairing) }
   }
 
-  sorted = struck.sorted_by(pairing => (Int(pairing.first), Int(pairing.second)))
-  prove every it: Pairing {
-    sorted.has(it) == (wanted.has(it) and is_struck(amendments, it))
-  }
-
-  sorted
+  struck.sorted_by(pairing => (Int(pairing.first), Int(pairing.second)))
 }

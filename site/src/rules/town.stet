@@ -258,6 +258,7 @@ pub fn Town.build(edit self, plot: Plot, luck: Size) {
       and plot.is_open_to(old @generation)
       and not (old @ground).has(plot))
   claim if fails { identical(self, old self) } else { @ground.has(plot) }
+  claim if succeeds { @ground.size == old @ground.size + 1 }
 
   // Builders change nothing that already stands, and don't learn from their own work.
   claim every other, piece in old @ground { @ground.get(other) == piece }
@@ -300,6 +301,7 @@ pub fn Town.build(edit self, plot: Plot, luck: Size) {
     :placed(_) => false
   }
 
+  // The town's claims look at each side from both of its plots, so these say it both ways round.
   prove if work is :built(idea) {
     every other_plot, other in @ground {
       if other_plot.is_beside(plot) and other.tile() is some(neighbor) {
