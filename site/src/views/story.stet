@@ -35,7 +35,7 @@ fn narration(chapter: Chapter) -> Text {
 
 fn plea(greens: Int) -> Text {
   match greens {
-    0 if game.is_amended => "They have copied your advice onto the card, and have no questions. Correct more if you like, or move on."
+    0 if game.is_amended => "They have copied your advice onto the card, and have no questions. Correct a tile or strike a custom if you like, or move on."
     0 => "They found something for every plot. Put a tile of your own over any that you’d have done differently, or strike a custom from the card."
     1 => "Nothing fitted on one plot, so they left a green and ask for your help. Put a tile there or over anything you dislike, or strike a custom."
     else => "Nothing fitted on {greens} plots, so they left greens and ask for your help. Put tiles there or over anything you dislike, or strike a custom."
