@@ -24,14 +24,14 @@ The **Trace** tool, or a click on a line of the card, shows what came from what.
 
 ## Striking a custom
 
-- Whenever you may correct, you may strike any line of the card, or restore a struck one. Each is an amendment, numbered with the corrections, and one step of Undo. Neither changes a tile, or loses an example or an amendment.
+- Whenever you may correct, you may strike any line of the card, or restore a struck one. Each is an amendment, numbered with the corrections, and one step of Undo. Neither changes a tile, or loses an example or an amendment. The card doesn't turn over for one, so you can go on to the next line.
 - A struck line keeps its count and its place. It stays on the card until it's restored, even at 0. You may still make its pairing yourself, which raises the count.
 - Builders go by what was struck when their generation began. They never make such a pairing or copy one of its examples, and they leave a green exactly when no tile fits by the other customs.
 - Where a tile would have fitted but for strikes, the green's note names each struck pairing that such a tile would have made. With only greens beside it, it says that every custom was struck. The note never changes.
 - A correction's amendment recommends only the pairings that are unstruck when it's handed on, and then keeps its words. A correction alone discourages nothing.
-- A tile that's held over a plot that it could correct shows the pairings that it would make, and marks those that are new or struck.
+- A tile that's held over a plot that it could correct shows the pairings that it would make, and marks those that are new or struck. A finger holds it by resting on the plot, and can slide away to place nothing.
 - The family style lists what stands struck, with the generation to whom you last struck it. The motto is the most copied custom that isn't struck, if any such was copied.
-- A town that was saved before there were strikes opens with nothing struck.
+- A town that was saved before there were strikes opens with nothing struck. It doesn't work the other way: that version can't read a town that this one has saved with any amendment, and treats it as damaged.
 
 ## The rules, and what's proved
 
@@ -39,16 +39,19 @@ The claims are in `site/src/rules`, and those about the page are at the top of `
 
 - **Builders use only pairings that you showed them.** A tile that they lay has an example for its pairing with each tile beside it. Every example is a tile of yours and one that stood beside it when the town was handed on.
 - **They miss none of those pairings.** Each side where a new tile of yours meets another tile counts exactly once.
-- **They favor the more frequent pairings.** They draw from a hat. Each tile that fits is in it as many times as its pairings with the neighbors have been seen, and the page picks with a new random number for every piece. That those numbers are even rests on Stet's `Random`.
-- **They leave a green exactly when nothing fits.** Their asking for help is only tested.
+- **They never make a pairing, or copy an example, that was struck when their generation began.**
+- **They favor the more frequent pairings.** They draw from a hat. Each tile that fits by the unstruck customs is in it as many times as its pairings with the neighbors have been seen, and the page picks with a new random number for every piece. That those numbers are even rests on Stet's `Random`.
+- **They leave a green exactly when no tile fits by the unstruck customs.** Given a card, the strikes that stood in a green's way are all found, and no others. That its note goes by the card that its builders had, and their asking for help, are only tested.
 - **They always find a next plot until their district is full,** and lay one piece at each turn. The timing of their turns is only tested.
 - **A tile that you placed is never changed,** from the moment that you hand the hamlet on. No handler or task can save a town that changes one, or that drops an example or an amendment, apart from Undo, Redo and New town. New town needs your yes, and only the masthead and the keyboard shortcuts can reach Undo and Redo. Which button or key that takes, and which town comes back, are only tested.
-- **Only the builders and your controls change the town,** even in the hamlet. Those are the map, the story's panel, Undo, Redo and New town. A correction comes only from the code for a tap or a key on the map.
-- **A correction adds one amendment, and later generations inherit its pairings,** as those stand when you hand the town on.
+- **Only the builders and your controls change the town,** even in the hamlet. Those are the map, the story's panel, Strike, Restore, Undo, Redo and New town. A correction comes only from the code for a tap or a key on the map, and a strike or a restoring only from a line's own button.
+- **A correction adds one amendment, and later generations inherit its pairings,** as those stand when you hand the town on. That it recommends only the unstruck ones, and keeps its words, is only tested.
+- **A strike or a restoring adds one amendment, and changes no tile, example or other line.** It's accepted exactly when you may correct, and the line is on the card to strike, or stands struck to restore. The amendments' numbers are only tested.
 - **Tracing works both ways.** A builder's tile leads to the example that was drawn from the hat. A tile of yours or a line of the card leads to each piece whose example has it, once, and to nothing else.
-- **The card has one line for each pairing,** with the right count, and the commonest comes first.
-- **The finished town's figures are right.** That's the count of each kind of tile, the most copied custom, and your most copied tile. The style's name is only tested.
-- **No town that loads can make the rules panic** in building, correcting or handing on, or in wording a note or an amendment. Drawing it isn't covered.
+- **The card has one line for each pairing that has an example or stands struck,** with the right count, and the commonest comes first. A struck line has the generation of its last strike.
+- **A held tile's pairings are listed once each, and marked as the card has them.** When they're shown is only tested.
+- **The finished town's figures are right.** That's the count of each kind of tile, the most copied custom that isn't struck, and your most copied tile. The style's name, and its list of struck customs, are only tested.
+- **No town that loads can make the rules panic** in building, correcting, striking, restoring or handing on, or in wording a note or an amendment. Drawing it isn't covered.
 
 A save is checked each time that it's read, against the claims on `Town`. Those tie its generation, examples, amendments and greens to what stands on the ground, and every town that a game can reach is proved to keep them. That a save reads back as the same town is only tested. The claims don't replay the game, so a save that was forged to agree with itself may load.
 
@@ -67,7 +70,7 @@ Generated games are also compared with a separate model.
 - You can rearrange the hamlet until you hand it on, which takes at least two tiles that touch. After that, not even you can replace a tile of yours, except by Undo, which goes back 200 steps, and lasts until a reload or another tab's save.
 - The tiles that a new town or a sketch starts with count as yours. The first builders fill whatever you leave bare.
 - You correct once the builders are done, in any district so far.
-- A green isn't a tile, so it teaches nothing and limits nothing. You may leave it. With only greens beside a plot, builders may copy any example.
+- A green isn't a tile, so it teaches nothing and limits nothing. You may leave it. With only greens beside a plot, builders may copy any example that isn't struck.
 - Builders don't look ahead. When they did, they almost never needed help.
 - A tile of yours is credited with the copies of every example that it's half of, including one that a later correction set beside it.
 - A save that's damaged, or that breaks the claims on `Town`, gives way to a new town, and a notice says so. Its text is set aside in the browser's storage, as `town.unread`.
@@ -85,8 +88,9 @@ Generated games are also compared with a separate model.
 | `views/` | The markup, including the pen strokes of Grandmother's handwriting |
 | `chapters.stet`, `words.stet`, `provenance.stet` | Names and sentences |
 
-The page uses Stet's look, icons, dialog, toasts, tabs, tooltips and shortcuts, with extra/undo, extra/gestures and extra/zoomable's buttons. It leaves out three parts that might have fitted:
+The page uses Stet's look, icons, dialog, toasts, tabs, tooltips and shortcuts, with extra/undo, extra/gestures and extra/zoomable's buttons. It leaves out these parts that might have fitted:
 
 - extra/zoomable's frame pans on a drag, and here a drag also has to paint. The canvas is redrawn at each scale too, so that it stays sharp.
 - extra/data_table is for sorting and filtering columns, and the card is a short list of buttons in a fixed order.
+- A tooltip or widgets/floating is placed beside an element, and a plot on the canvas isn't one. So a held tile's pairings are on a slip in the map's corner, where they don't hide its neighbors.
 - extra/panes is for resizing, and the card needs only one width.
