@@ -92,5 +92,5 @@ The page uses Stet's look, icons, dialog, toasts, tabs, tooltips and shortcuts, 
 
 - extra/zoomable's frame pans on a drag, and here a drag also has to paint. The canvas is redrawn at each scale too, so that it stays sharp.
 - extra/data_table is for sorting and filtering columns, and the card is a short list of buttons in a fixed order.
-- A tooltip or widgets/floating is placed beside an element, and a plot on the canvas isn't one. So a held tile's pairings are on a slip in the map's corner, where they don't hide its neighbors.
+- A tooltip needs an element, and a panel of widgets/floating beside the plot would hide the neighbors that it's about. So a held tile's pairings are on a slip in the map's corner.
 - extra/panes is for resizing, and the card needs only one width.
