@@ -13,14 +13,23 @@ It's a web page that draws on a 2D canvas, written in Stet. Stet's pages are exp
 
 1. Pick a tile, and click or drag on the land. Or start from one of the sketches.
 2. Press **Let the children build**, and watch them, or hurry them.
-3. Put a tile on a green where they ask for help, or over anything of theirs that you dislike. To break a habit, **Strike** its line from the card.
+3. Put a tile on a green where they ask for help, or over anything of theirs that you dislike. To break a habit, **Strike** its line from the card. If the district came out dull, have them **Try again**.
 4. **Hand down the card**, until six generations have built. Then save a postcard.
 
 The **Trace** tool, or a click on a line of the card, shows what came from what. The wheel or a pinch zooms, and once the hamlet is handed on, a drag moves the map. Help lists the keys. The town is kept in your browser, even through a crash.
 
 ## Questions for the owner
 
-1. **In which order should lines with the same count come?** The ticket's fifth case lists "gardens beside ponds 6" before "gardens side by side 6", but it also says that counts order the lines as before, and the card has always had those two the other way round. They stay as they were, in the order of the tools. Changing that would reorder every card, and could change a finished town's motto.
+1. **Should a try clear the corrections that you've made in that district?** The ticket says that the district is cleared, but the brief says that a tile of yours is never changed. So your corrections stay, and the builders work round them by the card that they inherited. If that card has nothing to go beside your tile, as with a new kind, they leave greens round it. It then teaches nothing until you fill one of those, or Undo the try.
+
+## Trying again
+
+- Whenever you may correct, you may press **Try again**, as often as you like. This generation clears every tile and green that it laid, including the children's in the hamlet, and builds on those plots afresh. The map goes back to its district.
+- Your own tiles stay, and so does all that earlier generations built. A try writes no amendment, and loses none.
+- They go by the card that they inherited, with fresh luck. What you've corrected, struck or restored since then waits for the next generation. A correction that stays is a neighbor like any other, and what it teaches goes by the tiles that end up beside it.
+- A try is one step of Undo, with all the pieces that are laid in it. If you've corrected every plot of theirs, there's nothing to clear, and it's no step.
+- An open note closes, with its threads, whenever a piece of the builders' goes, whether by a try, Undo, Redo or another tab.
+- Towns are saved in the same form as before. But a version without tries treats a town as damaged if it was saved partway through a try, with an amendment to that same generation.
 
 ## Striking a custom
 
@@ -67,6 +76,7 @@ Generated games are also compared with a separate model.
 ## Where the brief was silent
 
 - Plots have six sides, so that six districts fit round the hamlet. A pairing has no direction.
+- Lines of the card with the same count come in the order of the tools.
 - You can rearrange the hamlet until you hand it on, which takes at least two tiles that touch. After that, not even you can replace a tile of yours, except by Undo, which goes back 200 steps, and lasts until a reload or another tab's save.
 - The tiles that a new town or a sketch starts with count as yours. The first builders fill whatever you leave bare.
 - You correct once the builders are done, in any district so far.
