@@ -41,6 +41,7 @@ type Damage =
   | hole_in_old_district
   | piece_from_the_future
   | piece_before_its_land
+  | builder_in_an_old_district
   | builder_before_its_example
   | grandmothers_green
   | needless_green
@@ -51,10 +52,8 @@ type Damage =
   | amendment_of_grandmothers_tile
   | amendment_lost
   | amendment_repeated
-  | correction_while_building
   | amendments_out_of_order
   | strike_in_the_hamlet
-  | strike_while_building
   | strike_from_the_future
   | strike_repeated
   | restoring_of_nothing
@@ -63,6 +62,7 @@ type Damage =
   | example_lost
   | example_repeated
   | example_with_another_neighbor
+  | example_before_its_neighbor
 
 fn wells_struck(generation: Generation) -> Amendment {
   Amendment { change: :strike(Pairing(:lane, :well)), generation }
@@ -74,6 +74,7 @@ fn spoil(edit save: Save, damage: Damage) {
     :hole_in_old_district => _ = save.ground.swap_remove(Plot(10, -6))
     :piece_from_the_future => save.ground[Plot(1, 3)].generation = 3
     :piece_before_its_land => save.ground[Plot(1, 3)].generation = 1
+    :builder_in_an_old_district => save.ground[Plot(10, -6)].generation = 2
     :builder_before_its_example => if edit save.ground[Plot(10, -6)].work is :built(idea) {
       idea.example = copy save.examples[1]
     }
@@ -88,10 +89,6 @@ fn spoil(edit save: Save, damage: Damage) {
       save.amendments.insert(0, corrected(Plot(0, 0), :lane, none, 0))
     :amendment_lost => _ = save.amendments.pop()
     :amendment_repeated => save.amendments.push(copy save.amendments[0])
-    :correction_while_building => {
-      save.ground[Plot(1, 3)] = Piece { work: :placed(:pond), generation: 2 }
-      save.amendments.push(corrected(Plot(1, 3), :pond, :lane, 2))
-    }
     :amendments_out_of_order => {
       for plot in all_plots.filter(it => it.district() == 2) {
         save.ground[plot] = copy save.ground[Plot(1, 3)]
@@ -100,7 +97,6 @@ fn spoil(edit save: Save, damage: Damage) {
       save.amendments.insert(0, wells_struck(2))
     }
     :strike_in_the_hamlet => save.amendments.insert(0, wells_struck(0))
-    :strike_while_building => save.amendments.push(wells_struck(2))
     :strike_from_the_future => save.amendments.push(wells_struck(3))
     :strike_repeated => save.amendments += [wells_struck(1), wells_struck(1)]
     :restoring_of_nothing =>
@@ -120,6 +116,7 @@ fn spoil(edit save: Save, damage: Damage) {
     :example_lost => save.examples.retain(example => example.tile != :well)
     :example_repeated => save.examples.push(copy save.examples[0])
     :example_with_another_neighbor => save.examples[2].neighbor = :field
+    :example_before_its_neighbor => save.examples[0].neighbor_plot = Plot(0, 1)
   }
 }
 
@@ -128,4 +125,13 @@ test "a sound save is read, and each kind of damage is refused" {
   expect read_back(save) is not none
   spoil(edit save, each(Damage.all))
   expect read_back(save) is none
+}
+
+test "a town that's partway through a try is read, though its builders have an amendment" {
+  var town = read_back(sound_save()) else panic("the save is sound")
+  for plot in town.bare_plots() { town.build(plot, 0) }
+  each(town.correct(Plot(1, 3), :pond), town.strike(Pairing(:lane, :well)))
+  town.try_again()
+  town.build(Plot(3, 4), 0)
+  expect town.is_building() and json.try_decode<Town>(json.encode(town)) == town
 }

@@ -31,6 +31,13 @@ pub fn hand_down(edit town: Town, seed: Int = 1) {
   build_district(edit town, edit luck)
 }
 
+// Has the same builders lay out their district afresh.
+pub fn rebuild(edit town: Town, seed: Int = 1) {
+  var luck = random.new(seed)
+  town.try_again()
+  build_district(edit town, edit luck)
+}
+
 // Hands a hamlet down through all six generations, with no corrections.
 pub fn grown(take town: Town, seed: Int) -> Town {
   var luck = random.new(seed)

@@ -1,5 +1,5 @@
 import json
-import random
+import random { Rng }
 import ./customs { times_seen }
 import ./ground { tile_at }
 import ./helpers { grown }
@@ -48,10 +48,30 @@ fn Model.allows(self, plot: Plot, tile: Tile) -> Bool {
     and @around(plot).all(((_, neighbor)) => @follows(tile, neighbor))
 }
 
+// Has the district built, and checks each piece. Returns the plots that were built on.
+fn watch_builders(edit town: Town, edit model: Model, edit luck: Rng) -> List<Plot> {
+  var laid = List<Plot>()
+  while next_plot(town, luck.below(1000)) is some(plot) {
+    town.build(plot, luck.below(1000))
+    laid.push(plot)
+    if tile_at(town.ground, plot) is some(tile) {
+      expect model.allows(plot, tile) and not model.tiles.has(plot)
+      expect town.ground[plot].work is :built(idea)
+        and model.follows(idea.example.tile, idea.example.neighbor)
+      model.tiles[plot] = tile
+    } else {
+      expect not Tile.all.any(tile => model.allows(plot, tile))
+    }
+  }
+
+  laid
+}
+
 test "whatever the player does, the builders agree with a plain model" (
   hamlet: List<(u8, Tile)>,
   corrections: List<(u8, Tile)>,
   second_thoughts: List<u8>,
+  tries_again: (Bool, Bool, Bool),
   seed: Int,
 ) {
   var town = Town(), model = Model {}, taught = List<Plot>(), luck = random.new(seed)
@@ -71,18 +91,7 @@ test "whatever the player does, the builders agree with a plain model" (
       }
     }
 
-    while next_plot(town, luck.below(1000)) is some(plot) {
-      town.build(plot, luck.below(1000))
-      if tile_at(town.ground, plot) is some(tile) {
-        expect model.allows(plot, tile) and not model.tiles.has(plot)
-        expect town.ground[plot].work is :built(idea)
-          and model.follows(idea.example.tile, idea.example.neighbor)
-        model.tiles[plot] = tile
-      } else {
-        expect not Tile.all.any(tile => model.allows(plot, tile))
-      }
-    }
-
+    laid = watch_builders(edit town, edit model, edit luck)
     for (at, tile) in corrections {
       plot = town.ground.keys()[at % town.ground.size]
       if town.objection(plot, tile) is not none { continue }
@@ -91,8 +100,11 @@ test "whatever the player does, the builders agree with a plain model" (
       taught.push(plot)
     }
 
-    model.learn(replace(edit taught, []))
-    lines = model.tally.keys()
+    // The card already has the new tiles' lines, but these builders go by the one that they got.
+    var inherited = copy model
+    var card = copy model
+    card.learn(taught)
+    lines = card.tally.keys()
     for at in second_thoughts {
       (a, b) = lines[(Int(at) * round) % lines.size]
       if model.struck.has((a, b)) {
@@ -103,6 +115,19 @@ test "whatever the player does, the builders agree with a plain model" (
         for way in [(a, b), (b, a)] { _ = model.struck.add(way) }
       }
     }
+
+    if [tries_again.0, tries_again.1, tries_again.2][round - 1] {
+      town.try_again()
+      cleared = laid.filter(plot => not taught.has(plot))
+      expect town.bare_plots().size == cleared.size
+      expect json.try_decode<Town>(json.encode(town)) == town
+      inherited.tiles.retain((plot, _) => not cleared.has(plot))
+      _ = watch_builders(edit town, edit inherited, edit luck)
+      model.tiles = inherited.tiles
+    }
+
+    model.learn(replace(edit taught, []))
+    expect town.ground.all((plot, piece) => piece.tile() == model.tiles.get(plot))
 
     // However the game has gone, its save isn't taken for a damaged one.
     expect json.try_decode<Town>(json.encode(town)) == town

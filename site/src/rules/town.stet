@@ -51,16 +51,17 @@ pub type Town {
   }
   // Each earlier generation finished its district.
   claim @generation <= 1 or is_filled(@ground, @generation - 1)
-  // The amendments are in the order made, and each was made once its district was done.
+  // So after the children, builders have kept to their own.
+  claim every plot, piece in @ground {
+    piece.is_players() or piece.generation <= 1 or not plot.is_open_to(piece.generation - 1)
+  }
+  // The amendments are in the order made.
   claim every amendment in @amendments {
     0 < amendment.generation <= min(@generation, last_generation)
   }
   // allow(slow-guard): It compares two numbers, and each amendment takes a click.
   claim every later, amendment in @amendments {
     every earlier in 0..later { @amendments[earlier].generation <= amendment.generation }
-  }
-  claim if any amendment in @amendments { amendment.generation == @generation } {
-    is_filled(@ground, @generation)
   }
   // They note each of the player's corrections, once.
   claim every amendment in @amendments {
@@ -94,7 +95,10 @@ pub type Town {
   // The other half of an example still stands too, unless a later correction replaced it.
   // allow(slow-guard): The land has only 259 plots.
   claim every example in @examples {
-    tile_at(@ground, example.neighbor_plot) == example.neighbor or any amendment in @amendments {
+    still_stands = @ground.get(example.neighbor_plot) is some(piece)
+      and piece.tile() == example.neighbor
+      and piece.generation <= example.generation
+    still_stands or any amendment in @amendments {
       amendment.change is :correction(correction)
         and correction.plot == example.neighbor_plot
         and correction.replaced == example.neighbor
@@ -166,6 +170,13 @@ pub type Town {
     }
   }
   claim every pub method { carries_on(self, old self) }
+  // Nothing changes the card that a generation goes by, so it's the same for each of their tries.
+  claim every pub method {
+    if @generation == old @generation {
+      @examples == old @examples
+        and inherited_by(@amendments, @generation) == inherited_by(old @amendments, @generation)
+    }
+  }
 
 pub Town is Json { is_saved = true }
 
@@ -274,26 +285,19 @@ pub fn Town.build(edit self, plot: Plot, luck: Size) {
     }
   }
 
-  // What the player said never to do isn't done, whatever was in the hat.
+  // What they were told never to do isn't done, whatever was in the hat.
   claim if succeeds and @ground.get(plot)?.work is some(:built(idea)) {
-    not is_struck(@amendments, idea.example.pairing())
-      and every neighbor in around { not is_struck(@amendments, Pairing(idea.tile, neighbor)) }
+    not is_struck(inherited, idea.example.pairing())
+      and every neighbor in around { not is_struck(inherited, Pairing(idea.tile, neighbor)) }
   }
 
   if @is_finished() { fail Refusal.finished }
   if @is_founding() or not plot.is_open_to(@generation) { fail Refusal.not_our_land }
   if @ground.has(plot) { fail Refusal.occupied }
 
-  // Nothing is amended while they build, so the card is just as they inherited it.
-  prove every amendment in @amendments { amendment.generation < @generation } by {
-    land.all_plots_are_listed(plot)
-  }
-
-  prove identical(inherited, @amendments) by {
-    filter_all(@amendments, it => it.generation < @generation)
-  }
-
-  work = choose_work(@examples, @amendments, tiles_around(@ground, plot), luck)
+  // If they're trying again, the card may have amendments that wait for the next generation.
+  in_force = inherited_by(@amendments, @generation)
+  work = choose_work(@examples, in_force, tiles_around(@ground, plot), luck)
   prove if work is :green(seen) { nothing_fits(@examples, inherited, @generation, seen) }
   prove match work {
     :built(idea) => is_sound(idea, heeded, around) and idea == hat[luck % hat.size]
@@ -409,7 +413,7 @@ pub fn Town.strike(edit self, pairing: Pairing) {
 
   claim never panics
 
-  if @objection_to_amending() is some(refusal) { fail refusal }
+  if @objection_to_stepping_in() is some(refusal) { fail refusal }
   if is_struck(@amendments, pairing) { fail Refusal.already_struck }
   (a, b) = (pairing.first, pairing.second)
   if not (is_custom(@examples, a, b) or is_custom(@new_examples(), a, b)) {
@@ -436,12 +440,37 @@ pub fn Town.restore(edit self, pairing: Pairing) {
 
   claim never panics
 
-  if @objection_to_amending() is some(refusal) { fail refusal }
+  if @objection_to_stepping_in() is some(refusal) { fail refusal }
   if not is_struck(@amendments, pairing) { fail Refusal.not_struck }
   @amendments.push(Amendment { change: :restoring(pairing), generation: @generation })
 }
 
-fn Town.objection_to_amending(self) -> Refusal? {
+// Clears all that this generation's builders have laid, so that they lay it out afresh.
+pub fn Town.try_again(edit self) {
+  spec is_our_turn = not (old @is_founding() or old @is_building() or old @is_finished())
+  claim succeeds == is_our_turn
+  claim if fails { identical(self, old self) }
+  claim identical(self, Town { ..old self, ground: @ground })
+  claim if succeeds {
+    every _, piece in @ground { piece.generation < @generation or piece.work is :placed(_) }
+  }
+
+  // Nothing that an earlier generation built is lost, nor any tile of the player's.
+  claim every plot, piece in old @ground {
+    if piece.generation < @generation or piece.work is :placed(_) { @ground.get(plot) == piece }
+  }
+
+  claim every plot, piece in @ground { (old @ground).get(plot) == piece }
+  claim never panics
+
+  if @objection_to_stepping_in() is some(refusal) { fail refusal }
+
+  // The planner starts from the last pieces laid, so the rest have to keep their order.
+  generation = @generation
+  @ground.retain((_, piece) => piece.is_players() or piece.generation != generation)
+}
+
+fn Town.objection_to_stepping_in(self) -> Refusal? {
   if @is_founding() { return :not_handed_on }
   if @is_finished() { return :finished }
   if @is_building() { :still_building } else { none }

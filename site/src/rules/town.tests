@@ -1,5 +1,7 @@
+import json
 import ./customs { times_seen }
-import ./helpers { corrected, grown, hand_down, two_lanes }
+import ./helpers { corrected, grown, hand_down, rebuild, two_lanes }
+import ./sketch { Sketch, hamlet_from }
 import ./amendments { struck_in }
 
 // A cottage has two lanes to its south, which also touch each other, and a garden to its north.
@@ -191,4 +193,49 @@ test "a strike leaves the other odds alone, and a restored custom has its whole 
   town.restore(Pairing(:lane, :pond))
   expect draws(town, edge, 10).count(tile => tile == :pond) == 6
   expect draws(town, middle, 20).has(:pond)
+}
+
+test "a try goes back to the town as it was handed on, down to the order of its pieces" {
+  var town = small_hamlet()
+  for _ in 1..each(1, 2, 6) { hand_down(edit town) }
+  var handed_on = copy town
+  handed_on.hand_on()
+  hand_down(edit town)
+  town.try_again()
+  expect json.encode(town) == json.encode(handed_on)
+}
+
+test "with the same luck a try comes out as the first did, whatever has been struck or restored" {
+  var town = hamlet_from(Sketch.mill_pond.plan)
+  (gardens, lanes) = (Pairing(:cottage, :garden), Pairing(:cottage, :lane))
+  hand_down(edit town)
+  town.strike(gardens)
+  hand_down(edit town, seed: 7)
+  first = copy town.ground
+  town.restore(gardens)
+  town.strike(lanes)
+  rebuild(edit town, seed: 8)
+  expect town.ground != first
+  rebuild(edit town, seed: 7)
+  expect town.ground == first and town.amendments.size == 3
+}
+
+test "corrections stay through a try, and the builders don't learn from them yet" {
+  var town = two_lanes()
+  town.correct(Plot(7, -3), :pond)
+  before = copy town
+  rebuild(edit town)
+  expect town.amendments == before.amendments
+  expect town.ground[Plot(7, -3)] == before.ground[Plot(7, -3)]
+  expect Plot(7, -3).neighbors().all(plot => town.ground[plot].is_green())
+  expect count_in(town, 1, :lane) == 30 and town.new_examples().is_empty()
+}
+
+test "nobody tries again in the hamlet, while they build, or in a finished town" {
+  var town = small_hamlet()
+  expect town.try_again() fails Refusal.not_handed_on
+  town.hand_on()
+  expect town.try_again() fails Refusal.still_building
+  town = grown(small_hamlet(), 1)
+  expect town.try_again() fails Refusal.finished
 }
