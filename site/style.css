@@ -62,7 +62,7 @@
 }
 
 .story button:not(.primary), .land button { background: var(--paper); box-shadow: inset 0 0 0 1px var(--rule); }
-.story button:not(.primary, :disabled):hover, .land button:enabled:hover { background: #fbe9bd; }
+.story button:not(.primary, :disabled, [aria-disabled="true"]):hover, .land button:enabled:hover { background: #fbe9bd; }
 
 .toasts { --toasts-inset: 4rem auto auto 1rem; }
 

@@ -9,7 +9,7 @@ import ./views/card { Card, StrikeButton }
 import ./views/map { TownMap }
 import ./views/masthead { Masthead }
 import ./views/note { Note }
-import ./views/story { Story }
+import ./views/story { Story, TryAgainButton }
 import ./views/toolbox { Toolbox }
 
 // The builders lay nothing but by a fair draw.
@@ -32,6 +32,9 @@ claim never uses Town.correct except [pointer.lift, keyboard.press_on_map]
 // Only a line's own button strikes or restores it, so tracing a line never does.
 claim never uses Town.strike except [StrikeButton]
 claim never uses Town.restore except [StrikeButton]
+
+// A district is cleared only when the player asks.
+claim never uses Town.try_again except [TryAgainButton]
 
 // No handler or task changes a tile of the player's, or drops an example or an amendment.
 claim before game.save_change(changed) {

@@ -5,6 +5,7 @@ import ./art/camera { Camera }
 import ./art/geometry { Point, center_of }
 import ./rules/land { Plot }
 import ./rules/sketch { hamlet_from }
+import ./rules/tile { Tile }
 import ./rules/town { Town }
 
 pub const gravel = "f0deb4"
@@ -78,6 +79,12 @@ pub fn open_town(town: Town) -> BrowserTab {
 pub fn saved_town(tab: BrowserTab) -> Town {
   text = tab.stored(:unsent, "town") else panic("nothing was saved")
   json.try_decode<Town>(text) else panic("the save can't be read")
+}
+
+// A tile of none counts the greens.
+pub fn count_in(tab: BrowserTab, district: Int, tile: Tile?) -> Int {
+  saved_town(tab).ground
+    .count((plot, piece) => plot.district() == district and piece.tile() == tile)
 }
 
 pub fn drag(tab: BrowserTab, from: Plot, to: Plot, generation: Int = 0) {

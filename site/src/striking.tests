@@ -1,12 +1,11 @@
 // Striking a custom from the card, and restoring it.
 import json
 import test_tabs { BrowserTab, css, open_blank_tab, wait }
-import ./player { build_district, click_plot, open_page, open_town, saved_town }
+import ./player { build_district, click_plot, count_in, open_page, open_town, saved_town }
 import ./rules/helpers { two_lanes }
 import ./rules/land { Plot }
 import ./rules/pairing { Pairing }
 import ./rules/sketch { Sketch, hamlet_from }
-import ./rules/tile { Tile }
 
 with test_tabs
 
@@ -22,12 +21,6 @@ fn lines(tab: BrowserTab) -> List<Text> {
 fn amendments(tab: BrowserTab) -> List<Text> {
   turn_to(tab, "Amendments")
   tab.texts(css(".amendment")).reversed()
-}
-
-// A tile of none counts the greens.
-fn count_in(tab: BrowserTab, district: Int, tile: Tile?) -> Int {
-  saved_town(tab).ground
-    .count((plot, piece) => plot.district() == district and piece.tile() == tile)
 }
 
 // Puts a pond in the middle of Morningside, and strikes the line that it adds.

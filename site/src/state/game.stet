@@ -128,12 +128,14 @@ pub fn hand_on() {
   if @can_hand_on { take_step(it => it.hand_on()) }
 }
 
+pub fn try_again() { take_step(it => it.try_again()) }
+
 pub fn step_back() { swap_town(it => @history.undo(edit it)) }
 
 pub fn step_forward() { swap_town(it => @history.redo(edit it)) }
 
 // Makes a change that Undo can take back. The builders' pieces aren't steps of their own, so they
-// go with the handing on that set them to work.
+// go with the handing on, or the try, that set them to work.
 fn take_step<E>(make_change: fn(edit Town) fails E) fails E {
   change(it => {
     before = copy it

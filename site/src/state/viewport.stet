@@ -21,7 +21,7 @@ pub live can_zoom_out = @goal != @widest
 task follow_story {
   restart on game.town.generation
 
-  @chosen = none
+  return_to_story()
 }
 
 task follow_trace {
@@ -29,6 +29,8 @@ task follow_trace {
 
   if not inquiry.plots.all(plot => @goal.shows_whole(plot)) { @chosen = @widest }
 }
+
+pub fn return_to_story() { @chosen = none }
 
 pub fn resize(width: F64, height: F64) {
   @size = Point(max(width, 1.0), max(height, 1.0))

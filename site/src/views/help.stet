@@ -20,6 +20,9 @@ pub view Help(on.close) {
         "To say “never”, press Strike beside a line of the card, whenever you may correct. Later builders won’t make that pairing until you press Restore. Each is an amendment, and what already stands is left alone."
       </li>
       <li>
+        "If a district comes out dull, press Try again, whenever you may correct. The same builders clear their work and lay it afresh, by the card that they inherited. Your own tiles stay, and your new amendments wait for the next generation."
+      </li>
+      <li>
         "Your tiles are stitched down in blue, and nobody changes them. Undo takes back a slip."
       </li>
       <li>

@@ -11,9 +11,10 @@ h2, p { margin: 0; }
 /* The text keeps its height as it changes, so that the buttons stay under the pointer. */
 p { min-height: 4lh; line-height: 1.4; }
 
-.onward { display: flex; gap: 0.4rem; }
+.onward { display: flex; flex-wrap: wrap; gap: 0.4rem; }
 .onward button { min-height: 2.6rem; }
 .onward .primary { flex: 1; font-size: 1.1rem; }
+.onward .try-again { flex-basis: 100%; }
 
 /* The generations are beads on a thread. */
 .generations {

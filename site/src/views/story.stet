@@ -7,6 +7,7 @@ import ../rules/sketch { Sketch }
 import ../rules/style { style_name }
 import ../rules/town { last_generation }
 import ../state/game
+import ../state/viewport
 import ./masthead { start_again }
 
 pub view Story() {
@@ -76,8 +77,28 @@ view Onward() {
     </button>
     if game.phase != :founding {
       <button disabled={game.phase != :building} on.click={game.hurry()}>"Hurry them"</button>
+      <TryAgainButton/>
     }
   </div>
+}
+
+// A button that was really disabled would lose the focus, and this may be pressed many times over.
+pub view TryAgainButton() {
+  fn try_again() {
+    if game.phase != :correcting { return }
+    game.try_again()
+    viewport.return_to_story()
+    Window.scroll_into_view("map")
+  }
+
+  <button
+    class="try-again"
+    aria-disabled={game.phase != :correcting}
+    on.keydown.enter={if event.repeat { event.prevent_default() }}
+    on.click={try_again()}
+  >
+    "Try again"
+  </button>
 }
 
 view Keepsakes() {
