@@ -1,6 +1,6 @@
 import test_tabs { css, role, wait }
 import ./player { build_district, click_plot, open_town, saved_town }
-import ./rules/helpers { grown, hand_down, two_lanes }
+import ./rules/helpers { grown, hand_down, rebuild, two_lanes }
 import ./rules/land { Plot }
 import ./rules/pairing { Pairing }
 import ./rules/sketch { Sketch, hamlet_from }
@@ -142,4 +142,16 @@ test "the motto passes over a struck custom, which is listed by its last strike"
     == ["The family motto, followed {copies} times When in doubt, lanes beside ponds."]
   expect tab.texts(css(".struck-custom"))
     == ["Struck in the sixth generation’s time Lanes side by side"]
+}
+
+test "the family style counts nothing from a try that was cleared" {
+  set_time_limit(120s)
+  var town = two_lanes()
+  rebuild(edit town)
+  for _ in 2..=6 { hand_down(edit town) }
+  tab = open_town(town)
+  build_district(tab, "Try again")
+  tab.click("See the family style")
+  expect tab.texts(css(".legend span")) == ["259 lanes"]
+  expect tab.texts(css(".motto small")) == ["The family motto, followed 257 times"]
 }

@@ -5,7 +5,7 @@ import ./player {
   bare, build_district, click_plot, color_of, count_in, drag, gravel, open_page, open_town,
   saved_town,
 }
-import ./rules/helpers { hand_down, two_lanes }
+import ./rules/helpers { hand_down, rebuild, two_lanes }
 import ./rules/land { Plot, all_plots }
 import ./rules/piece { Piece }
 import ./rules/sketch { Sketch, hamlet_from }
@@ -177,6 +177,52 @@ test "with every plot of theirs corrected, a try changes nothing, and is no step
   tab = open_town(town)
   tab.click("Try again")
   expect saved_town(tab) == town and tab.is_disabled("Undo")
+}
+
+test "a note closes when the pieces go, and doesn't come back with the new ones" {
+  set_time_limit(120s)
+  tab = open_mill_pond()
+  tab.click("Trace")
+  line = css(".traceable", showing: "Ponds side by side")
+  each(click_plot(tab, morningside, generation: 1), tab.click(line))
+  expect tab.count(css(".note")) == 1
+  tab.click("Try again")
+  expect tab.count(css(".note")) == 0
+  tab.click("Hurry them")
+  expect tab.count(css(".note")) == 0
+}
+
+test "a note closes when Undo, Redo or another tab puts a different try in place" {
+  set_time_limit(120s)
+  tab = open_mill_pond()
+  var elsewhere = saved_town(tab)
+  rebuild(edit elsewhere)
+  build_district(tab, "Try again")
+  tab.click("Trace")
+  for step in ["Undo", "Redo", "another tab"] {
+    click_plot(tab, morningside, generation: 1)
+    expect tab.count(css(".note")) == 1
+    if step == "another tab" {
+      tab.store(:unsent, "town", json.encode(elsewhere))
+    } else {
+      tab.click(step)
+    }
+
+    expect tab.count(css(".note")) == 0
+    wait(3s)
+  }
+}
+
+test "a note that's opened during a try stays open, and counts only the pieces that stand" {
+  set_time_limit(120s)
+  tab = open_town(two_lanes())
+  tab.click("Try again")
+  tab.click(css(".traceable"))
+  expect tab.has_text(css(".note p"), "Nobody has copied it.")
+  wait(1200ms)
+  expect tab.has_text(css(".note p"), "It has inspired 2 pieces.")
+  tab.click("Hurry them")
+  expect tab.has_text(css(".note p"), "It has inspired 72 pieces.")
 }
 
 test "another tab watches a try, and can't undo it" {

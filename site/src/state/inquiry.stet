@@ -5,6 +5,7 @@ import ../rules/trace { Subject, Thread, plots_concerned, threads_of }
 import ./game
 
 pub var subject: Subject? = none
+var last_seen = game.town.ground
 
 pub live answer: Provenance? = if @subject is some(it) {
   provenance_of(game.town, it)
@@ -29,4 +30,13 @@ task close_when_moving_on {
   restart on game.town.generation, game.town.amendments.size, game.examples
 
   close()
+}
+
+// Otherwise a note would pass to whatever takes the place of its piece, as in another try.
+task close_when_work_is_cleared {
+  restart on game.town.ground
+
+  ground = game.town.ground
+  if @last_seen.any((plot, it) => not it.is_players() and ground.get(plot) != it) { close() }
+  @last_seen = ground
 }
