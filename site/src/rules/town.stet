@@ -295,6 +295,11 @@ pub fn Town.build(edit self, plot: Plot, luck: Size) {
   if @is_founding() or not plot.is_open_to(@generation) { fail Refusal.not_our_land }
   if @ground.has(plot) { fail Refusal.occupied }
 
+  // The earlier districts are full, so a bare plot is in their own.
+  prove @generation <= 1 or not plot.is_open_to(@generation - 1) by {
+    land.all_plots_are_listed(plot)
+  }
+
   // If they're trying again, the card may have amendments that wait for the next generation.
   in_force = inherited_by(@amendments, @generation)
   work = choose_work(@examples, in_force, tiles_around(@ground, plot), luck)
