@@ -46,22 +46,24 @@ The **Trace** tool, or a click on a line of the card, shows what came from what.
 
 The claims are in `site/src/rules`, and those about the page are at the top of `site/src/app.stet` and in `state/game.stet`. They cover every call that returns. The page's also rest on Stet's experimental model of how a page runs. No claim says what's drawn or written on the screen.
 
+Several rules go by the card that a generation inherited. It's proved that the builders obey the strikes on that card. It's only tested that this card has every strike and restoring from before their time.
+
 - **Builders use only pairings that you showed them.** A tile that they lay has an example for its pairing with each tile beside it. Every example is a tile of yours and one that stood beside it when the town was handed on.
 - **They miss none of those pairings.** Each side where a new tile of yours meets another tile counts exactly once.
-- **They never make a pairing, or copy an example, that was struck when their generation began.**
-- **They favor the more frequent pairings.** They draw from a hat. Each tile that fits by the customs that they inherited unstruck is in it as many times as its pairings with the neighbors have been seen, and the page picks with a new random number for every piece. That those numbers are even rests on Stet's `Random`.
-- **They leave a green exactly when no tile fits by those customs.** Given a card, the strikes that stood in a green's way are all found, and no others. That its note goes by the card that its builders had, and their asking for help, are only tested.
+- **They never make a pairing, or copy an example, that's struck on the card that they inherited.**
+- **They favor the more frequent pairings.** They draw each piece from a hat, with a new random number. The hat holds the tiles that fit by the unstruck customs on their card, each as many times as its pairings with the neighbors have been seen. That the draw is fair rests on Stet's `Random`.
+- **They leave a green exactly when no tile fits by those customs.** The strikes on a card that stand in a green's way are all found, and no others. It's only tested that the green's note uses its builders' card, and that they ask for help.
 - **They always find a next plot until their district is full,** and lay one piece at each turn. The timing of their turns is only tested.
-- **A tile that you placed is never changed,** from the moment that you hand the hamlet on. No handler or task can save a town that changes one, or that drops an example or an amendment, apart from Undo, Redo and New town. New town needs your yes, and only the masthead and the keyboard shortcuts can reach Undo and Redo. Which button or key that takes, and which town comes back, are only tested.
-- **Only the builders and your controls change the town,** even in the hamlet. Those are the map, the story's panel, Strike, Restore, Undo, Redo and New town. A correction comes only from the code for a tap or a key on the map, a strike or a restoring only from a line's own button, and a try only from Try again.
-- **A correction adds one amendment, and later generations inherit its pairings,** as those stand when you hand the town on. That it recommends only the unstruck ones, and keeps its words, is only tested.
-- **A strike or a restoring adds one amendment, and changes no tile, example or other line.** It's accepted exactly when you may correct, and the line is on the card to strike, or stands struck to restore. The amendments' numbers are only tested.
-- **Every try follows the same customs, with the same odds, as the first.** The hat for a plot depends only on the tiles round it and on the card that the generation inherited, and nothing that you do in their time changes that card. The odds are those of each draw, so a correction that stays does sway the plots beside it. That a try with no corrections comes out as the first did, given the same luck, is only tested.
+- **A tile that you placed is never changed,** from the moment that you hand the hamlet on. Only Undo, Redo and New town can save a town that changes one, or that drops an example or an amendment. New town needs your yes, and only the masthead and the keyboard shortcuts can reach Undo and Redo. Which button or key that takes, and which town comes back, are only tested.
+- **Only the builders and your controls change the town,** even in the hamlet. Those are the map, the story's panel, Strike, Restore, Undo, Redo and New town. A correction comes only from a tap or a key on the map, a strike or a restoring only from a line's own button, and a try only from Try again. No claim says that the tap was meant for the map, and the second half of a double tap or click can land there (see REVIEWS.md).
+- **A correction adds one amendment, and later generations inherit its pairings,** as those stand when you hand the town on. Until then, another correction or a try can change them, or leave none. That the amendment recommends only the unstruck ones, and then keeps its words, is only tested.
+- **A strike or a restoring adds one amendment, and changes no tile, example or other line.** You can strike an unstruck line of the card, or restore a struck one, exactly when you may correct. The amendments' numbers are only tested.
+- **Every try follows the same customs, with the same odds, as the first.** This is proved for each piece: its odds depend only on the tiles round it and on the card that the builders inherited, and nothing that you do in their time changes that card. The odds for the whole district also depend on the order in which they take the plots. It's only tested that every try picks that order in the same way. Corrections do change a try, since the builders have to fit round them, even those just over the border in an earlier district.
 - **A try clears all of this generation's builders' work, and nothing else.** It changes nothing that an earlier generation built, and no tile of yours, example or amendment. It's accepted exactly when you may correct. That Undo brings back the town exactly as it was, and that an open note closes, are only tested.
 - **Tracing works both ways.** A builder's tile leads to the example that was drawn from the hat. A tile of yours or a line of the card leads to each piece whose example has it, once, and to nothing else.
 - **The card has one line for each pairing that has an example or stands struck,** with the right count, and the commonest comes first. A struck line has the generation of its last strike.
 - **A held tile's pairings are listed once each, and marked as the card has them.** When they're shown is only tested.
-- **The finished town's figures are right.** That's the count of each kind of tile, the most copied custom that isn't struck, and your most copied tile. The style's name, and its list of struck customs, are only tested.
+- **The finished town's figures are right.** Those are the count of each kind of tile, the most copied custom that isn't struck, and your most copied tile. The style's name, and its list of struck customs, are only tested.
 - **No town that loads can make the rules panic** in building, correcting, striking, restoring, trying again or handing on, or in wording a note or an amendment. Drawing it isn't covered.
 
 A save is checked each time that it's read, against the claims on `Town`. Those tie its generation, examples, amendments and greens to what stands on the ground, and every town that a game can reach is proved to keep them. That a save reads back as the same town is only tested. The claims don't replay the game, so a save that was forged to agree with itself may load.
