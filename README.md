@@ -18,14 +18,11 @@ It's a web page that draws on a 2D canvas, written in Stet. Stet's pages are exp
 
 The **Trace** tool, or a click on a line of the card, shows what came from what. The wheel or a pinch zooms, and once the hamlet is handed on, a drag moves the map. Help lists the keys. The town is kept in your browser, even through a crash.
 
-## Questions for the owner
-
-1. **Should a try clear the corrections that you've made in that district?** The ticket says that the district is cleared, but the brief says that a tile of yours is never changed. So your corrections stay, and the builders work round them by the card that they inherited. If that card has nothing to go beside your tile, as with a new kind, they leave greens round it. It then teaches nothing until you fill one of those, or Undo the try.
-
 ## Trying again
 
 - Whenever you may correct, you may press **Try again**, as often as you like. This generation clears every tile and green that it laid, including the children's in the hamlet, and builds on those plots afresh. The map goes back to its district.
 - Your own tiles stay, and so does all that earlier generations built. A try writes no amendment, and loses none.
+- Your corrections stay through a try, even where they end up ringed by greens and teach nothing. That happens when the inherited card has nothing to go beside your tile, as with a new kind. It teaches again once you fill one of those greens, or Undo the try.
 - They go by the card that they inherited, with fresh luck. What you've corrected, struck or restored since then waits for the next generation. A correction that stays is a neighbor like any other, and what it teaches goes by the tiles that end up beside it.
 - A try is one step of Undo, with all the pieces that are laid in it. If you've corrected every plot of theirs, there's nothing to clear, and it's no step.
 - An open note closes, with its threads, whenever a piece of the builders' goes, whether by a try, Undo, Redo or another tab.
