@@ -1,6 +1,6 @@
 // Steps that a player takes, for the page tests.
 import json
-import test_tabs { BrowserTab, css, open_tab, wait }
+import test_tabs { BrowserTab, css, open_blank_tab, open_tab, wait }
 import ./art/camera { Camera }
 import ./art/geometry { Point, center_of }
 import ./rules/land { Plot }
@@ -76,6 +76,18 @@ pub fn open_town(town: Town) -> BrowserTab {
   tab
 }
 
+// Opens a town on a touch screen, with the map at rest.
+pub fn open_phone(town: Town, width: Int = 390, height: Int = 664) -> BrowserTab {
+  tab = open_blank_tab()
+  tab.add_touch_screen()
+  tab.resize(width, height)
+  tab.visit("/")
+  tab.set_frame_rate(2)
+  tab.store(:unsent, "town", json.encode(town))
+  wait(3s)
+  tab
+}
+
 pub fn saved_town(tab: BrowserTab) -> Town {
   text = tab.stored(:unsent, "town") else panic("nothing was saved")
   json.try_decode<Town>(text) else panic("the save can't be read")
@@ -93,3 +105,36 @@ pub fn drag(tab: BrowserTab, from: Plot, to: Plot, generation: Int = 0) {
   point_at(tab, to, generation)
   tab.pointer_up()
 }
+
+// A spot is measured from the window's top left corner. This measures it from the map's.
+pub fn on_map(tab: BrowserTab, spot: Point) -> Point {
+  box = tab.bounding_box(css(".map"))
+  spot - Point(box.x, box.y)
+}
+
+pub fn point_to(tab: BrowserTab, spot: Point) {
+  box = tab.bounding_box(css("html"))
+  tab.point_at(css("html"), spot.x - box.x, spot.y - box.y)
+}
+
+pub fn click_at(tab: BrowserTab, spot: Point) {
+  point_to(tab, spot)
+  tab.pointer_down()
+  tab.pointer_up()
+}
+
+pub fn finger_down_at(tab: BrowserTab, spot: Point) {
+  box = tab.bounding_box(css("html"))
+  tab.finger_down(css("html"), spot.x - box.x, spot.y - box.y)
+}
+
+pub fn tap_at(tab: BrowserTab, spot: Point) {
+  finger_down_at(tab, spot)
+  tab.finger_up()
+}
+
+// The pairings that are listed for the held tile.
+pub fn slip(tab: BrowserTab) -> List<Text> { tab.texts(css(".preview li")) }
+
+// The newest comes first.
+pub fn amendments_of(tab: BrowserTab) -> List<Text> { tab.texts(css(".amendment")) }
