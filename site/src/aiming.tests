@@ -1,13 +1,19 @@
 // A held tile lands on the plot that's outlined, with the pairings on the slip, or nowhere.
-import test_tabs { BrowserTab, css, wait }
+import random { Rng }
+import test_tabs { BrowserTab, becomes_true, css, wait }
 import ./art/geometry { Point }
 import ./player {
   amendments_of, click_at, finger_down_at, on_map, open_phone, open_town, point_at, point_to,
   saved_town, slip, tap_at,
 }
-import ./rules/helpers { two_lanes }
+import ./provenance { plot_name }
+import ./rules/ground { tiles_around }
+import ./rules/helpers { hand_down, two_lanes }
 import ./rules/land { Plot }
+import ./rules/pairing { Pairing }
+import ./rules/sketch { Sketch, hamlet_from }
 import ./rules/tile { Tile }
+import ./words
 
 with test_tabs
 
@@ -93,4 +99,83 @@ test "a click only fetches a tile that the arrow keys took away from the mouse" 
   tab.pointer_down()
   tab.pointer_up()
   expect plots_of(tab, :pond) == [morningside]
+}
+
+test "a click only fetches a tile that a scroll took away from the mouse" {
+  set_time_limit(120s)
+  tab = open_town(two_lanes())
+  tab.resize(600, 800)
+  wait(3s)
+  tab.click("Pond")
+  point_at(tab, morningside, generation: 1)
+  tab.press("down")
+  expect becomes_true(3s, () => tab.bounding_box(css("html")).y == -40.0)
+  tab.pointer_down()
+  tab.pointer_up()
+  expect plots_of(tab, :pond).is_empty()
+}
+
+type Placing = click | enter | finger
+
+// Picks a spot in the upper right of the map, where Morningside starts out.
+fn any_spot(tab: BrowserTab, edit luck: Rng) -> Point {
+  map = tab.bounding_box(css(".map"))
+  Point(map.width * (0.55 + 0.35 * luck.float()), map.height * (0.3 + 0.3 * luck.float()))
+}
+
+// Does something that moves the outline, or moves the map under it, and may leave the map gliding.
+fn fidget(tab: BrowserTab, edit luck: Rng) {
+  keys = ["left", "right", "up", "down", "+", "-"]
+  match luck.below(4) {
+    0 => tab.scroll_by(css(".map"), 0.0, F64(luck.below(200) - 120))
+    else => tab.press_in(css(".map"), keys[luck.below(keys.size)])
+  }
+
+  wait(Duration.from_ms(luck.below(3) * 500))
+}
+
+// Mill pond is varied enough that a plot's name and pairings tell it from those near it.
+test "whatever came before, a tile that's shown is placed as it's shown, or not at all" {
+  set_time_limit(120s)
+  placing = each(Placing.all)
+  var town = hamlet_from(Sketch.mill_pond.plan), luck = random.new(1), placed = 0
+  hand_down(edit town)
+  tab = open_town(town)
+  tab.click("Townhouse")
+  for _ in 0..12 {
+    tab.press("-")
+    wait(3s)
+    spot = any_spot(tab, edit luck)
+    if placing == :finger {
+      tab.finger_down(css(".map"), spot.x, spot.y)
+      drifted = spot + Point(luck.float() - 0.5, luck.float() - 0.5) * 14.0
+      tab.finger_move(css(".map"), drifted.x, drifted.y)
+    } else {
+      tab.point_at(css(".map"), spot.x, spot.y)
+    }
+
+    for _ in 0..luck.below(3) { fidget(tab, edit luck) }
+    (name, pairings) = (tab.texts(css("#cursor")), tab.texts(css(".preview li span")))
+    match placing {
+      :click => {
+        tab.pointer_down()
+        tab.pointer_up()
+      }
+      :enter => tab.press_in(css(".map"), "enter")
+      :finger => tab.finger_up()
+    }
+
+    plot = plots_of(tab, :townhouse).first() else continue
+    if not pairings.is_empty() {
+      made = tiles_around(town.ground, plot).map(it => Pairing(:townhouse, it))
+      expect name == [plot_name(town, plot)]
+      expect Set.of(pairings) == Set.of(made.map(it => words.pairing(it.first, it.second)))
+      placed += 1
+    }
+
+    tab.press("ctrl+z")
+  }
+
+  // A page that never placed anything would pass the rest.
+  expect placed >= 5
 }

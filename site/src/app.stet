@@ -3,6 +3,7 @@ import widgets/toasts
 import widgets/tooltips
 import ./rules/town { Town, carries_on }
 import ./state/game
+import ./state/hand
 import ./state/keyboard
 import ./state/pointer
 import ./views/card { Card, StrikeButton }
@@ -28,6 +29,9 @@ claim never uses game.change except [
 
 // A correction is for good, so it takes a tap or a key on the map, and never a drag or a task.
 claim never uses Town.correct except [pointer.lift, keyboard.press_on_map]
+
+// It's made with the tile in hand, on the plot that's outlined.
+claim before game.correct(plot, tile) { hand.cursor == plot and hand.tool == :place(tile) }
 
 // Only a line's own button strikes or restores it, so tracing a line never does.
 claim never uses Town.strike except [StrikeButton]
