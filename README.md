@@ -18,6 +18,13 @@ It's a web page that draws on a 2D canvas, written in Stet. Stet's pages are exp
 
 The **Trace** tool, or a click on a line of the card, shows what came from what. The wheel or a pinch zooms, and once the hamlet is handed on, a drag moves the map. Help lists the keys. The town is kept in your browser, even through a crash.
 
+## Placing a tile
+
+- A held tile goes on the plot that's outlined, with the pairings that the slip lists, or nowhere.
+- The outline stays under a mouse or a finger while the map zooms or glides. Once an arrow key has moved it, it stays with its plot until you point again.
+- A finger's outline stays where the finger came down, though it may drift a little. A slide of over about 10 px places nothing, except that it paints in the hamlet.
+- If the arrow keys or a scroll have taken a held tile away from a mouse that hasn't moved, a click only brings the tile back. The next click places it.
+
 ## Trying again
 
 - Whenever you may correct, you may press **Try again**, as often as you like. This generation clears every tile and green that it laid, including the children's in the hamlet, and builds on those plots afresh. The map goes back to its district.

@@ -1,7 +1,7 @@
 // The pairings that a held tile would make.
 import test_tabs { BrowserTab, css, wait }
 import ./player {
-  build_district, click_plot, gap, open_riddle, open_town, pixel_of, point_at, saved_town,
+  build_district, click_plot, gap, open_riddle, open_town, pixel_of, point_at, saved_town, slip,
 }
 import ./rules/helpers { hand_down, two_lanes }
 import ./rules/land { Plot }
@@ -11,8 +11,6 @@ import ./rules/town { Town }
 with test_tabs
 
 const nether_end = Plot(3, 4)
-
-fn shown(tab: BrowserTab) -> List<Text> { tab.texts(css(".preview li")) }
 
 fn is_showing(tab: BrowserTab) -> Bool { tab.count(css(".preview")) == 1 }
 
@@ -36,9 +34,9 @@ test "a held tile shows what's struck and what's new, by pointer or keyboard" {
   hand_down(edit town)
   tab = open_holding(town, "Pond")
   each(point_at(tab, nether_end, generation: 2), tab.press_in(css(".map"), "left"))
-  expect shown(tab) == ["Lanes beside ponds struck"]
+  expect slip(tab) == ["Lanes beside ponds struck"]
   tab.press("8")
-  expect shown(tab) == ["Lanes beside wells new"]
+  expect slip(tab) == ["Lanes beside wells new"]
   tab.press("7")
   each(click_plot(tab, nether_end, generation: 2), tab.press_in(css(".map"), "enter"))
   expect saved_town(tab).amendments.size == 3 and not is_showing(tab)
@@ -50,12 +48,12 @@ test "each pairing is shown once, greens make none, and a line on the card isn't
   build_district(tab, "Let the children build")
   tab.click("Pond")
   point_at(tab, gap, generation: 1)
-  expect shown(tab) == ["Lanes beside ponds new", "Ponds side by side"]
+  expect slip(tab) == ["Lanes beside ponds new", "Ponds side by side"]
 
   // A line that a correction has just added is on the card.
   click_plot(tab, Plot(7, -3), generation: 1)
   point_at(tab, gap, generation: 1)
-  expect shown(tab) == ["Lanes beside ponds", "Ponds side by side"]
+  expect slip(tab) == ["Lanes beside ponds", "Ponds side by side"]
 }
 
 test "a struck line at 0 isn't new" {
@@ -63,7 +61,7 @@ test "a struck line at 0 isn't new" {
   for plot in Plot(7, -3).neighbors() { town.correct(plot, :garden) }
   tab = open_holding(town, "Pond")
   point_at(tab, Plot(-2, 0), generation: 1)
-  expect shown(tab) == ["Lanes beside ponds struck"]
+  expect slip(tab) == ["Lanes beside ponds struck"]
 }
 
 test "among greens, it says that there would be no pairings" {
@@ -99,7 +97,7 @@ test "a resting finger sees the pairings, and can slide away without correcting"
   tab = open_holding(two_lanes(), "Pond")
   pixel = pixel_of(tab, Plot(7, -3), generation: 1)
   tab.finger_down(css(".map"), pixel.x, pixel.y)
-  expect shown(tab) == ["Lanes beside ponds new"]
+  expect slip(tab) == ["Lanes beside ponds new"]
   tab.finger_move(css(".map"), pixel.x - 60.0, pixel.y)
   expect not is_showing(tab)
   tab.finger_up()

@@ -1,5 +1,6 @@
 // What the player is holding, and where they are pointing.
 import widgets/toasts
+import ../art/geometry { Point }
 import ../rules/card { Prospect, prospects }
 import ../rules/ground { tiles_around }
 import ../rules/land { Plot }
@@ -7,12 +8,23 @@ import ../rules/tile { Tile }
 import ../words
 import ./game
 import ./inquiry
+import ./viewport
 
 pub type Tool = place(Tile) | clear | trace
 
-var held = Tool.place(:cottage)
-var pointed: Plot? = none
+// A mouse or a finger stays at its pixel while the map moves. The arrow keys stay with their plot.
+pub type Aim = nowhere | pixel(Point) | plot(Plot)
 
+var held = Tool.place(:cottage)
+var aim = Aim.nowhere
+
+live pointed: Plot? = match @aim {
+  :nowhere => none
+  :pixel(pixel) => viewport.plot_at(pixel)
+  :plot(plot) => plot
+}
+
+// This is the plot that's outlined.
 pub live cursor: Plot? = if @pointed is some(plot) and plot.is_open_to(game.town.generation) {
   plot
 } else {
@@ -45,10 +57,10 @@ pub live foreseen: List<Prospect>? = match (@tile_to_place, @cursor) {
 
 pub fn pick_up(chosen: Tool) { @held = chosen }
 
-pub fn point_at(plot: Plot?) { @pointed = plot }
+pub fn point_at(chosen: Aim) { @aim = chosen }
 
-pub fn use_on(plot: Plot) {
-  if not plot.is_open_to(game.town.generation) { return inquiry.close() }
+pub fn use_tool() {
+  plot = @cursor else return inquiry.close()
   if game.phase == :founding { return paint(plot) }
   match @tool {
     :place(tile) => game.correct(plot, tile) catch reason {

@@ -46,7 +46,7 @@ pub fn press_on_map(event: KeyEvent) {
     game.begin_stroke()
     if hand.cursor is some(plot) and not event.repeat {
       viewport.bring_into_view(plot)
-      hand.use_on(plot)
+      hand.use_tool()
     }
   } else if event.key.starts_with("Arrow") {
     move_cursor(event.key)
@@ -66,7 +66,7 @@ fn move_cursor(key: Str) {
   }
 
   if not next.is_open_to(generation) { return }
-  hand.point_at(next)
+  hand.point_at(:plot(next))
   viewport.bring_into_view(next)
 }
 

@@ -1,5 +1,6 @@
 // A tap on the map uses the tool. A drag paints while the hamlet is laid out, and later moves the
 // map.
+import browser
 import extra/gestures { Motion, Pointers }
 import ../art/geometry { Point }
 import ./game
@@ -8,26 +9,47 @@ import ./viewport
 
 var pointers = Pointers.new()
 
-// The fingers of a pinch don't lift together, and the last one mustn't paint.
-var has_pinched = false
+// Any press can move the map, but not every one may use the tool.
+var may_use_tool = false
+
+// This is on the screen, so it only changes when the mouse itself moves.
+var mouse: Point? = none
 
 pub fn press(event: PointerEvent) {
   if event.button != 0 { return }
   @pointers.press(event)
-  @has_pinched = @pointers.count() > 1
   game.begin_stroke()
 
+  // The fingers of a pinch don't lift together, and the last one mustn't paint.
+  @may_use_tool = @pointers.count() == 1 and not has_left_mouse(event)
+
   // A finger can't hover, so it holds the tile over a plot by resting there, until it slides away.
-  if event.touch and game.phase == :correcting {
-    hand.point_at(viewport.plot_at(Point(event.x, event.y)))
-  }
+  aim(event)
+}
+
+fn aim(event: PointerEvent) {
+  hand.point_at(:pixel(Point(event.x, event.y)))
+  @mouse = mouse_of(event)
+}
+
+// The arrow keys, or a scroll of the page, can take the held tile away from a mouse that lies
+// still. A click then only brings it back.
+fn has_left_mouse(event: PointerEvent) -> Bool {
+  not event.touch
+    and mouse_of(event) == @mouse
+    and hand.tile_to_place is not none
+    and hand.cursor != viewport.plot_at(Point(event.x, event.y))
+}
+
+fn mouse_of(event: PointerEvent) -> Point? {
+  browser.event_of(event.handle)?.as<MouseEvent>().map(it => Point(it.screen_x, it.screen_y))
 }
 
 pub fn move(event: PointerEvent) {
-  if not event.touch { hand.point_at(viewport.plot_at(Point(event.x, event.y))) }
+  if not event.touch { aim(event) }
   motion = @pointers.move(event) else return
-  if event.touch { hand.point_at(none) }
-  if game.phase == :founding and not @has_pinched {
+  if event.touch { hand.point_at(:nowhere) }
+  if game.phase == :founding and @may_use_tool {
     paint_along(motion)
   } else {
     viewport.follow(motion)
@@ -40,9 +62,7 @@ pub fn turn_wheel(event: PointerEvent) {
 }
 
 pub fn lift(event: PointerEvent) {
-  if @pointers.lift(event) and viewport.plot_at(Point(event.x, event.y)) is some(plot) {
-    hand.use_on(plot)
-  }
+  if @pointers.lift(event) and @may_use_tool { hand.use_tool() }
 }
 
 pub fn cancel(event: PointerEvent) { @pointers.cancel(event) }

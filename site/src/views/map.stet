@@ -61,7 +61,7 @@ pub view TownMap() {
     on.pointerup={pointer.lift(event)}
     on.pointercancel={pointer.cancel(event)}
     on.wheel={pointer.turn_wheel(event)}
-    on.pointerleave={hand.point_at(none)}
+    on.pointerleave={hand.point_at(:nowhere)}
   >
     <canvas id="town"></canvas>
     <canvas id="overlay" on.mount={await animate(element)}></canvas>
