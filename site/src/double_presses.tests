@@ -1,0 +1,84 @@
+// The first half of a double click or tap can put something else under the second.
+import test_tabs { BrowserTab, css, wait }
+import ./art/geometry { Point }
+import ./player { amendments_of, click_at, count_in, open_phone, open_town, saved_town, tap_at }
+import ./rules/helpers { hand_down, two_lanes }
+import ./rules/sketch { Sketch, hamlet_from }
+import ./rules/town { Town }
+
+with test_tabs
+
+fn lanes_line() -> Text { css(".traceable", showing: "Lanes side by side") }
+
+fn mill_pond() -> Town {
+  var town = hamlet_from(Sketch.mill_pond.plan)
+  hand_down(edit town)
+  town
+}
+
+fn middle_of(tab: BrowserTab, target: Str) -> Point {
+  box = tab.bounding_box(target)
+  Point(box.x + box.width / 2.0, box.y + box.height / 2.0)
+}
+
+// Scrolls the page until the target's middle is this far from the top of the window.
+fn scroll_to(tab: BrowserTab, target: Str, top: F64) {
+  tab.hover(target)
+  tab.scroll_by(target, 0.0, middle_of(tab, target).y - top)
+  wait(1s)
+  expect (middle_of(tab, target).y - top).abs() <= 1.0
+}
+
+test "a double tap on a line of the card traces it, and corrects nothing" {
+  set_time_limit(120s)
+  tab = open_phone(mill_pond())
+  scroll_to(tab, lanes_line(), 160.0)
+  tap_at(tab, Point(195.0, 160.0))
+  expect tab.bounding_box(css(".map")).y.abs() < 1.0
+  expect tab.texts(css(".note h3")) == ["Lanes side by side"]
+  wait(each(100ms, 300ms))
+  tap_at(tab, Point(195.0, 160.0))
+  expect saved_town(tab) == mill_pond()
+  expect tab.texts(css(".note h3")) == ["Lanes side by side"]
+}
+
+test "a double click on Cancel only closes the dialog, and a click a second later corrects" {
+  set_time_limit(120s)
+  tab = open_town(two_lanes())
+  wait(3s)
+  tab.click("Pond")
+  tab.click("New town")
+  wait(1s)
+  spot = middle_of(tab, "Cancel")
+  tab.click("Cancel")
+  wait(150ms)
+  click_at(tab, spot)
+  expect not tab.is_visible("Start a new town?") and saved_town(tab) == two_lanes()
+  wait(1s)
+  click_at(tab, spot)
+  expect saved_town(tab).ground.count((_, piece) => piece.tile() == :pond) == 1
+  expect amendments_of(tab).size == 1 and amendments_of(tab)[0].starts_with("No. 1,")
+}
+
+test "a tile can be picked and placed twice, with 150 ms between the clicks" {
+  set_time_limit(120s)
+  tab = open_town(two_lanes())
+  wait(3s)
+  for spot in [middle_of(tab, "Pond"), Point(559.0, 311.0), Point(696.0, 311.0)] {
+    click_at(tab, spot)
+    wait(150ms)
+  }
+
+  expect count_in(tab, 1, :pond) == 2 and amendments_of(tab).size == 2
+}
+
+test "a tile can be picked and placed twice, with 150 ms between the taps" {
+  set_time_limit(120s)
+  tab = open_phone(two_lanes())
+  for spot in [middle_of(tab, "Pond"), Point(339.0, 198.0), Point(278.0, 198.0)] {
+    tap_at(tab, spot)
+    wait(150ms)
+  }
+
+  expect count_in(tab, 1, :pond) == 2 and amendments_of(tab).size == 2
+}
