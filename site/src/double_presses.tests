@@ -1,4 +1,6 @@
 // The first half of a double click or tap can put something else under the second.
+import json
+import random { Rng }
 import test_tabs { BrowserTab, css, wait }
 import ./art/geometry { Point }
 import ./player { amendments_of, click_at, count_in, open_phone, open_town, saved_town, tap_at }
@@ -60,6 +62,21 @@ test "a double click on Cancel only closes the dialog, and a click a second late
   expect amendments_of(tab).size == 1 and amendments_of(tab)[0].starts_with("No. 1,")
 }
 
+test "a double click beside Help only closes it" {
+  set_time_limit(120s)
+  tab = open_town(two_lanes())
+  tab.click("Help")
+  wait(3s)
+  spot = Point(100.0, 440.0)
+  press(tab, css("dialog.help"), spot, false)
+  wait(150ms)
+  click_at(tab, spot)
+  expect tab.count(css("dialog.help")) == 0 and saved_town(tab) == two_lanes()
+  wait(1s)
+  click_at(tab, spot)
+  expect count_in(tab, 0, :cottage) == 1
+}
+
 test "a tile can be picked and placed twice, with 150 ms between the clicks" {
   set_time_limit(120s)
   tab = open_town(two_lanes())
@@ -75,10 +92,68 @@ test "a tile can be picked and placed twice, with 150 ms between the clicks" {
 test "a tile can be picked and placed twice, with 150 ms between the taps" {
   set_time_limit(120s)
   tab = open_phone(two_lanes())
-  for spot in [middle_of(tab, "Pond"), Point(339.0, 198.0), Point(278.0, 198.0)] {
+
+  // At 315 it's the very next plot, and near enough to be a double tap.
+  last = each(Point(278.0, 198.0), Point(315.0, 198.0))
+  for spot in [middle_of(tab, "Pond"), Point(339.0, 198.0), last] {
     tap_at(tab, spot)
     wait(150ms)
   }
 
   expect count_in(tab, 1, :pond) == 2 and amendments_of(tab).size == 2
+}
+
+// These buttons move the page or the map, or lie over it. Some are in a dialog that another opens.
+fn buttons() -> List<(Text?, Text)> {
+  [
+    (none, lanes_line()),
+    (none, css(".onward .primary")),
+    (none, "Zoom in"),
+    (none, "Show all"),
+    ("New town", "Cancel"),
+    ("New town", "Start again"),
+    ("Help", "Back to the town"),
+  ]
+}
+
+fn press(tab: BrowserTab, target: Str, spot: Point, is_touch: Bool) {
+  box = tab.bounding_box(target)
+  if is_touch {
+    tab.finger_down(target, spot.x - box.x, spot.y - box.y)
+    tab.finger_up()
+  } else {
+    tab.point_at(target, spot.x - box.x, spot.y - box.y)
+    tab.pointer_down()
+    tab.pointer_up()
+  }
+}
+
+// This is up to `reach` away in each direction.
+fn somewhere_near(spot: Point, reach: F64, edit luck: Rng) -> Point {
+  spot + Point(luck.float() - 0.5, luck.float() - 0.5) * reach * 2.0
+}
+
+test "wherever a double or triple press begins off the map, the rest of it places no tile" {
+  set_time_limit(120s)
+  town = each(hamlet_from(Sketch.mill_pond.plan), mill_pond())
+  is_touch = each(true, false)
+  tab = if is_touch { open_phone(town) } else { open_town(town) }
+  tab.set_reduced_motion(true)  // Gliding would only slow the test down.
+  tab.click("Townhouse")
+  var luck = random.new(1)
+  for (opener, button) in buttons() {
+    tab.store(:unsent, "town", json.encode(town))
+    wait(1s)
+    if opener is some(label) { tab.click(label) }
+    tab.hover(button)
+    if is_touch and button == lanes_line() { scroll_to(tab, button, 140.0 + luck.float() * 80.0) }
+    wait(1s)
+    spot = somewhere_near(middle_of(tab, button), 10.0, edit luck)
+    press(tab, button, spot, is_touch)
+    for _ in 0..2 {
+      wait(Duration.from_ms(luck.below(450)))
+      press(tab, css("html"), somewhere_near(spot, 5.0, edit luck), is_touch)
+      expect saved_town(tab).ground.all((_, piece) => piece.tile() != :townhouse)
+    }
+  }
 }
