@@ -24,6 +24,7 @@ The **Trace** tool, or a click on a line of the card, shows what came from what.
 - The outline stays under a mouse or a finger while the map zooms or glides. Once an arrow key has moved it, it stays with its plot until you point again.
 - A finger's outline stays where the finger came down, though it may drift a little. A slide of over about 10 px places nothing, except that it paints in the hamlet.
 - If the arrow keys or a scroll have taken a held tile away from a mouse that hasn't moved, a click only brings the tile back. The next click places it.
+- A double click or tap that begins off the map never places a tile. **A press is taken for its second half if it comes within half a second and 30 px of where the last was lifted,** and so is each further one. The map then uses no tool for it. So a slower or wider double press counts as two, and a press that you meant is lost if it's that soon and that near after one off the map. Presses that begin on the map all count, however quick.
 
 ## Trying again
 
@@ -59,7 +60,8 @@ Several rules go by the card that a generation inherited. It's proved that the b
 - **They leave a green exactly when no tile fits by those customs.** The strikes on a card that stand in a green's way are all found, and no others. It's only tested that the green's note uses its builders' card, and that they ask for help.
 - **They always find a next plot until their district is full,** and lay one piece at each turn. The timing of their turns is only tested.
 - **A tile that you placed is never changed,** from the moment that you hand the hamlet on. Only Undo, Redo and New town can save a town that changes one, or that drops an example or an amendment. New town needs your yes, and only the masthead and the keyboard shortcuts can reach Undo and Redo. Which button or key that takes, and which town comes back, are only tested.
-- **Only the builders and your controls change the town,** even in the hamlet. Those are the map, the story's panel, Strike, Restore, Undo, Redo and New town. A correction comes only from a tap or a key on the map, a strike or a restoring only from a line's own button, and a try only from Try again. No claim says that the tap was meant for the map, and the second half of a double tap or click can land there (see REVIEWS.md).
+- **Only the builders and your controls change the town,** even in the hamlet. Those are the map, the story's panel, Strike, Restore, Undo, Redo and New town. A correction comes only from a tap or a key on the map, a strike or a restoring only from a line's own button, and a try only from Try again. That the second half of a double press isn't taken for a tap on the map is only tested.
+- **A correction puts the tile in hand on the plot that the page has chosen to outline.** That the outline is drawn there, that it follows the pointer, and that the slip is about that plot, are only tested. So is where a tile goes in the hamlet.
 - **A correction adds one amendment, and later generations inherit its pairings,** as those stand when you hand the town on. Until then, another correction or a try can change them, or leave none. That the amendment recommends only the unstruck ones, and then keeps its words, is only tested.
 - **A strike or a restoring adds one amendment, and changes no tile, example or other line.** You can strike an unstruck line of the card, or restore a struck one, exactly when you may correct. The amendments' numbers are only tested.
 - **Every try follows the same customs, with the same odds, as the first.** This is proved for each piece: its odds depend only on the tiles round it and on the card that the builders inherited, and nothing that you do in their time changes that card. The odds for the whole district also depend on the order in which they take the plots. It's only tested that every try picks that order in the same way. Corrections do change a try, since the builders have to fit round them, even those just over the border in an earlier district.

@@ -2,6 +2,7 @@ import widgets/dialog
 import widgets/toasts
 import widgets/tooltips
 import ./rules/town { Town, carries_on }
+import ./state/double_press
 import ./state/game
 import ./state/hand
 import ./state/keyboard
@@ -55,7 +56,12 @@ claim never uses game.step_forward except [Masthead, keyboard.press_anywhere]
 claim before game.start_again() { dialog.confirm returned true }
 
 view Page() {
-  <main class="page light" on.keydown={keyboard.press_anywhere(event)}>
+  <main
+    class="page light"
+    on.keydown={keyboard.press_anywhere(event)}
+    on.pointerdown={double_press.press_anywhere(event)}
+    on.pointerup={double_press.lift_anywhere(event)}
+  >
     <Masthead/>
     <div class="board">
       <div class="land" class.evening={game.phase == :finished}><TownMap/></div>

@@ -77,6 +77,19 @@ test "a double click beside Help only closes it" {
   expect count_in(tab, 0, :cottage) == 1
 }
 
+test "a press counts again after half a second, or 30 pixels away" {
+  set_time_limit(120s)
+  (pause, shift, corrections) = each((480ms, 28.0, 0), (520ms, 0.0, 1), (0ms, 32.0, 1))
+  tab = open_town(two_lanes())
+  tab.click("New town")
+  wait(3s)
+  spot = middle_of(tab, "Cancel")
+  tab.click("Cancel")
+  wait(pause)
+  click_at(tab, spot - Point(0.0, shift))
+  expect saved_town(tab).amendments.size == corrections
+}
+
 test "a tile can be picked and placed twice, with 150 ms between the clicks" {
   set_time_limit(120s)
   tab = open_town(two_lanes())

@@ -3,6 +3,7 @@
 import browser
 import extra/gestures { Motion, Pointers }
 import ../art/geometry { Point }
+import ./double_press
 import ./game
 import ./hand
 import ./viewport
@@ -21,7 +22,8 @@ pub fn press(event: PointerEvent) {
   game.begin_stroke()
 
   // The fingers of a pinch don't lift together, and the last one mustn't paint.
-  @may_use_tool = @pointers.count() == 1 and not has_left_mouse(event)
+  @may_use_tool =
+    @pointers.count() == 1 and not double_press.is_stray(event) and not has_left_mouse(event)
 
   // A finger can't hover, so it holds the tile over a plot by resting there, until it slides away.
   aim(event)
