@@ -3,99 +3,14 @@
 
 A page test can't do this, since it has no way to kill its browser.
 """
-import functools
-import http.server
-import json
-import os
-import shutil
-import signal
-import subprocess
-import sys
 import tempfile
-import threading
 import time
 
-
-class Browser:
-    """One tab of Chromium, driven over its debugging pipe. Leaving the `with` kills it."""
-
-    def __init__(self, program, profile, address):
-        self.command = [
-            program, "--headless", "--no-sandbox", "--remote-debugging-pipe",
-            f"--user-data-dir={profile}", "about:blank",
-        ]
-        self.address = address
-        self.session = {}
-        self.calls = 0
-        self.unread = b""
-
-    def __enter__(self):
-        # Chromium reads the pipe from descriptor 3, and writes it to 4.
-        launch = ["sh", "-c", 'exec "$@" 3<&0 4>&1 </dev/null >/dev/null 2>&1', "sh"]
-        self.process = subprocess.Popen(
-            launch + self.command,
-            stdin=subprocess.PIPE, stdout=subprocess.PIPE, bufsize=0, start_new_session=True,
-        )
-        tab = self.call("Target.createTarget", url=self.address)
-        self.session = self.call("Target.attachToTarget", flatten=True, **tab)
-        return self
-
-    def __exit__(self, *_):
-        os.killpg(self.process.pid, signal.SIGKILL)
-        self.process.wait()
-
-    def call(self, method, **params):
-        self.calls += 1
-        request = {"id": self.calls, "method": method, "params": params, **self.session}
-        self.process.stdin.write(json.dumps(request).encode() + b"\0")
-        while True:
-            while b"\0" not in self.unread:
-                self.unread += self.process.stdout.read(65536) or sys.exit("Chromium has gone.")
-            message, self.unread = self.unread.split(b"\0", 1)
-            reply = json.loads(message)
-            if reply.get("id") == self.calls:
-                return reply.get("result", {})
-
-    def wait_for(self, expression, complaint):
-        deadline = time.monotonic() + 20
-        while time.monotonic() < deadline:
-            answer = self.call("Runtime.evaluate", expression=expression)
-            if answer.get("result", {}).get("value") is True:
-                return
-            time.sleep(0.1)
-        sys.exit(complaint)
-
-    def click(self, label):
-        self.wait_for(
-            f"""[...document.querySelectorAll("button:enabled")]
-                .some(it => it.textContent.trim() == "{label}" && (it.click(), true))""",
-            f"There's no button called {label}.",
-        )
-
-    def expect_story(self, words):
-        self.wait_for(
-            f'document.querySelector(".story p").textContent.includes("{words}")',
-            f"The story doesn't say: {words}.",
-        )
-
-
-class Site(http.server.SimpleHTTPRequestHandler):
-    def log_message(self, *_):
-        pass
+from chromium import Browser, find_chromium, serve_site
 
 
 def main():
-    program = os.environ.get("CHROME") or os.environ.get("CHROME_PATH") or shutil.which("chromium")
-    if not program:
-        with open(os.environ["SKIP_FILE"], "w") as skip:
-            skip.write("This needs Chromium.")
-        return
-
-    site = functools.partial(Site, directory=os.environ["SITE"])
-    server = http.server.ThreadingHTTPServer(("127.0.0.1", 0), site)
-    threading.Thread(target=server.serve_forever, daemon=True).start()
-    address = f"http://127.0.0.1:{server.server_port}/"
-
+    program, address = find_chromium(), serve_site()
     with tempfile.TemporaryDirectory(ignore_cleanup_errors=True) as profile:
         with Browser(program, profile, address) as browser:
             for button in ["Let the children build", "Hand down the card", "Hand down the card"]:
