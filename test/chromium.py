@@ -14,9 +14,9 @@ import time
 class Browser:
     """One tab of Chromium, driven over its debugging pipe. Leaving the `with` kills it."""
 
-    def __init__(self, program, profile, address):
+    def __init__(self, program, profile, address, flags=()):
         self.command = [
-            program, "--headless", "--no-sandbox", "--remote-debugging-pipe",
+            program, "--headless", "--no-sandbox", "--remote-debugging-pipe", *flags,
             f"--user-data-dir={profile}", "about:blank",
         ]
         self.address = address
@@ -51,11 +51,14 @@ class Browser:
             if reply.get("id") == self.calls:
                 return reply.get("result", {})
 
+    def evaluate(self, expression):
+        answer = self.call("Runtime.evaluate", expression=expression, returnByValue=True)
+        return answer.get("result", {}).get("value")
+
     def wait_for(self, expression, complaint):
         deadline = time.monotonic() + 20
         while time.monotonic() < deadline:
-            answer = self.call("Runtime.evaluate", expression=expression)
-            if answer.get("result", {}).get("value") is True:
+            if self.evaluate(expression) is True:
                 return
             time.sleep(0.1)
         sys.exit(complaint)
@@ -63,7 +66,8 @@ class Browser:
     def click(self, label):
         self.wait_for(
             f"""[...document.querySelectorAll("button:enabled")]
-                .some(it => it.textContent.trim() == "{label}" && (it.click(), true))""",
+                .some(it => (it.ariaLabel ?? it.textContent.trim()) == "{label}"
+                    && (it.click(), true))""",
             f"There's no button called {label}.",
         )
 
