@@ -16,7 +16,7 @@ It's a web page that draws on a 2D canvas, written in Stet. Stet's pages are exp
 3. Put a tile on a green where they ask for help, or over anything of theirs that you dislike. To break a habit, **Strike** its line from the card. If the district came out dull, have them **Try again**.
 4. **Hand down the card**, until six generations have built. Then save a postcard.
 
-The **Trace** tool, or a click on a line of the card, shows what came from what. The wheel or a pinch zooms, and once the hamlet is handed on, a drag moves the map. Help lists the keys. The town is kept in your browser, even through a crash.
+The **Trace** tool, or a click on a line of the card, shows what came from what. The wheel or a pinch zooms, and once the hamlet is handed on, a drag moves the map. Help lists the keys. The town is kept in your browser, even through a crash. If the browser's graphics restart, the map and the tiles' pictures come back by themselves.
 
 ## Placing a tile
 
@@ -76,7 +76,7 @@ A save is checked each time that it's read, against the claims on `Town`. Those 
 
 These are only tested:
 
-- That the page gives the rules the right things, and shows their answers: its words, what the canvas shows at sample pixels, the pointer, the keyboard, Undo and saving. `test/crash.py` kills a real browser, and looks for the town afterward.
+- That the page gives the rules the right things, and shows their answers: its words, what the canvas shows at sample pixels, the pointer, the keyboard, Undo and saving. `test/crash.py` kills a real browser, and looks for the town afterward. `test/graphics.py` restarts its graphics, and compares every canvas with how it was.
 - That the page's builders really lay more of the commoner tile, whether they're watched or hurried.
 - That a press changes nothing out of sight, or in a town that has replaced the one that it began on.
 - Two tabs at once, including one that has missed the other's saves. The proof about your tiles compares a save with the town that the page has just read, and that this is the newest is only tested. A browser has no lock on its storage. So Hurry them or New town may need pressing again, if it falls within a few milliseconds of a piece that another tab lays.

@@ -19,6 +19,9 @@ pub view TownMap() {
   var crew = Crew()
   live rising = @arrivals.rising()
 
+  // Each restart of the browser's graphics gives the canvas back blank.
+  var restarts = 0
+
   task notice_new_pieces {
     restart on game.town
 
@@ -27,7 +30,7 @@ pub view TownMap() {
   }
 
   task paint_town {
-    restart on game.town, viewport.camera, @rising
+    restart on game.town, viewport.camera, @rising, @restarts
 
     await next_draw()
     canvas = document.element("canvas#town")
@@ -63,7 +66,7 @@ pub view TownMap() {
     on.wheel={pointer.turn_wheel(event)}
     on.pointerleave={hand.point_at(:nowhere)}
   >
-    <canvas id="town"></canvas>
+    <canvas id="town" on.mount={element.on_contextrestored(_ => @restarts += 1)}></canvas>
     <canvas id="overlay" on.mount={await animate(element)}></canvas>
   </div>
   <p id="cursor" class="sr-only" aria-live="polite">

@@ -10,8 +10,14 @@ pub view TileIcon(tile: Tile) {
     class="tile-icon"
     aria-hidden="true"
     key={tile}
-    on.mount={draw_icon(element, tile)}
+    on.mount={keep_drawn(element, tile)}
   ></canvas>
+}
+
+// A restart of the browser's graphics gives the canvas back blank.
+fn keep_drawn(canvas: HTMLCanvasElement, tile: Tile) {
+  draw_icon(canvas, tile)
+  canvas.on_contextrestored(_ => draw_icon(canvas, tile))
 }
 
 fn draw_icon(canvas: HTMLCanvasElement, tile: Tile) {
