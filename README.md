@@ -61,7 +61,7 @@ Several rules go by the card that a generation inherited. It's proved that the b
 - **They always find a next plot until their district is full,** and lay one piece at each turn. The timing of their turns is only tested.
 - **A tile that you placed is never changed,** from the moment that you hand the hamlet on. Only Undo, Redo and New town can save a town that changes one, or that drops an example or an amendment. New town needs your yes, and only the masthead and the keyboard shortcuts can reach Undo and Redo. Which button or key that takes, and which town comes back, are only tested.
 - **Only the builders and your controls change the town,** even in the hamlet. Those are the map, the story's panel, Strike, Restore, Undo, Redo and New town. A correction comes only from a tap or a key on the map, a strike or a restoring only from a line's own button, and a try only from Try again. That the second half of a double press isn't taken for a tap on the map is only tested.
-- **A correction puts the tile in hand on the plot that the page has chosen to outline.** That the outline is drawn there, that it follows the pointer, and that the slip is about that plot, are only tested. So is where a tile goes in the hamlet.
+- **The page only asks for a correction with the tile in hand, on the plot that it has chosen to outline.** It's only tested that those reach the rules unchanged, that the outline is drawn there and follows the pointer, and that the slip is about that plot. So is where a tile goes in the hamlet.
 - **A correction adds one amendment, and later generations inherit its pairings,** as those stand when you hand the town on. Until then, another correction or a try can change them, or leave none. That the amendment recommends only the unstruck ones, and then keeps its words, is only tested.
 - **A strike or a restoring adds one amendment, and changes no tile, example or other line.** You can strike an unstruck line of the card, or restore a struck one, exactly when you may correct. The amendments' numbers are only tested.
 - **Every try follows the same customs, with the same odds, as the first.** This is proved for each piece: its odds depend only on the tiles round it and on the card that the builders inherited, and nothing that you do in their time changes that card. The odds for the whole district also depend on the order in which they take the plots. It's only tested that every try picks that order in the same way. Corrections do change a try, since the builders have to fit round them, even those just over the border in an earlier district.
@@ -111,6 +111,7 @@ Generated games are also compared with a separate model.
 The page uses Stet's look, icons, dialog, toasts, tabs, tooltips and shortcuts, with extra/undo, extra/gestures and extra/zoomable's buttons. It leaves out these parts that might have fitted:
 
 - extra/zoomable's frame pans on a drag, and here a drag also has to paint. The canvas is redrawn at each scale too, so that it stays sharp.
+- extra/gestures' `Taps` knows a double tap only as it lifts, and by then a second half may have painted the hamlet.
 - extra/data_table is for sorting and filtering columns, and the card is a short list of buttons in a fixed order.
 - A tooltip needs an element, and a panel of widgets/floating beside the plot would hide the neighbors that it's about. So a held tile's pairings are on a slip in the map's corner.
 - extra/panes is for resizing, and the card needs only one width.

@@ -1,5 +1,7 @@
 # Reviews
 
+The five bugs below have since been fixed, and the question about corrections in a try is settled. README.md has the rules as they are now.
+
 ## 2027-01-08, at f28a135
 
 I played the built page in Chromium, by mouse, touch and keyboard. Seventeen random games of corrections, strikes, tries, traces, Undo, Redo and reloads were compared with a separate model, and every piece, line of the card and final count agreed. I also tried double presses, phones from 320 px wide, two tabs trying again at once, a tab closed mid-try, a killed browser, full and blocked storage, damaged saves, saves made by three earlier versions, and the postcard. I found no fault in the builders' rules, and two bugs in the page.

@@ -33,6 +33,7 @@ claim never uses Town.correct except [pointer.lift, keyboard.press_on_map]
 
 // It's made with the tile in hand, on the plot that's outlined.
 claim before game.correct(plot, tile) { hand.cursor == plot and hand.tool == :place(tile) }
+claim never uses Town.correct except [game.correct]
 
 // Only a line's own button strikes or restores it, so tracing a line never does.
 claim never uses Town.strike except [StrikeButton]
