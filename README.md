@@ -23,7 +23,7 @@ The **Trace** tool, or a click on a line of the card, shows what came from what.
 - A held tile goes on the plot that's outlined, with the pairings that the slip lists, or nowhere.
 - The outline stays under a mouse or a finger while the map zooms or glides. Once an arrow key has moved it, it stays with its plot until you point again.
 - A finger's outline stays where the finger came down, though it may drift a little. A slide of over about 10 px places nothing, except that it paints in the hamlet.
-- If the arrow keys or a scroll have taken a held tile away from a mouse that hasn't moved, a click only brings the tile back. The next click places it.
+- The arrow keys or a scroll can take the outline away from a mouse that hasn't moved. If the held tile is then shown on another plot, a click only brings it back, and the next click places it. If it isn't shown, as when the outline is on a tile of yours, the first click places it under the mouse.
 - A double click or tap that begins off the map never places a tile. **A press is taken for its second half if it comes within half a second and 30 px of where the last was lifted,** and so is each further one. The map then uses no tool for it. So a slower or wider double press counts as two, and a press that you meant is lost if it's that soon and that near after one off the map. Presses that begin on the map all count, however quick.
 
 ## Trying again
