@@ -8,7 +8,7 @@ import ./player {
 }
 import ./provenance { plot_name }
 import ./rules/ground { tiles_around }
-import ./rules/helpers { hand_down, two_lanes }
+import ./rules/helpers { hand_down, mill_pond, morningside, two_lanes }
 import ./rules/land { Plot }
 import ./rules/pairing { Pairing }
 import ./rules/sketch { Sketch, hamlet_from }
@@ -16,8 +16,6 @@ import ./rules/tile { Tile }
 import ./words
 
 with test_tabs
-
-const morningside = Plot(7, -3)
 
 fn plots_of(tab: BrowserTab, tile: Tile) -> List<Plot> {
   saved_town(tab).ground.filter((_, piece) => piece.tile() == tile).keys()
@@ -138,8 +136,8 @@ fn fidget(tab: BrowserTab, edit luck: Rng) {
 test "whatever came before, a tile that's shown is placed as it's shown, or not at all" {
   set_time_limit(120s)
   placing = each(Placing.all)
-  var town = hamlet_from(Sketch.mill_pond.plan), luck = random.new(1), placed = 0
-  hand_down(edit town)
+  town = mill_pond()
+  var luck = random.new(1), placed = 0
   tab = open_town(town)
   tab.click("Townhouse")
   for _ in 0..12 {

@@ -4,6 +4,7 @@ import ./player {
   build_district, click_plot, color_at, color_of, gap, gravel, long_grass, open_riddle, pixel_of,
   water,
 }
+import ./rules/helpers { morningside }
 import ./rules/land { Plot }
 
 with test_tabs
@@ -32,13 +33,13 @@ test "a correction that would change the player's tile, or nothing at all, is re
   tab = open_riddle()
   build_district(tab, "Let the children build")
   tab.click("Lane")
-  click_plot(tab, Plot(7, -3), generation: 1)
+  click_plot(tab, morningside, generation: 1)
   expect tab.is_visible("That’s a lane already.")
 
   tab.click("Pond")
-  click_plot(tab, Plot(7, -3), generation: 1)
+  click_plot(tab, morningside, generation: 1)
   tab.click("Lane")
-  plot = each(Plot(7, -3), Plot(0, 0))
+  plot = each(morningside, Plot(0, 0))
   click_plot(tab, plot, generation: 1)
   expect tab.is_visible("You placed that one yourself, so it stays for good.")
   expect color_of(tab, plot, generation: 1) == water
@@ -50,10 +51,10 @@ test "the player is asked to wait while the children build" {
   tab.click("Let the children build")
   wait(3s)
   tab.click("Pond")
-  click_plot(tab, Plot(7, -3), generation: 1)
+  click_plot(tab, morningside, generation: 1)
   expect tab.is_visible("Let them finish first, or hurry them along.")
   tab.click("Hurry them")
-  expect color_of(tab, Plot(7, -3), generation: 1) == gravel
+  expect color_of(tab, morningside, generation: 1) == gravel
 }
 
 test "a question hangs over a green until it's answered" {

@@ -3,7 +3,7 @@ import json { Json }
 import ./rules/amendments { Amendment }
 import ./rules/customs { Example }
 import ./rules/ground { Ground }
-import ./rules/helpers { corrected }
+import ./rules/helpers { corrected, fill_bare_plots, nether_end, two_lanes }
 import ./rules/land { Plot, all_plots }
 import ./rules/pairing { Pairing }
 import ./rules/piece { Piece }
@@ -18,11 +18,7 @@ fn read_back(save: Save) -> Town? { json.try_decode<Town>(json.encode(save)) }
 // The children copy Grandmother's two lanes everywhere, and she corrects two of theirs. Then the
 // grandchildren lay one piece.
 fn sound_save() -> Save {
-  var town = Town()
-  town.lay_out(Plot(0, 0), :lane)
-  town.lay_out(Plot(1, 0), :lane)
-  town.hand_on()
-  for plot in town.bare_plots() { town.build(plot, 0) }
+  var town = two_lanes()
   town.correct(Plot(5, 0), :pond)
   town.correct(Plot(-2, 0), :well)
   town.hand_on()
@@ -129,9 +125,9 @@ test "a sound save is read, and each kind of damage is refused" {
 
 test "a town that's partway through a try is read, though its builders have an amendment" {
   var town = read_back(sound_save()) else panic("the save is sound")
-  for plot in town.bare_plots() { town.build(plot, 0) }
+  fill_bare_plots(edit town)
   each(town.correct(Plot(1, 3), :pond), town.strike(Pairing(:lane, :well)))
   town.try_again()
-  town.build(Plot(3, 4), 0)
+  town.build(nether_end, 0)
   expect town.is_building() and json.try_decode<Town>(json.encode(town)) == town
 }

@@ -4,19 +4,13 @@ import random { Rng }
 import test_tabs { BrowserTab, css, wait }
 import ./art/geometry { Point }
 import ./player { amendments_of, click_at, count_in, open_phone, open_town, saved_town, tap_at }
-import ./rules/helpers { hand_down, two_lanes }
+import ./rules/helpers { hand_down, mill_pond, two_lanes }
 import ./rules/sketch { Sketch, hamlet_from }
 import ./rules/town { Town }
 
 with test_tabs
 
 fn lanes_line() -> Text { css(".traceable", showing: "Lanes side by side") }
-
-fn mill_pond() -> Town {
-  var town = hamlet_from(Sketch.mill_pond.plan)
-  hand_down(edit town)
-  town
-}
 
 fn middle_of(tab: BrowserTab, target: Str) -> Point {
   box = tab.bounding_box(target)

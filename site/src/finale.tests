@@ -1,6 +1,6 @@
 import test_tabs { css, role, wait }
 import ./player { build_district, click_plot, open_town, saved_town }
-import ./rules/helpers { grown, hand_down, rebuild, two_lanes }
+import ./rules/helpers { fill_bare_plots, grown, hand_down, morningside, rebuild, two_lanes }
 import ./rules/land { Plot }
 import ./rules/pairing { Pairing }
 import ./rules/sketch { Sketch, hamlet_from }
@@ -20,7 +20,7 @@ fn finished_town() -> Town {
   town.lay_out(Plot(2, 0), :pond)
   for _ in 1..=6 {
     town.hand_on()
-    for plot in town.bare_plots() { town.build(plot, 0) }
+    fill_bare_plots(edit town)
   }
 
   town.hand_on()
@@ -124,7 +124,7 @@ test "the motto passes over a struck custom, which is listed by its last strike"
   set_time_limit(120s)
   var town = two_lanes()
   (lanes, ponds) = (Pairing(:lane, :lane), Pairing(:lane, :pond))
-  town.correct(Plot(7, -3), :pond)
+  town.correct(morningside, :pond)
   town.strike(lanes)
   town.strike(ponds)
   hand_down(edit town)

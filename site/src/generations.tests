@@ -3,6 +3,7 @@ import ./player {
   bare, build_district, click_plot, color_of, gravel, open_page, open_riddle, open_town, saved_town,
 }
 import ./rules/customs { Example }
+import ./rules/helpers { fill_bare_plots }
 import ./rules/land { Plot, all_plots }
 import ./rules/sketch { Sketch, hamlet_from }
 import ./rules/tile { Tile }
@@ -64,7 +65,7 @@ test "while a generation studies the card, it doesn't mark what the last one had
   var town = hamlet_from("l l")
   for _ in 1..=each(1, 5) {
     town.hand_on()
-    for plot in town.bare_plots() { town.build(plot, 0) }
+    fill_bare_plots(edit town)
   }
 
   tab = open_town(town)

@@ -3,14 +3,12 @@ import test_tabs { BrowserTab, css, wait }
 import ./player {
   build_district, click_plot, gap, open_riddle, open_town, pixel_of, point_at, saved_town, slip,
 }
-import ./rules/helpers { hand_down, two_lanes }
+import ./rules/helpers { hand_down, morningside, nether_end, two_lanes }
 import ./rules/land { Plot }
 import ./rules/pairing { Pairing }
 import ./rules/town { Town }
 
 with test_tabs
-
-const nether_end = Plot(3, 4)
 
 fn is_showing(tab: BrowserTab) -> Bool { tab.count(css(".preview")) == 1 }
 
@@ -23,7 +21,7 @@ fn open_holding(town: Town, tool: Str) -> BrowserTab {
 
 fn with_ponds_struck() -> Town {
   var town = two_lanes()
-  town.correct(Plot(7, -3), :pond)
+  town.correct(morningside, :pond)
   town.strike(Pairing(:lane, :pond))
   town
 }
@@ -51,14 +49,14 @@ test "each pairing is shown once, greens make none, and a line on the card isn't
   expect slip(tab) == ["Lanes beside ponds new", "Ponds side by side"]
 
   // A line that a correction has just added is on the card.
-  click_plot(tab, Plot(7, -3), generation: 1)
+  click_plot(tab, morningside, generation: 1)
   point_at(tab, gap, generation: 1)
   expect slip(tab) == ["Lanes beside ponds", "Ponds side by side"]
 }
 
 test "a struck line at 0 isn't new" {
   var town = with_ponds_struck()
-  for plot in Plot(7, -3).neighbors() { town.correct(plot, :garden) }
+  for plot in morningside.neighbors() { town.correct(plot, :garden) }
   tab = open_holding(town, "Pond")
   point_at(tab, Plot(-2, 0), generation: 1)
   expect slip(tab) == ["Lanes beside ponds struck"]
@@ -84,7 +82,7 @@ test "nothing is shown where the tile couldn't be a correction" {
   tab.click("Hurry them")
   wait(3s)
   for (tool, plot, shows) in [
-    ("Pond", Plot(7, -3), true), ("Lane", Plot(7, -3), false), ("Trace", Plot(7, -3), false),
+    ("Pond", morningside, true), ("Lane", morningside, false), ("Trace", morningside, false),
     ("Well", Plot(0, 0), false), ("Well", nether_end, false),
   ] {
     tab.click(tool)
@@ -95,7 +93,7 @@ test "nothing is shown where the tile couldn't be a correction" {
 
 test "a resting finger sees the pairings, and can slide away without correcting" {
   tab = open_holding(two_lanes(), "Pond")
-  pixel = pixel_of(tab, Plot(7, -3), generation: 1)
+  pixel = pixel_of(tab, morningside, generation: 1)
   tab.finger_down(css(".map"), pixel.x, pixel.y)
   expect slip(tab) == ["Lanes beside ponds new"]
   tab.finger_move(css(".map"), pixel.x - 60.0, pixel.y)

@@ -4,6 +4,7 @@ import ./player {
   bare, build_district, click_plot, color_of, drag, gap, gravel, long_grass, open_page, open_riddle,
   saved_town, water,
 }
+import ./rules/helpers { fill_bare_plots, morningside }
 import ./rules/land { Plot }
 import ./rules/sketch { Sketch, hamlet_from }
 
@@ -135,7 +136,7 @@ test "a tab that missed a correction catches up, and doesn't save over it" {
   tab.store(:unsent, "town", json.encode(elsewhere), is_heard: false)
 
   each(
-    click_plot(tab, Plot(7, -3), generation: 1),
+    click_plot(tab, morningside, generation: 1),
     tab.click("Hand down the card"),
     tab.click("Undo"),
   )
@@ -147,7 +148,7 @@ test "builders in a tab that fell behind don't build over a correction" {
   tab = open_riddle()
   tab.click("Let the children build")
   var elsewhere = saved_town(tab)
-  for plot in elsewhere.bare_plots() { elsewhere.build(plot, 0) }
+  fill_bare_plots(edit elsewhere)
   elsewhere.correct(gap, :pond)
   tab.store(:unsent, "town", json.encode(elsewhere), is_heard: false)
 
@@ -169,7 +170,7 @@ test "a drag that was meant for the hamlet corrects nothing in a town that has m
   tab = open_riddle()
   var elsewhere = saved_town(tab)
   elsewhere.hand_on()
-  for plot in elsewhere.bare_plots() { elsewhere.build(plot, 0) }
+  fill_bare_plots(edit elsewhere)
   tab.store(:unsent, "town", json.encode(elsewhere), is_heard: false)
 
   drag(tab, Plot(-2, -1), Plot(3, -1))
@@ -227,8 +228,8 @@ test "corrections that were saved before there were strikes are read as they wer
   var town = hamlet_from("l l . . . . . . . . . . . . . . . . m")
   town.hand_on()
   town.build(Plot(1, 0), 0)
-  for plot in town.bare_plots() { town.build(plot, 0) }
-  town.correct(Plot(7, -3), :pond)
+  fill_bare_plots(edit town)
+  town.correct(morningside, :pond)
   town.correct(Plot(1, 0), :well)
   pond = `{"plot":{"q":7,"r":-3},"tile":"pond","replaced":"lane","generation":1}`
   well = `{"plot":{"q":1,"r":0},"tile":"well","generation":1}`

@@ -2,14 +2,12 @@
 import json
 import test_tabs { BrowserTab, css, open_blank_tab, wait }
 import ./player { build_district, click_plot, count_in, open_page, open_town, saved_town }
-import ./rules/helpers { two_lanes }
+import ./rules/helpers { morningside, nether_end, two_lanes }
 import ./rules/land { Plot }
 import ./rules/pairing { Pairing }
 import ./rules/sketch { Sketch, hamlet_from }
 
 with test_tabs
-
-const morningside = Plot(7, -3)
 
 fn turn_to(tab: BrowserTab, side: Str) { tab.click(css("[role=tab]", showing: side)) }
 
@@ -46,11 +44,11 @@ test "a line that a correction has just added can be struck, and stays struck wh
   build_district(tab, "Hand down the card")
   expect count_in(tab, 2, :lane) == 37
 
-  click_plot(tab, Plot(3, 4), generation: 2)
+  click_plot(tab, nether_end, generation: 2)
   expect amendments(tab)[2] == "No. 3, to Dot, Ezra and Fern Not a lane, my loves, but a pond."
   expect lines(tab) == ["Lanes beside ponds 12 struck", "Lanes side by side 1"]
   tab.click("Trace")
-  click_plot(tab, Plot(3, 4), generation: 2)
+  click_plot(tab, nether_end, generation: 2)
   expect tab.has_text(css(".note p"), "You placed it with amendment no. 3.")
   build_district(tab, "Hand down the card")
   expect count_in(tab, 3, :lane) == 37

@@ -4,6 +4,7 @@ import test_tabs { css, wait }
 import ./art/camera { Camera, closest_scale }
 import ./art/geometry { Point, center_of, corners }
 import ./player { click_plot, color_at, gap, gravel, open_riddle, open_town, point_at, saved_town }
+import ./rules/helpers { fill_bare_plots }
 import ./rules/land { Plot }
 import ./rules/sketch { Sketch, hamlet_from }
 import ./rules/town { Town }
@@ -12,7 +13,7 @@ with test_tabs
 
 fn with_first_district(take town: Town) -> Town {
   town.hand_on()
-  for plot in town.bare_plots() { town.build(plot, 0) }
+  fill_bare_plots(edit town)
   town
 }
 

@@ -3,7 +3,7 @@ import ./player { click_plot, color_at, open_town, pixel_of }
 import ./provenance { provenance_of }
 import ./rules/customs { fill_hat }
 import ./rules/ground { tiles_around }
-import ./rules/helpers { hand_down }
+import ./rules/helpers { fill_bare_plots, hamlet_of_two_lanes, hand_down, morningside, two_lanes }
 import ./rules/land { Plot, all_plots }
 import ./rules/pairing { Pairing }
 import ./rules/town { Town }
@@ -13,27 +13,14 @@ with test_tabs
 
 const red = "b23a2e"
 
-fn build_rest(edit town: Town) {
-  for plot in town.bare_plots() { town.build(plot, 0) }
-}
-
-// Grandmother lays two lanes, and the children copy them on the other 72 plots.
-fn town_of_lanes() -> Town {
-  var town = Town()
-  town.lay_out(Plot(0, 0), :lane)
-  town.lay_out(Plot(1, 0), :lane)
-  town.hand_on()
-  build_rest(edit town)
-  town
-}
-
-// She then puts a pond on the border, and the grandchildren's first piece copies it.
+// Grandmother puts a pond on the border of two lanes, and the grandchildren's first piece copies
+// it.
 fn town_with_a_pond() -> Town {
-  var town = town_of_lanes()
+  var town = two_lanes()
   town.correct(Plot(5, 0), :pond)
   town.hand_on()
   town.build(Plot(1, 3), 2)  // The hat holds two lanes, and then the ponds.
-  build_rest(edit town)
+  fill_bare_plots(edit town)
   town
 }
 
@@ -47,8 +34,8 @@ fn open_to_trace(town: Town) -> BrowserTab {
 fn note(tab: BrowserTab) -> List<Text> { tab.texts(css(".note h3, .note p")) }
 
 test "a builder's tile is tied to the pair that inspired it" {
-  tab = open_to_trace(town_of_lanes())
-  click_plot(tab, Plot(7, -3), generation: 1)
+  tab = open_to_trace(two_lanes())
+  click_plot(tab, morningside, generation: 1)
   expect note(tab) == [
     "A lane in Morningside",
     "Ada, Bram and Clem laid it, remembering a lane beside a lane in Grandmother’s hamlet.",
@@ -58,7 +45,7 @@ test "a builder's tile is tied to the pair that inspired it" {
   wait(1s)
   shared_side = pixel_of(tab, Plot(0, 0), 1).toward(pixel_of(tab, Plot(1, 0), 1), 0.5)
   expect color_at(tab, "#overlay", shared_side) == red
-  expect color_at(tab, "#overlay", pixel_of(tab, Plot(7, -3), 1)) == red
+  expect color_at(tab, "#overlay", pixel_of(tab, morningside, 1)) == red
   expect color_at(tab, "#overlay", pixel_of(tab, Plot(8, -3), 1)) != red
 
   tab.click("Close the note")
@@ -67,7 +54,7 @@ test "a builder's tile is tied to the pair that inspired it" {
 }
 
 test "the player's tile and its custom count the pieces that they inspired" {
-  tab = open_to_trace(town_of_lanes())
+  tab = open_to_trace(two_lanes())
   click_plot(tab, Plot(1, 0), generation: 1)
   expect note(tab) == ["A lane in the hamlet", "You placed it yourself. It has inspired 72 pieces."]
   tab.click(css(".traceable"))
@@ -89,13 +76,13 @@ test "a later generation's tile is traced to the amendment that it inherited" {
 // This time the pond is her second amendment. The grandchildren copy it as a pond on one plot, and
 // as the lane beside it on another.
 fn town_with_two_amendments() -> Town {
-  var town = town_of_lanes()
+  var town = two_lanes()
   town.correct(Plot(-2, 0), :well)
   town.correct(Plot(5, 0), :pond)
   town.hand_on()
   town.build(Plot(1, 3), 2)
   town.build(Plot(4, 1), 1)
-  build_rest(edit town)
+  fill_bare_plots(edit town)
   town
 }
 
@@ -141,8 +128,8 @@ fn veil_over(tab: BrowserTab, plot: Plot) -> Int {
 }
 
 test "a custom's note counts the examples that haven't been handed down yet" {
-  var town = town_of_lanes()
-  town.correct(Plot(7, -3), :pond)
+  var town = two_lanes()
+  town.correct(morningside, :pond)
   tab = open_to_trace(town)
   tab.click("Customs (2)")
   tab.click(css(".traceable", showing: "Lanes beside ponds"))
@@ -183,19 +170,17 @@ test "tracing a bare plot doesn't open a note later, when it's built on" {
 }
 
 test "a tile of Grandmother's counts the copies that came of a later correction beside it" {
-  var town = Town()
-  town.lay_out(Plot(0, 0), :lane)
-  town.lay_out(Plot(1, 0), :lane)
+  var town = hamlet_of_two_lanes()
   town.lay_out(Plot(-2, 0), :windmill)
   town.hand_on()
-  build_rest(edit town)
+  fill_bare_plots(edit town)
   town.correct(Plot(-1, 0), :lane)
   town.hand_on()
 
   // The last idea in the hat is a windmill, and hers is the only one that they have seen.
   hat = fill_hat(town.examples, tiles_around(town.ground, Plot(1, 3)))
   town.build(Plot(1, 3), hat.size - 1)
-  build_rest(edit town)
+  fill_bare_plots(edit town)
   expect town.ground.count((_, piece) => piece.tile() == :windmill) == 2
 
   tab = open_to_trace(town)
@@ -209,9 +194,7 @@ test "a tile of Grandmother's counts the copies that came of a later correction 
 }
 
 test "a green that only one kind of tile stumped names that kind plainly" {
-  var town = Town()
-  town.lay_out(Plot(0, 0), :lane)
-  town.lay_out(Plot(1, 0), :lane)
+  var town = hamlet_of_two_lanes()
   town.lay_out(Plot(-2, 0), :windmill)
   town.hand_on()
   town.build(Plot(-3, 0), 0)
@@ -225,7 +208,7 @@ fn story_of(town: Town, plot: Plot) -> Text {
 
 test "each green blames the strike, and goes on doing so once the line is restored" {
   set_time_limit(120s)
-  var town = town_of_lanes()
+  var town = two_lanes()
   town.strike(Pairing(:lane, :lane))
   hand_down(edit town)
   greens = all_plots.filter(plot => plot.district() == 2)
@@ -251,13 +234,13 @@ test "each green blames the strike, and goes on doing so once the line is restor
 }
 
 test "a green names every strike that was in the way, and no other" {
-  var town = town_of_lanes()
+  var town = two_lanes()
   town.correct(Plot(4, 0), :pond)
   town.correct(Plot(3, 0), :pond)
-  town.correct(Plot(7, -3), :well)
+  town.correct(morningside, :well)
   for tile in [Tile.lane, Tile.pond, Tile.well] { town.strike(Pairing(:lane, tile)) }
   town.hand_on()
-  build_rest(edit town)
+  fill_bare_plots(edit town)
 
   // This is beside a pond and a lane. A well was never seen beside a pond, so its strike is no
   // matter.
@@ -272,12 +255,10 @@ test "a green names every strike that was in the way, and no other" {
 }
 
 test "a green doesn't blame a strike if nothing would have fitted anyway" {
-  var town = Town()
-  town.lay_out(Plot(0, 0), :lane)
-  town.lay_out(Plot(1, 0), :lane)
+  var town = hamlet_of_two_lanes()
   town.lay_out(Plot(2, 1), :windmill)
   town.hand_on()
-  build_rest(edit town)
+  fill_bare_plots(edit town)
   town.strike(Pairing(:lane, :lane))
   hand_down(edit town)
   expect story_of(town, Plot(3, 1))

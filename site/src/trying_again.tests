@@ -5,14 +5,12 @@ import ./player {
   bare, build_district, click_plot, color_of, count_in, drag, gravel, open_page, open_town,
   saved_town,
 }
-import ./rules/helpers { hand_down, rebuild, two_lanes }
+import ./rules/helpers { hand_down, morningside, nether_end, rebuild, two_lanes }
 import ./rules/land { Plot, all_plots }
 import ./rules/piece { Piece }
 import ./rules/sketch { Sketch, hamlet_from }
 
 with test_tabs
-
-const morningside = Plot(7, -3)
 
 fn open_mill_pond() -> BrowserTab {
   tab = open_page()
@@ -108,7 +106,7 @@ test "a strike or a restoring waits for the next generation, however often these
   tab.click("Trace")
   for (plot, excuse) in [
     (Plot(0, 4), "would have built here, but you had struck “Lanes side by side”."),
-    (Plot(3, 4), "had nothing to copy, since every custom was struck."),
+    (nether_end, "had nothing to copy, since every custom was struck."),
   ] {
     wait(3s)
     click_plot(tab, plot, generation: 2)

@@ -4,6 +4,7 @@ import ./player {
   build_district, color_at, color_of, drag, gravel, open_page, open_riddle, pixel_of, water,
   click_plot,
 }
+import ./rules/helpers { morningside }
 import ./rules/land { Plot }
 
 with test_tabs
@@ -38,7 +39,7 @@ test "a pinch zooms and paints nothing, even when one finger stays down" {
 test "a trace that would run off the screen brings the town back into view" {
   tab = open_riddle()
   build_district(tab, "Let the children build")
-  drag(tab, Plot(7, -3), Plot(0, 0), generation: 1)
+  drag(tab, morningside, Plot(0, 0), generation: 1)
   expect color_of(tab, Plot(0, 0), generation: 1) == gravel
   tab.click(css(".traceable", showing: "Ponds side by side"))
   wait(3s)

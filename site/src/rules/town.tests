@@ -1,7 +1,9 @@
 import json
 import ./customs { times_seen }
-import ./helpers { corrected, grown, hand_down, rebuild, two_lanes }
-import ./sketch { Sketch, hamlet_from }
+import ./helpers {
+  corrected, fill_bare_plots, grown, hand_down, mill_pond, morningside, nether_end, rebuild,
+  two_lanes,
+}
 import ./amendments { struck_in }
 
 // A cottage has two lanes to its south, which also touch each other, and a garden to its north.
@@ -74,7 +76,7 @@ test "builders keep off the player's tiles and later districts, and finish befor
   var town = small_hamlet()
   town.hand_on()
   expect town.build(Plot(0, 0), 0) fails Refusal.occupied
-  expect town.build(Plot(3, 4), 0) fails Refusal.not_our_land
+  expect town.build(nether_end, 0) fails Refusal.not_our_land
   expect town.hand_on() fails Refusal.still_building
 }
 
@@ -83,7 +85,7 @@ fn first_district() -> Town {
   var town = small_hamlet()
   town.hand_on()
   town.build(Plot(1, -1), 0)
-  for plot in town.bare_plots() { town.build(plot, 0) }
+  fill_bare_plots(edit town)
   town
 }
 
@@ -113,7 +115,7 @@ test "corrections wait until the builders are done" {
 
 test "a strike and a restoring each add an amendment, and change nothing else" {
   var town = two_lanes()
-  town.correct(Plot(7, -3), :pond)
+  town.correct(morningside, :pond)
   before = copy town
   ponds = Pairing(:pond, :lane)
   town.strike(ponds)
@@ -149,7 +151,7 @@ test "nothing is struck or restored in the hamlet, while they build, or in a fin
   town.hand_on()
   expect town.strike(gardens) fails Refusal.still_building
   expect town.restore(lanes) fails Refusal.still_building
-  for plot in town.bare_plots() { town.build(plot, 0) }
+  fill_bare_plots(edit town)
   town = grown(town, 1)
   expect town.strike(gardens) fails Refusal.finished
   expect town.restore(lanes) fails Refusal.finished
@@ -182,11 +184,11 @@ fn draws(town: Town, plot: Plot, count: Size) -> List<Tile?> {
 
 test "a strike leaves the other odds alone, and a restored custom has its whole count" {
   var town = two_lanes()
-  town.correct(Plot(7, -3), :pond)   // This has six lanes beside it.
+  town.correct(morningside, :pond)   // This has six lanes beside it.
   town.correct(Plot(10, -6), :well)  // This has three.
 
   // One plot has a single lane beside it, and the other has nothing.
-  (edge, middle) = (Plot(0, 4), Plot(3, 4))
+  (edge, middle) = (Plot(0, 4), nether_end)
   town.strike(Pairing(:lane, :pond))
   expect draws(town, edge, 8) == [:lane, :well, :well, :well, :lane, :well, :well, :well]
   expect not draws(town, middle, 20).has(:pond)
@@ -206,9 +208,8 @@ test "a try goes back to the town as it was handed on, down to the order of its 
 }
 
 test "with the same luck a try comes out as the first did, whatever has been struck or restored" {
-  var town = hamlet_from(Sketch.mill_pond.plan)
+  var town = mill_pond()
   (gardens, lanes) = (Pairing(:cottage, :garden), Pairing(:cottage, :lane))
-  hand_down(edit town)
   town.strike(gardens)
   hand_down(edit town, seed: 7)
   first = copy town.ground
@@ -222,12 +223,12 @@ test "with the same luck a try comes out as the first did, whatever has been str
 
 test "corrections stay through a try, and the builders don't learn from them yet" {
   var town = two_lanes()
-  town.correct(Plot(7, -3), :pond)
+  town.correct(morningside, :pond)
   before = copy town
   rebuild(edit town)
   expect town.amendments == before.amendments
-  expect town.ground[Plot(7, -3)] == before.ground[Plot(7, -3)]
-  expect Plot(7, -3).neighbors().all(plot => town.ground[plot].is_green())
+  expect town.ground[morningside] == before.ground[morningside]
+  expect morningside.neighbors().all(plot => town.ground[plot].is_green())
   expect count_in(town, 1, :lane) == 30 and town.new_examples().is_empty()
 }
 

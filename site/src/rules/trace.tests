@@ -1,5 +1,5 @@
 import ./ground { tile_at }
-import ./helpers { grown }
+import ./helpers { fill_bare_plots, grown }
 import ./sketch { Sketch, hamlet_from }
 
 test "each builder's tile leads to two of Grandmother's, and both lead back to it" {
@@ -27,11 +27,11 @@ test "a green inspires nothing" {
 test "a correction isn't credited with the copies of the tile that it replaced" {
   var town = hamlet_from("l l")
   town.hand_on()
-  for plot in town.bare_plots() { town.build(plot, 0) }
+  fill_bare_plots(edit town)
   town.correct(Plot(5, 0), :pond)
   town.hand_on()
   town.build(Plot(1, 3), 2)
-  for plot in town.bare_plots() { town.build(plot, 0) }
+  fill_bare_plots(edit town)
   replaced = (thread_from(town.ground, Plot(1, 3)) else panic("it's a green")).example.neighbor_plot
   town.correct(replaced, :well)
   expect threads_of(town.ground, :plot(replaced)).is_empty()
