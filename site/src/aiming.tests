@@ -3,15 +3,15 @@ import random { Rng }
 import test_tabs { BrowserTab, becomes_true, css, wait }
 import ./art/geometry { Point }
 import ./player {
-  amendments_of, click_at, finger_down_at, on_map, open_phone, open_town, point_at, point_to,
-  saved_town, slip, tap_at,
+  amendments_of, click_in_place, click_spot, on_map, open_holding, open_phone, open_town,
+  point_at_plot, point_at_spot, rest_finger_on_spot, saved_town, slip, tap_spot,
+  wait_for_map_to_rest,
 }
 import ./provenance { plot_name }
 import ./rules/ground { tiles_around }
-import ./rules/helpers { hand_down, mill_pond, morningside, two_lanes }
+import ./rules/helpers { mill_pond, morningside, two_lanes }
 import ./rules/land { Plot }
 import ./rules/pairing { Pairing }
-import ./rules/sketch { Sketch, hamlet_from }
 import ./rules/tile { Tile }
 import ./words
 
@@ -25,9 +25,9 @@ fn plots_of(tab: BrowserTab, tile: Tile) -> List<Plot> {
 fn rest_and_slide(from: F64, by_pixels: F64) -> BrowserTab {
   tab = open_phone(two_lanes())
   tab.tap("Well")
-  tap_at(tab, Point(339.0, 198.0))
+  tap_spot(tab, Point(339.0, 198.0))
   tab.tap("Pond")
-  finger_down_at(tab, Point(from, 198.0))
+  rest_finger_on_spot(tab, Point(from, 198.0))
   expect slip(tab) == ["Lanes beside ponds new"]
   end = on_map(tab, Point(from + by_pixels, 198.0))
   tab.finger_move(css(".map"), end.x, end.y)
@@ -52,19 +52,16 @@ test "a finger that slides 12 pixels places nothing" {
 
 test "after a zoom by key, the outline and the slip are about the plot under the mouse" {
   set_time_limit(120s)
-  tab = open_town(two_lanes())
-  wait(3s)
-  tab.click("Well")
-  click_at(tab, Point(559.0, 311.0))
+  tab = open_holding(two_lanes(), "Well")
+  click_spot(tab, Point(559.0, 311.0))
   well = plots_of(tab, :well)[0]
   tab.click("Pond")
-  point_to(tab, Point(696.0, 311.0))
+  point_at_spot(tab, Point(696.0, 311.0))
   expect slip(tab) == ["Lanes beside ponds new"]
   tab.press("+")
-  wait(3s)
+  wait_for_map_to_rest()
   expect slip(tab) == ["Lanes beside ponds new", "Ponds beside wells new"]
-  tab.pointer_down()
-  tab.pointer_up()
+  click_in_place(tab)
   expect plots_of(tab, :pond) == [Plot(well.q + 1, well.r)]
   expect amendments_of(tab)[0].starts_with("No. 2,")
   expect amendments_of(tab)[0].ends_with("It can go beside lanes and wells.")
@@ -72,10 +69,8 @@ test "after a zoom by key, the outline and the slip are about the plot under the
 
 // The mouse rests on the middle of Morningside, and the keys take the outline two plots west.
 fn step_away_from_mouse() -> BrowserTab {
-  tab = open_town(two_lanes())
-  wait(3s)
-  tab.click("Pond")
-  point_at(tab, morningside, generation: 1)
+  tab = open_holding(two_lanes(), "Pond")
+  point_at_plot(tab, morningside, generation: 1)
   for _ in 0..2 { tab.press_in(css(".map"), "left") }
   wait(1s)
   tab
@@ -91,11 +86,9 @@ test "Enter puts the tile where the arrow keys took it, though the mouse rests e
 test "a click only fetches a tile that the arrow keys took away from the mouse" {
   set_time_limit(120s)
   tab = step_away_from_mouse()
-  tab.pointer_down()
-  tab.pointer_up()
+  click_in_place(tab)
   expect plots_of(tab, :pond).is_empty()
-  tab.pointer_down()
-  tab.pointer_up()
+  click_in_place(tab)
   expect plots_of(tab, :pond) == [morningside]
 }
 
@@ -103,13 +96,12 @@ test "a click only fetches a tile that a scroll took away from the mouse" {
   set_time_limit(120s)
   tab = open_town(two_lanes())
   tab.resize(600, 800)
-  wait(3s)
+  wait_for_map_to_rest()
   tab.click("Pond")
-  point_at(tab, morningside, generation: 1)
+  point_at_plot(tab, morningside, generation: 1)
   tab.press("down")
   expect becomes_true(3s, () => tab.bounding_box(css("html")).y == -40.0)
-  tab.pointer_down()
-  tab.pointer_up()
+  click_in_place(tab)
   expect plots_of(tab, :pond).is_empty()
 }
 
@@ -142,7 +134,7 @@ test "whatever came before, a tile that's shown is placed as it's shown, or not 
   tab.click("Townhouse")
   for _ in 0..12 {
     tab.press("-")
-    wait(3s)
+    wait_for_map_to_rest()
     spot = any_spot(tab, edit luck)
     if placing == :finger {
       tab.finger_down(css(".map"), spot.x, spot.y)
@@ -155,10 +147,7 @@ test "whatever came before, a tile that's shown is placed as it's shown, or not 
     for _ in 0..luck.below(3) { fidget(tab, edit luck) }
     (name, pairings) = (tab.texts(css("#cursor")), tab.texts(css(".preview li span")))
     match placing {
-      :click => {
-        tab.pointer_down()
-        tab.pointer_up()
-      }
+      :click => click_in_place(tab)
       :enter => tab.press_in(css(".map"), "enter")
       :finger => tab.finger_up()
     }

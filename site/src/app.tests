@@ -1,7 +1,7 @@
 import test_tabs { css, wait }
 import ./art/geometry { Point }
 import ./player {
-  bare, click_plot, color_at, color_of, drag, gravel, open_page, pixel_of, point_at, water,
+  bare, click_plot, color_at, color_of, drag, gravel, open_page, pixel_of, point_at_plot, water,
 }
 import ./rules/land { Plot }
 import ./rules/tile { Tile }
@@ -33,7 +33,7 @@ test "a touch that's interrupted builds nothing, and nor does a right click" {
   pixel = pixel_of(tab, Plot(0, 3))
   tab.finger_down(css(".map"), pixel.x, pixel.y)
   tab.cancel_touch()
-  point_at(tab, Plot(0, 3))
+  point_at_plot(tab, Plot(0, 3))
   tab.right_click(css(".map"))
   expect color_of(tab, Plot(0, 3)) == bare
 }

@@ -1,8 +1,8 @@
 import test_tabs { BrowserTab, css, wait }
 import ./art/geometry { Point }
 import ./player {
-  build_district, click_plot, color_at, color_of, gap, gravel, long_grass, open_riddle, pixel_of,
-  water,
+  amendments_of, build_district, click_plot, color_at, color_of, gap, gravel, long_grass,
+  open_riddle, pixel_of, water,
 }
 import ./rules/helpers { morningside }
 import ./rules/land { Plot }
@@ -19,7 +19,7 @@ test "filling a green writes an amendment, and adds its pairings to the card" {
   click_plot(tab, gap, generation: 1)
   expect color_of(tab, gap, generation: 1) == water
   expect tab.has_text(css(".story p"), "Nothing fitted on 7 plots")
-  expect tab.texts(css(".amendment")) == [
+  expect amendments_of(tab) == [
     "No. 1, to Ada, Bram and Clem When nothing fits, try a pond. It can go beside lanes and ponds.",
   ]
 
@@ -49,7 +49,7 @@ test "a correction that would change the player's tile, or nothing at all, is re
 test "the player is asked to wait while the children build" {
   tab = open_riddle()
   tab.click("Let the children build")
-  wait(3s)
+  wait(3s)  // The map comes to rest, and the children are far from done.
   tab.click("Pond")
   click_plot(tab, morningside, generation: 1)
   expect tab.is_visible("Let them finish first, or hurry them along.")

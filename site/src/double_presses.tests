@@ -1,12 +1,13 @@
 // The first half of a double click or tap can put something else under the second.
-import json
 import random { Rng }
 import test_tabs { BrowserTab, css, wait }
 import ./art/geometry { Point }
-import ./player { amendments_of, click_at, count_in, open_phone, open_town, saved_town, tap_at }
-import ./rules/helpers { hand_down, mill_pond, two_lanes }
+import ./player {
+  amendments_of, click_in_place, click_spot, count_in, open_holding, open_phone, open_town,
+  saved_town, store_town, tap_spot, wait_for_map_to_rest,
+}
+import ./rules/helpers { mill_pond, two_lanes }
 import ./rules/sketch { Sketch, hamlet_from }
-import ./rules/town { Town }
 
 with test_tabs
 
@@ -29,29 +30,27 @@ test "a double tap on a line of the card traces it, and corrects nothing" {
   set_time_limit(120s)
   tab = open_phone(mill_pond())
   scroll_to(tab, lanes_line(), 160.0)
-  tap_at(tab, Point(195.0, 160.0))
+  tap_spot(tab, Point(195.0, 160.0))
   expect tab.bounding_box(css(".map")).y.abs() < 1.0
   expect tab.texts(css(".note h3")) == ["Lanes side by side"]
   wait(each(100ms, 300ms))
-  tap_at(tab, Point(195.0, 160.0))
+  tap_spot(tab, Point(195.0, 160.0))
   expect saved_town(tab) == mill_pond()
   expect tab.texts(css(".note h3")) == ["Lanes side by side"]
 }
 
 test "a double click on Cancel only closes the dialog, and a click a second later corrects" {
   set_time_limit(120s)
-  tab = open_town(two_lanes())
-  wait(3s)
-  tab.click("Pond")
+  tab = open_holding(two_lanes(), "Pond")
   tab.click("New town")
   wait(1s)
   spot = middle_of(tab, "Cancel")
   tab.click("Cancel")
   wait(150ms)
-  click_at(tab, spot)
+  click_spot(tab, spot)
   expect not tab.is_visible("Start a new town?") and saved_town(tab) == two_lanes()
   wait(1s)
-  click_at(tab, spot)
+  click_spot(tab, spot)
   expect saved_town(tab).ground.count((_, piece) => piece.tile() == :pond) == 1
   expect amendments_of(tab).size == 1 and amendments_of(tab)[0].starts_with("No. 1,")
 }
@@ -60,14 +59,14 @@ test "a double click beside Help only closes it" {
   set_time_limit(120s)
   tab = open_town(two_lanes())
   tab.click("Help")
-  wait(3s)
+  wait_for_map_to_rest()
   spot = Point(100.0, 440.0)
   press(tab, css("dialog.help"), spot, false)
   wait(150ms)
-  click_at(tab, spot)
+  click_spot(tab, spot)
   expect tab.count(css("dialog.help")) == 0 and saved_town(tab) == two_lanes()
   wait(1s)
-  click_at(tab, spot)
+  click_spot(tab, spot)
   expect count_in(tab, 0, :cottage) == 1
 }
 
@@ -76,20 +75,20 @@ test "a press counts again after half a second, or 30 pixels away" {
   (pause, shift, corrections) = each((480ms, 28.0, 0), (520ms, 0.0, 1), (0ms, 32.0, 1))
   tab = open_town(two_lanes())
   tab.click("New town")
-  wait(3s)
+  wait_for_map_to_rest()
   spot = middle_of(tab, "Cancel")
   tab.click("Cancel")
   wait(pause)
-  click_at(tab, spot - Point(0.0, shift))
+  click_spot(tab, spot - Point(0.0, shift))
   expect saved_town(tab).amendments.size == corrections
 }
 
 test "a tile can be picked and placed twice, with 150 ms between the clicks" {
   set_time_limit(120s)
   tab = open_town(two_lanes())
-  wait(3s)
+  wait_for_map_to_rest()
   for spot in [middle_of(tab, "Pond"), Point(559.0, 311.0), Point(696.0, 311.0)] {
-    click_at(tab, spot)
+    click_spot(tab, spot)
     wait(150ms)
   }
 
@@ -103,7 +102,7 @@ test "a tile can be picked and placed twice, with 150 ms between the taps" {
   // At 315 it's the very next plot, and near enough to be a double tap.
   last = each(Point(278.0, 198.0), Point(315.0, 198.0))
   for spot in [middle_of(tab, "Pond"), Point(339.0, 198.0), last] {
-    tap_at(tab, spot)
+    tap_spot(tab, spot)
     wait(150ms)
   }
 
@@ -130,8 +129,7 @@ fn press(tab: BrowserTab, target: Str, spot: Point, is_touch: Bool) {
     tab.finger_up()
   } else {
     tab.point_at(target, spot.x - box.x, spot.y - box.y)
-    tab.pointer_down()
-    tab.pointer_up()
+    click_in_place(tab)
   }
 }
 
@@ -149,7 +147,7 @@ test "wherever a double or triple press begins off the map, the rest of it place
   tab.click("Townhouse")
   var luck = random.new(1)
   for (opener, button) in buttons() {
-    tab.store(:unsent, "town", json.encode(town))
+    store_town(tab, town)
     wait(1s)
     if opener is some(label) { tab.click(label) }
     tab.hover(button)

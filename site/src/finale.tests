@@ -1,5 +1,7 @@
 import test_tabs { css, role, wait }
-import ./player { build_district, click_plot, open_town, saved_town }
+import ./player {
+  build_district, click_plot, open_town, save_of, saved_town, turn_card_to, wait_for_map_to_rest,
+}
 import ./rules/helpers { fill_bare_plots, grown, hand_down, morningside, rebuild, two_lanes }
 import ./rules/land { Plot }
 import ./rules/pairing { Pairing }
@@ -50,13 +52,13 @@ test "the motto's count is the number of tiles that copied it" {
 
 test "in the finished town, a click traces the farthest corner and changes nothing" {
   tab = open_town(finished_town())
-  before = tab.stored(:unsent, "town")
-  wait(3s)
+  before = save_of(tab)
+  wait_for_map_to_rest()
   click_plot(tab, Plot(7, -10), generation: 7)
   expect tab.texts(css(".note p")) == [
     "Pip, Quill and Rosa laid it, remembering an orchard beside an orchard in Grandmother’s hamlet.",
   ]
-  expect tab.stored(:unsent, "town") == before
+  expect save_of(tab) == before
 }
 
 test "the postcard is a PNG of the same size on any screen" {
@@ -80,7 +82,7 @@ test "whatever has a tooltip can take the focus, on each side of the card" {
   set_time_limit(120s)
   tab = open_town(finished_town())
   for side in ["Style", "Customs", "Amendments"] {
-    tab.click(css("[role=tab]", showing: side))
+    turn_card_to(tab, side)
     expect tab.count(css("[data-tip]")) > 0
     expect tab.count(css(`[data-tip]:not(button, [tabindex="0"])`)) == 0
   }

@@ -19,21 +19,29 @@ pub fn open_page() -> BrowserTab {
   tab
 }
 
+// The map glides to each new view, and a plot has no fixed pixel until it stops.
+pub fn wait_for_map_to_rest() { wait(3s) }
+
 // Finds a plot on the screen, once the camera has come to rest on this generation's land.
 pub fn pixel_of(tab: BrowserTab, plot: Plot, generation: Int = 0) -> Point {
   box = tab.bounding_box(css(".map"))
   Camera.for_generation(generation, Point(box.width, box.height)).to_screen(center_of(plot))
 }
 
-pub fn point_at(tab: BrowserTab, plot: Plot, generation: Int = 0) {
+pub fn point_at_plot(tab: BrowserTab, plot: Plot, generation: Int = 0) {
   pixel = pixel_of(tab, plot, generation)
   tab.point_at(css(".map"), pixel.x, pixel.y)
 }
 
-pub fn click_plot(tab: BrowserTab, plot: Plot, generation: Int = 0) {
-  point_at(tab, plot, generation)
+// Clicks without moving the mouse.
+pub fn click_in_place(tab: BrowserTab) {
   tab.pointer_down()
   tab.pointer_up()
+}
+
+pub fn click_plot(tab: BrowserTab, plot: Plot, generation: Int = 0) {
+  point_at_plot(tab, plot, generation)
+  click_in_place(tab)
 }
 
 pub fn color_at(tab: BrowserTab, canvas: Str, pixel: Point) -> Text {
@@ -50,7 +58,7 @@ pub fn color_of(tab: BrowserTab, plot: Plot, generation: Int = 0) -> Text {
 pub fn build_district(tab: BrowserTab, button: Str) {
   tab.click(button)
   tab.click("Hurry them")
-  wait(3s)
+  wait_for_map_to_rest()
 }
 
 // This is one of the riddle's gaps. It touches one pond, three lanes and two other gaps.
@@ -72,7 +80,15 @@ pub fn open_riddle() -> BrowserTab { open_town(hamlet_from(riddle)) }
 
 pub fn open_town(town: Town) -> BrowserTab {
   tab = open_page()
-  tab.store(:unsent, "town", json.encode(town))
+  store_town(tab, town)
+  tab
+}
+
+// Opens a town with the map at rest, and picks up a tool.
+pub fn open_holding(town: Town, tool: Str) -> BrowserTab {
+  tab = open_town(town)
+  wait_for_map_to_rest()
+  tab.click(tool)
   tab
 }
 
@@ -83,13 +99,26 @@ pub fn open_phone(town: Town, width: Int = 390, height: Int = 664) -> BrowserTab
   tab.resize(width, height)
   tab.visit("/")
   tab.set_frame_rate(2)
-  tab.store(:unsent, "town", json.encode(town))
-  wait(3s)
+  store_town(tab, town)
+  wait_for_map_to_rest()
   tab
 }
 
+// This is the save's text. Unlike two towns, two saves are only equal if their pieces are in the
+// same order.
+pub fn save_of(tab: BrowserTab) -> Text? { tab.stored(:unsent, "town") }
+
+// Writes the save as another tab would. A tab that the browser has frozen doesn't hear of it.
+pub fn store_save(tab: BrowserTab, text: Str, is_heard: Bool = true) {
+  tab.store(:unsent, "town", text, is_heard: is_heard)
+}
+
+pub fn store_town(tab: BrowserTab, town: Town, is_heard: Bool = true) {
+  store_save(tab, json.encode(town), is_heard: is_heard)
+}
+
 pub fn saved_town(tab: BrowserTab) -> Town {
-  text = tab.stored(:unsent, "town") else panic("nothing was saved")
+  text = save_of(tab) else panic("nothing was saved")
   json.try_decode<Town>(text) else panic("the save can't be read")
 }
 
@@ -100,9 +129,9 @@ pub fn count_in(tab: BrowserTab, district: Int, tile: Tile?) -> Int {
 }
 
 pub fn drag(tab: BrowserTab, from: Plot, to: Plot, generation: Int = 0) {
-  point_at(tab, from, generation)
+  point_at_plot(tab, from, generation)
   tab.pointer_down()
-  point_at(tab, to, generation)
+  point_at_plot(tab, to, generation)
   tab.pointer_up()
 }
 
@@ -112,29 +141,33 @@ pub fn on_map(tab: BrowserTab, spot: Point) -> Point {
   spot - Point(box.x, box.y)
 }
 
-pub fn point_to(tab: BrowserTab, spot: Point) {
+pub fn point_at_spot(tab: BrowserTab, spot: Point) {
   box = tab.bounding_box(css("html"))
   tab.point_at(css("html"), spot.x - box.x, spot.y - box.y)
 }
 
-pub fn click_at(tab: BrowserTab, spot: Point) {
-  point_to(tab, spot)
-  tab.pointer_down()
-  tab.pointer_up()
+pub fn click_spot(tab: BrowserTab, spot: Point) {
+  point_at_spot(tab, spot)
+  click_in_place(tab)
 }
 
-pub fn finger_down_at(tab: BrowserTab, spot: Point) {
+pub fn rest_finger_on_spot(tab: BrowserTab, spot: Point) {
   box = tab.bounding_box(css("html"))
   tab.finger_down(css("html"), spot.x - box.x, spot.y - box.y)
 }
 
-pub fn tap_at(tab: BrowserTab, spot: Point) {
-  finger_down_at(tab, spot)
+pub fn tap_spot(tab: BrowserTab, spot: Point) {
+  rest_finger_on_spot(tab, spot)
   tab.finger_up()
 }
 
 // The pairings that are listed for the held tile.
 pub fn slip(tab: BrowserTab) -> List<Text> { tab.texts(css(".preview li")) }
 
-// The newest comes first.
+// The newest comes first, as on the card.
 pub fn amendments_of(tab: BrowserTab) -> List<Text> { tab.texts(css(".amendment")) }
+
+// The title and the story of the note, if one is open.
+pub fn note(tab: BrowserTab) -> List<Text> { tab.texts(css(".note h3, .note p")) }
+
+pub fn turn_card_to(tab: BrowserTab, side: Str) { tab.click(css("[role=tab]", showing: side)) }

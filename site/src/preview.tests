@@ -1,7 +1,8 @@
 // The pairings that a held tile would make.
-import test_tabs { BrowserTab, css, wait }
+import test_tabs { BrowserTab, css }
 import ./player {
-  build_district, click_plot, gap, open_riddle, open_town, pixel_of, point_at, saved_town, slip,
+  build_district, click_plot, gap, open_holding, open_riddle, pixel_of, point_at_plot, saved_town,
+  slip, wait_for_map_to_rest,
 }
 import ./rules/helpers { hand_down, morningside, nether_end, two_lanes }
 import ./rules/land { Plot }
@@ -11,13 +12,6 @@ import ./rules/town { Town }
 with test_tabs
 
 fn is_showing(tab: BrowserTab) -> Bool { tab.count(css(".preview")) == 1 }
-
-fn open_holding(town: Town, tool: Str) -> BrowserTab {
-  tab = open_town(town)
-  wait(3s)
-  tab.click(tool)
-  tab
-}
 
 fn with_ponds_struck() -> Town {
   var town = two_lanes()
@@ -31,7 +25,7 @@ test "a held tile shows what's struck and what's new, by pointer or keyboard" {
   var town = with_ponds_struck()
   hand_down(edit town)
   tab = open_holding(town, "Pond")
-  each(point_at(tab, nether_end, generation: 2), tab.press_in(css(".map"), "left"))
+  each(point_at_plot(tab, nether_end, generation: 2), tab.press_in(css(".map"), "left"))
   expect slip(tab) == ["Lanes beside ponds struck"]
   tab.press("8")
   expect slip(tab) == ["Lanes beside wells new"]
@@ -45,12 +39,12 @@ test "each pairing is shown once, greens make none, and a line on the card isn't
   tab = open_riddle()
   build_district(tab, "Let the children build")
   tab.click("Pond")
-  point_at(tab, gap, generation: 1)
+  point_at_plot(tab, gap, generation: 1)
   expect slip(tab) == ["Lanes beside ponds new", "Ponds side by side"]
 
   // A line that a correction has just added is on the card.
   click_plot(tab, morningside, generation: 1)
-  point_at(tab, gap, generation: 1)
+  point_at_plot(tab, gap, generation: 1)
   expect slip(tab) == ["Lanes beside ponds", "Ponds side by side"]
 }
 
@@ -58,7 +52,7 @@ test "a struck line at 0 isn't new" {
   var town = with_ponds_struck()
   for plot in morningside.neighbors() { town.correct(plot, :garden) }
   tab = open_holding(town, "Pond")
-  point_at(tab, Plot(-2, 0), generation: 1)
+  point_at_plot(tab, Plot(-2, 0), generation: 1)
   expect slip(tab) == ["Lanes beside ponds struck"]
 }
 
@@ -67,26 +61,26 @@ test "among greens, it says that there would be no pairings" {
   town.strike(Pairing(:lane, :lane))
   hand_down(edit town)
   tab = open_holding(town, "Pond")
-  point_at(tab, nether_end, generation: 2)
+  point_at_plot(tab, nether_end, generation: 2)
   expect tab.texts(css(".preview")) == ["This would make no pairings"]
 }
 
 test "nothing is shown where the tile couldn't be a correction" {
   set_time_limit(120s)
   tab = open_riddle()
-  point_at(tab, gap)
+  point_at_plot(tab, gap)
   expect not is_showing(tab)
   tab.click("Let the children build")
   tab.press_in(css(".map"), "left")
   expect not is_showing(tab)
   tab.click("Hurry them")
-  wait(3s)
+  wait_for_map_to_rest()
   for (tool, plot, shows) in [
     ("Pond", morningside, true), ("Lane", morningside, false), ("Trace", morningside, false),
     ("Well", Plot(0, 0), false), ("Well", nether_end, false),
   ] {
     tab.click(tool)
-    point_at(tab, plot, generation: 1)
+    point_at_plot(tab, plot, generation: 1)
     expect is_showing(tab) == shows
   }
 }
@@ -106,9 +100,9 @@ test "the slip keeps clear of the plot, on a phone too" {
   set_time_limit(120s)
   tab = open_holding(two_lanes(), "Townhouse")
   tab.resize(each(1280, 360), 600)
-  wait(3s)
+  wait_for_map_to_rest()
   for plot in [Plot(10, -6), Plot(7, -6), Plot(-3, 3), Plot(7, 0)] {
-    point_at(tab, plot, generation: 1)
+    point_at_plot(tab, plot, generation: 1)
     (pixel, map) = (pixel_of(tab, plot, generation: 1), tab.bounding_box(css(".map")))
     near = test_tabs.BoundingBox {
       x: map.x + pixel.x - 30.0,

@@ -2,7 +2,7 @@ import json
 import test_tabs { TabStorageArea, css, open_blank_tab, role, wait }
 import ./player {
   bare, build_district, click_plot, color_of, drag, gap, gravel, long_grass, open_page, open_riddle,
-  saved_town, water,
+  save_of, saved_town, store_save, store_town, wait_for_map_to_rest, water,
 }
 import ./rules/helpers { fill_bare_plots, morningside }
 import ./rules/land { Plot }
@@ -42,18 +42,18 @@ test "Undo takes back a correction and all that it taught, and then the district
   expect color_of(tab, gap, generation: 1) == long_grass
   expect tab.texts(css("[role=tab]")) == ["Customs (2)", "Amendments (0)"]
   tab.click("Undo")
-  wait(3s)
+  wait_for_map_to_rest()
   expect color_of(tab, gap) == bare
 }
 
 test "Undo stops the builders partway" {
   tab = open_riddle()
-  before = tab.stored(:unsent, "town")
+  before = save_of(tab)
   tab.click("Let the children build")
   wait(2s)
   tab.click("Undo")
   wait(2s)
-  expect tab.stored(:unsent, "town") == before
+  expect save_of(tab) == before
 }
 
 test "after a reload, the builders carry on where they were" {
@@ -72,7 +72,7 @@ test "two tabs build one district between them, and neither can undo the other's
   tab = open_riddle()
   other = open_page()
   tab.click("Let the children build")
-  wait(3s)
+  wait(3s)  // This tab lays the first few pieces, and both maps come to rest.
   other.click("Hurry them")
   other.click("Pond")
   click_plot(other, gap, generation: 1)
@@ -133,7 +133,7 @@ test "a tab that missed a correction catches up, and doesn't save over it" {
   build_district(tab, "Let the children build")
   var elsewhere = saved_town(tab)
   elsewhere.correct(gap, :pond)
-  tab.store(:unsent, "town", json.encode(elsewhere), is_heard: false)
+  store_town(tab, elsewhere, is_heard: false)
 
   each(
     click_plot(tab, morningside, generation: 1),
@@ -150,7 +150,7 @@ test "builders in a tab that fell behind don't build over a correction" {
   var elsewhere = saved_town(tab)
   fill_bare_plots(edit elsewhere)
   elsewhere.correct(gap, :pond)
-  tab.store(:unsent, "town", json.encode(elsewhere), is_heard: false)
+  store_town(tab, elsewhere, is_heard: false)
 
   each(wait(2s), tab.click("Hurry them"))
   expect saved_town(tab) == elsewhere and tab.is_enabled("Hand down the card")
@@ -160,7 +160,7 @@ test "a tab that still shows the hamlet can't rearrange it once it has been hand
   tab = open_riddle()
   var elsewhere = saved_town(tab)
   elsewhere.hand_on()
-  tab.store(:unsent, "town", json.encode(elsewhere), is_heard: false)
+  store_town(tab, elsewhere, is_heard: false)
 
   each(tab.click("High street"), click_plot(tab, Plot(0, 0)))
   expect saved_town(tab) == elsewhere and tab.is_disabled("Undo")
@@ -171,7 +171,7 @@ test "a drag that was meant for the hamlet corrects nothing in a town that has m
   var elsewhere = saved_town(tab)
   elsewhere.hand_on()
   fill_bare_plots(edit elsewhere)
-  tab.store(:unsent, "town", json.encode(elsewhere), is_heard: false)
+  store_town(tab, elsewhere, is_heard: false)
 
   drag(tab, Plot(-2, -1), Plot(3, -1))
   expect saved_town(tab).amendments == []
@@ -181,7 +181,7 @@ test "a save that is damaged, or that breaks the town's rules, gives way to a ne
   set_time_limit(120s)
   tab = open_riddle()
   build_district(tab, "Let the children build")
-  saved = tab.stored(:unsent, "town") else panic("nothing was saved")
+  saved = save_of(tab) else panic("nothing was saved")
   far_amendment = `{"plot":{"q":2147483647,"r":2147483647},"tile":"pond","generation":1}`
   damaged = each(
     "[1",
@@ -190,7 +190,7 @@ test "a save that is damaged, or that breaks the town's rules, gives way to a ne
     `{"ground":[],"examples":[],"amendments":[],"generation":1}`,
     `{"ground":[],"examples":[],"amendments":[],"generation":7}`,
   )
-  tab.store(:unsent, "town", damaged)
+  store_save(tab, damaged)
   expect tab.is_visible(lost_town)
   tab.reload()
   expect tab.texts(css(".story h2")) == ["Grandmother’s hamlet"] and tab.is_visible(lost_town)
@@ -204,7 +204,7 @@ test "the player is told when their save can't be read" {
   tab = open_riddle()
   tab.reload()
   expect not tab.is_visible(lost_town)
-  tab.store(:unsent, "town", "[1")
+  store_save(tab, "[1")
   tab.reload()
   expect tab.is_visible(lost_town)
 }

@@ -1,33 +1,31 @@
 // Striking a custom from the card, and restoring it.
-import json
-import test_tabs { BrowserTab, css, open_blank_tab, wait }
-import ./player { build_district, click_plot, count_in, open_page, open_town, saved_town }
+import test_tabs { BrowserTab, css }
+import ./player {
+  amendments_of, build_district, click_plot, count_in, open_holding, open_page, open_phone,
+  open_town, saved_town, store_town, turn_card_to,
+}
 import ./rules/helpers { morningside, nether_end, two_lanes }
-import ./rules/land { Plot }
 import ./rules/pairing { Pairing }
 import ./rules/sketch { Sketch, hamlet_from }
+import ./rules/town { Town }
 
 with test_tabs
 
-fn turn_to(tab: BrowserTab, side: Str) { tab.click(css("[role=tab]", showing: side)) }
-
-fn lines(tab: BrowserTab) -> List<Text> {
-  turn_to(tab, "Customs")
+fn turn_to_customs(tab: BrowserTab) -> List<Text> {
+  turn_card_to(tab, "Customs")
   tab.texts(css(".custom"))
 }
 
-fn amendments(tab: BrowserTab) -> List<Text> {
-  turn_to(tab, "Amendments")
-  tab.texts(css(".amendment")).reversed()
+fn turn_to_amendments(tab: BrowserTab) -> List<Text> {
+  turn_card_to(tab, "Amendments")
+  amendments_of(tab)
 }
 
 // Puts a pond in the middle of Morningside, and strikes the line that it adds.
 fn open_with_pond_struck() -> BrowserTab {
-  tab = open_town(two_lanes())
-  wait(3s)
-  tab.click("Pond")
+  tab = open_holding(two_lanes(), "Pond")
   click_plot(tab, morningside, generation: 1)
-  expect lines(tab) == ["Lanes beside ponds 6", "Lanes side by side 1"]
+  expect turn_to_customs(tab) == ["Lanes beside ponds 6", "Lanes side by side 1"]
   tab.click("Strike lanes beside ponds")
   tab
 }
@@ -36,17 +34,18 @@ test "a line that a correction has just added can be struck, and stays struck wh
   set_time_limit(120s)
   tab = open_with_pond_struck()
   expect tab.texts(css(".custom")) == ["Lanes beside ponds 6 struck", "Lanes side by side 1"]
-  expect amendments(tab) == [
-    "No. 1, to Ada, Bram and Clem No, dear. A pond here, not a lane.",
+  expect turn_to_amendments(tab) == [
     "No. 2, to Ada, Bram and Clem Never again, my loves. I strike out lanes beside ponds.",
+    "No. 1, to Ada, Bram and Clem No, dear. A pond here, not a lane.",
   ]
 
   build_district(tab, "Hand down the card")
   expect count_in(tab, 2, :lane) == 37
 
   click_plot(tab, nether_end, generation: 2)
-  expect amendments(tab)[2] == "No. 3, to Dot, Ezra and Fern Not a lane, my loves, but a pond."
-  expect lines(tab) == ["Lanes beside ponds 12 struck", "Lanes side by side 1"]
+  expect turn_to_amendments(tab)[0]
+    == "No. 3, to Dot, Ezra and Fern Not a lane, my loves, but a pond."
+  expect turn_to_customs(tab) == ["Lanes beside ponds 12 struck", "Lanes side by side 1"]
   tab.click("Trace")
   click_plot(tab, nether_end, generation: 2)
   expect tab.has_text(css(".note p"), "You placed it with amendment no. 3.")
@@ -68,9 +67,9 @@ test "with the only line struck they ask for help, and once it's restored they b
   tab.click("Restore lanes side by side")
   build_district(tab, "Hand down the card")
   expect count_in(tab, 3, :lane) == 37 and count_in(tab, 2, none) == 37
-  expect amendments(tab) == [
-    "No. 1, to Ada, Bram and Clem Never again, my loves. I strike out lanes side by side.",
+  expect turn_to_amendments(tab) == [
     "No. 2, to Dot, Ezra and Fern I was too hasty. I restore lanes side by side.",
+    "No. 1, to Ada, Bram and Clem Never again, my loves. I strike out lanes side by side.",
   ]
 
   tab.click(css(".traceable", showing: "No. 1,"))
@@ -88,9 +87,9 @@ test "a struck line stays at 0 until it's restored" {
     "Gardens beside ponds 6",
     "Lanes side by side 1",
   ]
-  expect lines(tab) == others + ["Lanes beside ponds 0 struck"]
+  expect turn_to_customs(tab) == others + ["Lanes beside ponds 0 struck"]
   tab.click("Restore lanes beside ponds")
-  expect lines(tab) == others and amendments(tab).size == 9
+  expect turn_to_customs(tab) == others and turn_to_amendments(tab).size == 9
 }
 
 test "Undo, Redo, a reload and another tab treat a strike as they do a correction" {
@@ -99,14 +98,15 @@ test "Undo, Redo, a reload and another tab treat a strike as they do a correctio
   other = open_page()
   tab.click("Strike lanes side by side")
   tab.click("Undo")
-  expect lines(tab) == ["Lanes side by side 1"] and amendments(tab).is_empty()
+  expect turn_to_customs(tab) == ["Lanes side by side 1"] and turn_to_amendments(tab).is_empty()
   tab.click("Redo")
-  expect lines(other) == ["Lanes side by side 1 struck"]
+  expect turn_to_customs(other) == ["Lanes side by side 1 struck"]
   other.click("Restore lanes side by side")
-  expect lines(tab) == ["Lanes side by side 1"] and tab.is_disabled("Undo")
+  expect turn_to_customs(tab) == ["Lanes side by side 1"] and tab.is_disabled("Undo")
   other.click("Undo")
   tab.reload()
-  expect lines(tab) == ["Lanes side by side 1 struck"] and amendments(tab).size == 1
+  expect turn_to_customs(tab) == ["Lanes side by side 1 struck"]
+    and turn_to_amendments(tab).size == 1
 }
 
 test "a press on Strike does nothing to a town that another tab has put under it" {
@@ -116,7 +116,7 @@ test "a press on Strike does nothing to a town that another tab has put under it
   elsewhere.strike(Pairing(:lane, :lane))
   tab.point_at(css(".strike"), 20.0, 10.0)
   tab.pointer_down()
-  tab.store(:unsent, "town", json.encode(elsewhere), is_heard: each(true, false))
+  store_town(tab, elsewhere, is_heard: each(true, false))
   tab.pointer_up()
   expect saved_town(tab) == elsewhere
   tab.click("Restore lanes side by side")
@@ -125,7 +125,7 @@ test "a press on Strike does nothing to a town that another tab has put under it
 
 test "nothing can be struck in the hamlet, or while they build" {
   tab = open_town(hamlet_from("l l"))
-  expect lines(tab) == ["Lanes side by side 1"] and tab.count(css(".strike")) == 0
+  expect turn_to_customs(tab) == ["Lanes side by side 1"] and tab.count(css(".strike")) == 0
   tab.click("Let the children build")
   expect tab.is_disabled("Strike lanes side by side")
   tab.click("Hurry them")
@@ -142,16 +142,12 @@ test "the keyboard strikes and restores, keeps its place, and doesn't repeat" {
   tab.key_up("enter")
   expect tab.is_focused("Restore lanes side by side")
   tab.press("space")
-  expect tab.is_focused("Strike lanes side by side") and amendments(tab).size == 2
+  expect tab.is_focused("Strike lanes side by side") and turn_to_amendments(tab).size == 2
 }
 
 test "a finger can strike a line on a phone" {
   set_time_limit(120s)
-  tab = open_blank_tab()
-  tab.add_touch_screen()
-  tab.resize(360, 740)
-  tab.visit("/")
-  tab.set_frame_rate(2)
+  tab = open_phone(Town(), width: 360, height: 740)
   tab.click(Sketch.mill_pond.label)
   build_district(tab, "Let the children build")
   expect tab.has_text(css(".story p"), "strike a custom")

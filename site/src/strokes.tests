@@ -1,9 +1,11 @@
 // A press on the map is meant for the town that the player could see.
-import json
-import test_tabs { css, wait }
+import test_tabs { css }
 import ./art/camera { Camera, closest_scale }
 import ./art/geometry { Point, center_of, corners }
-import ./player { click_plot, color_at, gap, gravel, open_riddle, open_town, point_at, saved_town }
+import ./player {
+  click_plot, color_at, gap, gravel, open_riddle, open_town, point_at_plot, saved_town, store_town,
+  wait_for_map_to_rest,
+}
 import ./rules/helpers { fill_bare_plots }
 import ./rules/land { Plot }
 import ./rules/sketch { Sketch, hamlet_from }
@@ -21,16 +23,16 @@ test "a press changes nothing in a town that another tab has put under it" {
   set_time_limit(120s)
   tab = open_riddle()
   newer = each(hamlet_from(Sketch.mill_pond.plan), with_first_district(saved_town(tab)))
-  point_at(tab, gap)
+  point_at_plot(tab, gap)
   tab.pointer_down()
-  tab.store(:unsent, "town", json.encode(newer), is_heard: each(true, false))
-  if each(true, false) { point_at(tab, Plot(-2, 0)) }
+  store_town(tab, newer, is_heard: each(true, false))
+  if each(true, false) { point_at_plot(tab, Plot(-2, 0)) }
   tab.pointer_up()
   expect saved_town(tab) == newer
 
   // The next press is meant for the newer town. Zooming out puts back a map that was dragged.
   tab.press("-")
-  wait(3s)
+  wait_for_map_to_rest()
   click_plot(tab, Plot(-1, 0), generation: newer.generation)
   expect saved_town(tab).ground[Plot(-1, 0)].work == :placed(:cottage)
 }
@@ -40,10 +42,10 @@ test "a press changes nothing in a town that Undo has put under it, so Redo stil
   tab = open_riddle()
   hamlet = saved_town(tab)
   if each(true, false) { tab.click("Mill pond") } else { tab.click("Let the children build") }
-  point_at(tab, gap)
+  point_at_plot(tab, gap)
   tab.pointer_down()
   tab.press("ctrl+z")
-  if each(true, false) { point_at(tab, Plot(-2, 0)) }
+  if each(true, false) { point_at_plot(tab, Plot(-2, 0)) }
   tab.pointer_up()
   expect saved_town(tab) == hamlet and tab.is_enabled("Redo")
 }
@@ -51,7 +53,7 @@ test "a press changes nothing in a town that Undo has put under it, so Redo stil
 test "a drag that runs off the map doesn't paint the plots that are hidden beyond its edge" {
   tab = open_town(hamlet_from(Sketch.mill_pond.plan))
   for _ in 0..2 { tab.click("Zoom in") }
-  wait(3s)
+  wait_for_map_to_rest()
   tab.click("Windmill")
   map = tab.bounding_box(css(".map"))
   tab.point_at(css(".map"), map.width - 3.0, map.height / 2.0)
@@ -68,7 +70,7 @@ test "Enter shows the plot that it changes, even if a zoom has left the cursor o
   for _ in 0..4 { tab.press_in(css(".map"), "left") }
   for _ in 0..2 { tab.press_in("Zoom in", "enter") }
   tab.press_in(css(".map"), "enter")
-  wait(3s)
+  wait_for_map_to_rest()
   expect saved_town(tab).ground[Plot(-3, 0)].work == :placed(:lane)
 
   // The cottage that was in the middle of the map has given way to the new lane.
@@ -88,7 +90,7 @@ test "whichever edge a drag runs off, it changes only plots that are at least pa
   tab = open_town(before)
   tab.click("Townhouse")
   for _ in 0..3 { tab.click("Zoom in") }
-  wait(3s)
+  wait_for_map_to_rest()
   map = tab.bounding_box(css(".map"))
   middle = Point(map.width, map.height) / 2.0
   for end in window_edges {

@@ -1,5 +1,7 @@
 import test_tabs { BrowserTab, css, wait }
-import ./player { click_plot, color_at, open_town, pixel_of }
+import ./player {
+  build_district, click_plot, color_at, gap, note, open_holding, open_riddle, pixel_of,
+}
 import ./provenance { provenance_of }
 import ./rules/customs { fill_hat }
 import ./rules/ground { tiles_around }
@@ -24,17 +26,8 @@ fn town_with_a_pond() -> Town {
   town
 }
 
-fn open_to_trace(town: Town) -> BrowserTab {
-  tab = open_town(town)
-  wait(3s)
-  tab.click("Trace")
-  tab
-}
-
-fn note(tab: BrowserTab) -> List<Text> { tab.texts(css(".note h3, .note p")) }
-
 test "a builder's tile is tied to the pair that inspired it" {
-  tab = open_to_trace(two_lanes())
+  tab = open_holding(two_lanes(), "Trace")
   click_plot(tab, morningside, generation: 1)
   expect note(tab) == [
     "A lane in Morningside",
@@ -54,7 +47,7 @@ test "a builder's tile is tied to the pair that inspired it" {
 }
 
 test "the player's tile and its custom count the pieces that they inspired" {
-  tab = open_to_trace(two_lanes())
+  tab = open_holding(two_lanes(), "Trace")
   click_plot(tab, Plot(1, 0), generation: 1)
   expect note(tab) == ["A lane in the hamlet", "You placed it yourself. It has inspired 72 pieces."]
   tab.click(css(".traceable"))
@@ -65,7 +58,7 @@ test "the player's tile and its custom count the pieces that they inspired" {
 }
 
 test "a later generation's tile is traced to the amendment that it inherited" {
-  tab = open_to_trace(town_with_a_pond())
+  tab = open_holding(town_with_a_pond(), "Trace")
   click_plot(tab, Plot(1, 3), generation: 2)
   expect note(tab) == [
     "A pond in Nether End",
@@ -88,7 +81,7 @@ fn town_with_two_amendments() -> Town {
 
 test "the note names the right amendment, and the right half of its example" {
   set_time_limit(120s)
-  tab = open_to_trace(town_with_two_amendments())
+  tab = open_holding(town_with_two_amendments(), "Trace")
   click_plot(tab, Plot(4, 1), generation: 2)
   expect note(tab) == [
     "A lane in Nether End",
@@ -106,7 +99,7 @@ test "a thread runs to every copy of a tile or a custom, and the rest of the tow
     .filter(plot => town.ground[plot].work is :built(idea) and idea.example.tile == :pond)
   expect copies.size > 2
 
-  tab = open_to_trace(town)
+  tab = open_holding(town, "Trace")
   each(
     click_plot(tab, Plot(5, 0), generation: 2),
     tab.click(css(".traceable", showing: "Lanes beside ponds")),
@@ -130,7 +123,7 @@ fn veil_over(tab: BrowserTab, plot: Plot) -> Int {
 test "a custom's note counts the examples that haven't been handed down yet" {
   var town = two_lanes()
   town.correct(morningside, :pond)
-  tab = open_to_trace(town)
+  tab = open_holding(town, "Trace")
   tab.click("Customs (2)")
   tab.click(css(".traceable", showing: "Lanes beside ponds"))
   expect note(tab)
@@ -140,17 +133,17 @@ test "a custom's note counts the examples that haven't been handed down yet" {
 test "the note says so when half of an example has since been replaced" {
   var town = town_with_a_pond()
   town.correct(Plot(6, 0), :well)
-  tab = open_to_trace(town)
+  tab = open_holding(town, "Trace")
   click_plot(tab, Plot(1, 3), generation: 2)
   expect note(tab)[1].ends_with("amendment no. 1. You have since replaced that lane.")
 }
 
 test "a green says what stumped the builders" {
   set_time_limit(120s)
-  tab = player.open_riddle()
-  player.build_district(tab, "Let the children build")
+  tab = open_riddle()
+  build_district(tab, "Let the children build")
   tab.click("Trace")
-  click_plot(tab, player.gap, generation: 1)
+  click_plot(tab, gap, generation: 1)
   expect note(tab) == [
     "A green in the hamlet",
     "Ada, Bram and Clem knew of nothing that goes beside lanes and ponds at once.",
@@ -159,7 +152,7 @@ test "a green says what stumped the builders" {
 
 test "tracing a bare plot doesn't open a note later, when it's built on" {
   set_time_limit(120s)
-  tab = player.open_riddle()
+  tab = open_riddle()
   tab.click("Let the children build")
   wait(2s)
   tab.click("Trace")
@@ -183,7 +176,7 @@ test "a tile of Grandmother's counts the copies that came of a later correction 
   fill_bare_plots(edit town)
   expect town.ground.count((_, piece) => piece.tile() == :windmill) == 2
 
-  tab = open_to_trace(town)
+  tab = open_holding(town, "Trace")
   click_plot(tab, Plot(-2, 0), generation: 2)
   copies =
     town.ground.count((_, piece) => piece.work is :built(idea) and idea.example.has(:windmill))
@@ -225,7 +218,7 @@ test "each green blames the strike, and goes on doing so once the line is restor
   hand_down(edit town)
   expect greens.map(plot => story_of(town, plot)) == notes
 
-  tab = open_to_trace(town)
+  tab = open_holding(town, "Trace")
   click_plot(tab, Plot(0, 4), generation: 3)
   expect note(tab) == [
     "A green in Nether End",

@@ -1,14 +1,13 @@
 // Asking the same builders for another go.
-import json
-import test_tabs { BrowserTab, css, open_blank_tab, wait }
+import test_tabs { BrowserTab, css, wait }
 import ./player {
-  bare, build_district, click_plot, color_of, count_in, drag, gravel, open_page, open_town,
-  saved_town,
+  bare, build_district, click_plot, color_of, count_in, drag, gravel, open_page, open_phone,
+  open_town, save_of, saved_town, store_town, wait_for_map_to_rest,
 }
 import ./rules/helpers { hand_down, morningside, nether_end, rebuild, two_lanes }
 import ./rules/land { Plot, all_plots }
 import ./rules/piece { Piece }
-import ./rules/sketch { Sketch, hamlet_from }
+import ./rules/sketch { Sketch }
 
 with test_tabs
 
@@ -23,9 +22,6 @@ fn pieces_in(tab: BrowserTab, district: Int) -> List<Piece> {
   ground = saved_town(tab).ground
   all_plots.filter(plot => plot.district() == district).filter_map(plot => ground.get(plot))
 }
-
-// Unlike two towns, two saves are only equal if their pieces are in the same order.
-fn save_of(tab: BrowserTab) -> Text? { tab.stored(:unsent, "town") }
 
 test "the children lay Morningside afresh, a piece at a time, and the card stays as it was" {
   set_time_limit(120s)
@@ -108,7 +104,7 @@ test "a strike or a restoring waits for the next generation, however often these
     (Plot(0, 4), "would have built here, but you had struck “Lanes side by side”."),
     (nether_end, "had nothing to copy, since every custom was struck."),
   ] {
-    wait(3s)
+    wait_for_map_to_rest()
     click_plot(tab, plot, generation: 2)
     expect tab.texts(css(".note p")) == ["Dot, Ezra and Fern {excuse}"]
   }
@@ -124,7 +120,7 @@ test "after a reload they carry on with their try, and the older districts are a
   older = pieces_in(tab, 0) + pieces_in(tab, 1)
   if each(false, true) { tab.click("Strike fields beside windmills") }
   tab.click("Try again")
-  wait(3s)
+  wait(3s)  // They lay about a third of the district.
   tab.reload()
   expect 0 < pieces_in(tab, 2).size < 37 and tab.is_enabled("Hurry them")
   wait(8s)
@@ -200,14 +196,10 @@ test "a note closes when Undo, Redo or another tab puts a different try in place
   for step in ["Undo", "Redo", "another tab"] {
     click_plot(tab, morningside, generation: 1)
     expect tab.count(css(".note")) == 1
-    if step == "another tab" {
-      tab.store(:unsent, "town", json.encode(elsewhere))
-    } else {
-      tab.click(step)
-    }
+    if step == "another tab" { store_town(tab, elsewhere) } else { tab.click(step) }
 
     expect tab.count(css(".note")) == 0
-    wait(3s)
+    wait_for_map_to_rest()
   }
 }
 
@@ -241,7 +233,7 @@ test "a tab that missed the card being handed down doesn't clear the next distri
   tab = open_town(two_lanes())
   var elsewhere = two_lanes()
   hand_down(edit elsewhere)
-  tab.store(:unsent, "town", json.encode(elsewhere), is_heard: false)
+  store_town(tab, elsewhere, is_heard: false)
   tab.click("Try again")
   expect saved_town(tab) == elsewhere and tab.is_disabled("Undo")
 }
@@ -271,7 +263,7 @@ test "the keyboard tries again, keeps its place, and doesn't repeat" {
 test "a try brings its district back into view" {
   set_time_limit(120s)
   tab = open_town(two_lanes())
-  wait(3s)
+  wait_for_map_to_rest()
   drag(tab, Plot(0, 0), morningside, generation: 1)
   expect color_of(tab, Plot(-2, 0), generation: 1) != gravel
   build_district(tab, "Try again")
@@ -282,12 +274,7 @@ test "a finger can try again on a phone, where the buttons fit and the map comes
   set_time_limit(120s)
   var town = two_lanes()
   for _ in 1..each(1, 6) { hand_down(edit town) }
-  tab = open_blank_tab()
-  tab.add_touch_screen()
-  tab.resize(320, 600)
-  tab.visit("/")
-  tab.store(:unsent, "town", json.encode(town))
-  tab.set_frame_rate(2)
+  tab = open_phone(town, width: 320, height: 600)
   expect not tab.overflows_horizontally(css("html"))
     and not tab.overflows_horizontally(css(".onward"))
   tab.tap("Try again")

@@ -1,8 +1,7 @@
 import test_tabs { css, wait }
-import ./art/geometry { Point }
 import ./player {
-  build_district, color_at, color_of, drag, gravel, open_page, open_riddle, pixel_of, water,
-  click_plot,
+  build_district, click_plot, color_at, color_of, drag, gravel, open_page, open_riddle, pixel_of,
+  wait_for_map_to_rest, water,
 }
 import ./rules/helpers { morningside }
 import ./rules/land { Plot }
@@ -42,7 +41,7 @@ test "a trace that would run off the screen brings the town back into view" {
   drag(tab, morningside, Plot(0, 0), generation: 1)
   expect color_of(tab, Plot(0, 0), generation: 1) == gravel
   tab.click(css(".traceable", showing: "Ponds side by side"))
-  wait(3s)
+  wait_for_map_to_rest()
   expect color_of(tab, Plot(0, 0), generation: 1) == water
 }
 
