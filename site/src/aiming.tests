@@ -92,6 +92,35 @@ test "a click only fetches a tile that the arrow keys took away from the mouse" 
   expect plots_of(tab, :pond) == [morningside]
 }
 
+// The mouse rests just east of the middle of Morningside, and there's a well just west of it.
+fn step_toward_well(steps: Int) -> BrowserTab {
+  tab = open_holding(two_lanes(), "Well")
+  click_spot(tab, Point(559.0, 311.0))
+  tab.click("Pond")
+  point_at_spot(tab, Point(696.0, 311.0))
+  for _ in 0..steps { tab.press_in(css(".map"), "left") }
+  tab
+}
+
+test "if the arrow keys took the outline to where no tile is shown, one click places the tile" {
+  set_time_limit(120s)
+  tab = step_toward_well(2)
+  expect tab.texts(css("#cursor")) == ["A well in Morningside"] and tab.count(css(".preview")) == 0
+  click_in_place(tab)
+  expect plots_of(tab, :well) == [Plot(6, -3)] and plots_of(tab, :pond) == [Plot(8, -3)]
+  expect amendments_of(tab)[0].starts_with("No. 2,")
+  expect amendments_of(tab)[0].ends_with("It can go beside lanes.")
+}
+
+test "one step short of that the tile is shown, and the click places nothing" {
+  set_time_limit(120s)
+  tab = step_toward_well(1)
+  expect tab.texts(css("#cursor")) == ["A lane in Morningside"]
+  expect slip(tab) == ["Lanes beside ponds new", "Ponds beside wells new"]
+  click_in_place(tab)
+  expect plots_of(tab, :pond).is_empty() and amendments_of(tab).size == 1
+}
+
 test "a click only fetches a tile that a scroll took away from the mouse" {
   set_time_limit(120s)
   tab = open_town(two_lanes())

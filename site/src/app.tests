@@ -1,12 +1,31 @@
-import test_tabs { css, wait }
+import test_tabs { BrowserTab, css, wait }
 import ./art/geometry { Point }
 import ./player {
-  bare, click_plot, color_at, color_of, drag, gravel, open_page, pixel_of, point_at_plot, water,
+  bare, click_plot, color_at, color_of, drag, first_card, gravel, open_page, pixel_of,
+  point_at_plot, tool_in_hand, water,
 }
 import ./rules/land { Plot }
 import ./rules/tile { Tile }
 
 with test_tabs
+
+test "a first visit has the Cottage in hand, nothing to undo, and a card for the first few tiles" {
+  tab = open_page()
+  expect tool_in_hand(tab) == ["Cottage"] and tab.is_disabled("Undo")
+  expect tab.texts(css(".custom")) == first_card
+}
+
+test "Clear becomes Trace when the hamlet is handed on, and a tile stays in hand" {
+  tab = open_page()
+  tab.click("Clear")
+  tab.click("Let the children build")
+  expect tool_in_hand(tab) == ["Trace"]
+  tab.click("Undo")
+  expect tool_in_hand(tab) == ["Clear"]
+  tab.click("Pond")
+  tab.click("Let the children build")
+  expect tool_in_hand(tab) == ["Pond"] and tab.is_enabled("Hurry them")
+}
 
 test "a tile goes where it's clicked, and can be replaced or cleared" {
   set_time_limit(120s)
@@ -64,12 +83,24 @@ test "the page survives random use" {
   open_page().run_random_steps(60)
 }
 
+// Counts the tally marks on a line of the card. The first line is 1.
+fn marks_on(tab: BrowserTab, line: Int) -> Int? {
+  tab.attribute(css(".line:nth-child({line}) .tally path"), "d")?.bytes.count(it => it == 'M')
+}
+
 test "a tally has a mark for each example" {
   tab = open_page()
   tab.click("Bare ground")
   drag(tab, Plot(-3, 0), Plot(3, 0))
   expect tab.texts(css(".custom")) == ["Cottages side by side 6"]
-  expect tab.attribute(css(".tally path"), "d")?.bytes.count(letter => letter == 'M') == 6
+  expect marks_on(tab, 1) == 6
+}
+
+test "a tally stops at 15 marks, and its number doesn't" {
+  tab = open_page()
+  tab.click("Mill pond")
+  expect tab.texts(css(".custom"))[..2] == ["Cottages beside lanes 21", "Ponds side by side 11"]
+  expect marks_on(tab, 1) == 15 and marks_on(tab, 2) == 11
 }
 
 test "each kind of tile looks different on the map" {

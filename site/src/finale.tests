@@ -1,11 +1,12 @@
 import test_tabs { css, role, wait }
 import ./player {
-  build_district, click_plot, open_town, save_of, saved_town, turn_card_to, wait_for_map_to_rest,
+  build_district, click_plot, first_card, note, open_town, save_of, saved_town, turn_card_to,
+  wait_for_map_to_rest,
 }
 import ./rules/helpers { fill_bare_plots, grown, hand_down, morningside, rebuild, two_lanes }
 import ./rules/land { Plot }
 import ./rules/pairing { Pairing }
-import ./rules/sketch { Sketch, hamlet_from }
+import ./rules/sketch { Sketch, doorstep_plan, hamlet_from }
 import ./rules/trace { threads_of }
 import ./rules/town { Town }
 
@@ -156,4 +157,31 @@ test "the family style counts nothing from a try that was cleared" {
   tab.click("See the family style")
   expect tab.texts(css(".legend span")) == ["259 lanes"]
   expect tab.texts(css(".motto small")) == ["The family motto, followed 257 times"]
+}
+
+test "two lanes end as the Wandering Lane Style, with a postcard, and a way to build another" {
+  set_time_limit(120s)
+  tab = open_town(two_lanes())
+  for _ in 2..=6 { build_district(tab, "Hand down the card") }
+  tab.click("See the family style")
+  finished = saved_town(tab)
+  expect tab.texts(css(".story h2")) == ["The Wandering Lane Style"]
+  tab.click(css(".traceable", showing: "Your most copied tile"))
+  expect note(tab)
+    == ["A lane in the hamlet", "You placed it yourself. It has inspired 257 pieces."]
+
+  tab.click("Save a postcard")
+  expect test_tabs.becomes_true(5s, () => tab.downloads().size == 1)
+  expect tab.downloads()[0].name == "the-way-grandmother-built.png"
+
+  tab.click("Build another")
+  expect tab.is_visible("Start a new town?")
+  tab.click("Cancel")
+  expect saved_town(tab) == finished
+  tab.click("Build another")
+  tab.click("Start again")
+  expect tab.texts(css(".story h2")) == ["Grandmother’s hamlet"]
+  expect saved_town(tab) == hamlet_from(doorstep_plan) and tab.texts(css(".custom")) == first_card
+  tab.click("Undo")
+  expect saved_town(tab) == finished and tab.texts(css(".story h2")) == ["The Wandering Lane Style"]
 }

@@ -1,7 +1,9 @@
 import test_tabs { css }
 import ./player {
-  bare, build_district, click_plot, color_of, gap, gravel, open_page, open_riddle, saved_town,
+  amendments_of, bare, build_district, click_plot, color_of, gap, gravel, open_holding, open_page,
+  open_riddle, saved_town, slip, tool_in_hand,
 }
+import ./rules/helpers { morningside, two_lanes }
 import ./rules/land { Plot }
 
 with test_tabs
@@ -17,6 +19,25 @@ test "the hamlet can be laid out from the keyboard, whose cursor stops at the ed
   expect color_of(tab, Plot(0, 2)) == gravel
   tab.press("ctrl+z")
   expect color_of(tab, Plot(0, 2)) == bare and color_of(tab, Plot(-2, 3)) == gravel
+}
+
+test "only a fresh, plain Enter places a tile" {
+  set_time_limit(120s)
+  tab = open_holding(two_lanes(), "Pond")
+
+  // There's no outline yet, so holding Enter down now leaves only its repeats to be tried.
+  tab.focus(css(".map"))
+  tab.key_down("enter")
+  tab.press("left")
+  expect slip(tab) == ["Lanes beside ponds new"]
+  tab.key_repeat("enter")
+  tab.key_up("enter")
+  for keys in ["ctrl+enter", "alt+enter"] { tab.press(keys) }
+  expect saved_town(tab) == two_lanes()
+
+  tab.press("enter")
+  expect saved_town(tab).ground[morningside].work == :placed(:pond)
+  expect amendments_of(tab).size == 1 and amendments_of(tab)[0].starts_with("No. 1,")
 }
 
 test "a tile can be traced from the keyboard" {
@@ -52,7 +73,7 @@ test "shortcuts wait while the help is open" {
   tab.click("Help")
   tab.press("3")
   tab.click("Back to the town")
-  expect tab.texts(css(".tool[aria-pressed=true]")) == ["Cottage"]
+  expect tool_in_hand(tab) == ["Cottage"]
 }
 
 test "the plus key zooms in, though it takes Shift to type it" {
@@ -67,7 +88,7 @@ test "each key for a tool or for zooming does what Help says" {
   tools = "Cottage Townhouse Lane Garden Orchard Field Pond Well Windmill Clear".words().list()
   for at in reverse 0..tools.size {
     tab.press("{(at + 1) % 10}")
-    expect tab.texts(css(".tool[aria-pressed=true]")) == [tools[at]]
+    expect tool_in_hand(tab) == [tools[at]]
   }
 
   tab.press("+")

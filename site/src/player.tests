@@ -167,7 +167,16 @@ pub fn slip(tab: BrowserTab) -> List<Text> { tab.texts(css(".preview li")) }
 // The newest comes first, as on the card.
 pub fn amendments_of(tab: BrowserTab) -> List<Text> { tab.texts(css(".amendment")) }
 
+// What a first visit shows on the card.
+pub const first_card: List<Text> = [
+  "Cottages beside lanes 4", "Cottages beside gardens 3", "Lanes side by side 3",
+  "Lanes beside fields 3", "Gardens beside ponds 2", "Cottages side by side 1",
+  "Lanes beside gardens 1", "Gardens side by side 1",
+]
+
 // The title and the story of the note, if one is open.
 pub fn note(tab: BrowserTab) -> List<Text> { tab.texts(css(".note h3, .note p")) }
 
 pub fn turn_card_to(tab: BrowserTab, side: Str) { tab.click(css("[role=tab]", showing: side)) }
+
+pub fn tool_in_hand(tab: BrowserTab) -> List<Text> { tab.texts(css(".tool[aria-pressed=true]")) }

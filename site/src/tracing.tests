@@ -1,6 +1,8 @@
 import test_tabs { BrowserTab, css, wait }
+import ./art/geometry { Point }
 import ./player {
-  build_district, click_plot, color_at, gap, note, open_holding, open_riddle, pixel_of,
+  amendments_of, build_district, click_plot, click_spot, color_at, gap, note, open_holding,
+  open_riddle, pixel_of,
 }
 import ./provenance { provenance_of }
 import ./rules/customs { fill_hat }
@@ -55,6 +57,23 @@ test "the player's tile and its custom count the pieces that they inspired" {
     == ["Lanes side by side", "You set 1 example of this custom. It has inspired 72 pieces."]
   tab.click("Hand down the card")
   expect note(tab).is_empty()
+}
+
+test "an amendment opens and closes its note, and a click on the countryside only closes it" {
+  set_time_limit(120s)
+  tab = open_holding(two_lanes(), "Pond")
+  click_plot(tab, morningside, generation: 1)
+  told: List<Text> = [
+    "A pond in Morningside",
+    "You placed it with amendment no. 1. Nobody has copied it.",
+  ]
+  for shown in [told, [], told] {
+    tab.click(css(".traceable", showing: "No. 1,"))
+    expect note(tab) == shown
+  }
+
+  click_spot(tab, Point(20.0, 80.0))
+  expect note(tab).is_empty() and amendments_of(tab).size == 1
 }
 
 test "a later generation's tile is traced to the amendment that it inherited" {

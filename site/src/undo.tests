@@ -1,8 +1,8 @@
 // What counts as a step of Undo, and what it takes back.
-import test_tabs { css, role, wait }
+import test_tabs { css, wait }
 import ./player {
   bare, build_district, click_plot, color_of, drag, gap, gravel, long_grass, open_page, open_riddle,
-  save_of, wait_for_map_to_rest,
+  save_of, saved_town, wait_for_map_to_rest,
 }
 import ./rules/land { Plot }
 
@@ -50,4 +50,26 @@ test "Undo stops the builders partway" {
   tab.click("Undo")
   wait(2s)
   expect save_of(tab) == before
+}
+
+test "Undo goes back 200 steps, and no further" {
+  set_time_limit(480s)
+  tab = open_page()
+  tab.set_reduced_motion(true)  // Drawing each tile as it springs up would only slow the test down.
+  tab.click("Bare ground")
+  for key in ["left", "enter"] { tab.press_in(css(".map"), key) }
+  cottage = saved_town(tab)
+  expect cottage.ground.values().map(piece => piece.tile()) == [:cottage]
+
+  // These keys pick up the Windmill and the Well.
+  for _ in 0..100 {
+    for key in ["9", "enter", "8", "enter"] { tab.press(key) }
+  }
+
+  for _ in 0..200 {
+    expect tab.is_enabled("Undo")
+    tab.press("ctrl+z")
+  }
+
+  expect tab.is_disabled("Undo") and saved_town(tab) == cottage
 }

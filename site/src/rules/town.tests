@@ -106,6 +106,14 @@ test "not even the player can change a tile of their own once the hamlet is hand
   expect town.lay_out(Plot(0, 0), none) fails Refusal.not_our_land
 }
 
+test "a correction is refused in the hamlet for what's on the plot, and in a finished town" {
+  var town = small_hamlet()
+  expect town.correct(Plot(0, 0), :pond) fails Refusal.players_tile
+  expect town.correct(Plot(2, 0), :pond) fails Refusal.not_our_land
+  town = grown(town, 1)
+  expect town.correct(morningside, :well) fails Refusal.finished
+}
+
 test "corrections wait until the builders are done" {
   var town = small_hamlet()
   town.hand_on()
