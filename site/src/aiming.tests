@@ -185,7 +185,7 @@ test "whatever came before, a tile that's shown is placed as it's shown, or not 
     if not pairings.is_empty() {
       made = tiles_around(town.ground, plot).map(it => Pairing(:townhouse, it))
       expect name == [plot_name(town, plot)]
-      expect Set.of(pairings) == Set.of(made.map(it => words.pairing(it.first, it.second)))
+      expect Set.of(pairings) == Set.of(made.map(it => words.pairing(it)))
       placed += 1
     }
 

@@ -137,7 +137,7 @@ test "the motto passes over a struck custom, which is listed by its last strike"
   hand_down(edit town)
   town.strike(lanes)
   town.hand_on()
-  copies = threads_of(town.ground, :custom(:lane, :pond)).size
+  copies = threads_of(town.ground, :custom(ponds)).size
   expect 1 < copies <= 37
 
   tab = open_town(town)

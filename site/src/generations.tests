@@ -38,10 +38,7 @@ test "the children build a piece at a time, and only what they were shown" {
   expect tab.texts(css(".custom")) == ["Lanes side by side 1"]
 }
 
-fn line_of(example: Example) -> Text {
-  pair = [example.tile, example.neighbor].sorted_by(tile => Int(tile))
-  words.pairing(pair[0], pair[1])
-}
+fn line_of(example: Example) -> Text { words.pairing(example.pairing()) }
 
 test "each piece is laid by itself, while the card marks the custom that it copies" {
   tab = open_town(hamlet_from(Sketch.mill_pond.plan))

@@ -18,10 +18,10 @@ pub fn provenance_of(town: Town, subject: Subject) -> Provenance? {
   legacy = legacy_of(threads_of(town.ground, subject).size)
   match subject {
     :plot(plot) => of_piece(town, plot, try town.ground.get(plot), legacy)
-    :custom(first, second) => {
-      times = times_seen(town.examples + town.new_examples(), first, second)
+    :custom(asked) => {
+      times = times_seen(town.examples + town.new_examples(), asked)
       story = "You set {times.with_noun("example", "examples")} of this custom. {legacy}"
-      Provenance { title: pairing(first, second), story }
+      Provenance { title: pairing(asked), story }
     }
   }
 }
@@ -44,7 +44,7 @@ fn excuse(town: Town, generation: Int, around: [Tile]) -> Text {
   known = town.examples.filter(example => example.generation < generation)
   struck = hindrances(known, inherited_by(town.amendments, generation), around)
   if not struck.is_empty() {
-    names = struck.map(it => "“{pairing(it.first, it.second)}”")
+    names = struck.map(it => "“{pairing(it)}”")
     return "would have built here, but you had struck {listed(names)}."
   }
 

@@ -1,15 +1,16 @@
 // The sentences that the page makes from the town.
 import ./rules/amendments { Amendment, Correction, inherited_by, unstruck }
 import ./rules/customs { Example }
+import ./rules/pairing { Pairing }
 import ./rules/style { Share }
 import ./rules/tile { Tile }
 import ./rules/town { Generation, Refusal }
 
 pub fn capitalized(text: Str) -> Text { text[..1].upper_ascii() + text[1..] }
 
-pub fn pairing(first: Tile, second: Tile) -> Text {
-  place = if first == second { "side by side" } else { "beside {second.plural}" }
-  "{capitalized(first.plural)} {place}"
+pub fn pairing(of: Pairing) -> Text {
+  place = if of.first == of.second { "side by side" } else { "beside {of.second.plural}" }
+  "{capitalized(of.first.plural)} {place}"
 }
 
 // Names each kind once, as in "cottages, lanes and ponds".
@@ -27,9 +28,8 @@ pub fn amendment(written: Amendment, examples: [Example], amendments: [Amendment
 
   match written.change {
     :correction(correction) => lesson(correction, written.generation, examples, amendments)
-    :strike(it) =>
-      "Never again, my loves. I strike out {pairing(it.first, it.second).lower_ascii()}."
-    :restoring(it) => "I was too hasty. I restore {pairing(it.first, it.second).lower_ascii()}."
+    :strike(it) => "Never again, my loves. I strike out {pairing(it).lower_ascii()}."
+    :restoring(it) => "I was too hasty. I restore {pairing(it).lower_ascii()}."
   }
 }
 
@@ -76,8 +76,6 @@ pub fn refusal(reason: Refusal, tile: Tile) -> Text {
   }
 }
 
-pub fn motto(first: Tile, second: Tile) -> Text {
-  "When in doubt, {pairing(first, second).lower_ascii()}."
-}
+pub fn motto(favorite: Pairing) -> Text { "When in doubt, {pairing(favorite).lower_ascii()}." }
 
 pub fn share(part: Share) -> Text { part.count.with_noun(part.tile.name, part.tile.plural) }

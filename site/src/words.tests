@@ -44,9 +44,7 @@ test "two corrections that share a side each mention the other" {
     == "When nothing fits, try a pond."
 }
 
-test "she can write any motto" (first: Tile, second: Tile) {
-  expect can_write(motto(first, second))
-}
+test "she can write any motto" (favorite: Pairing) { expect can_write(motto(favorite)) }
 
 test "she can write any strike or restoring" (a: Tile, b: Tile) {
   for change in [Change.strike(Pairing(a, b)), Change.restoring(Pairing(a, b))] {

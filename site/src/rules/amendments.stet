@@ -65,18 +65,14 @@ pub fn inherited_by(amendments: [Amendment], generation: Int) -> List<Amendment>
 // Leaves out the examples of the customs that stand struck.
 pub fn unstruck(examples: [Example], amendments: [Amendment]) -> List<Example> {
   // The other customs keep their whole counts, so the odds among them are as they were.
-  claim every a: Tile {
-    every b: Tile {
-      times_seen(result, a, b)
-        == if is_struck(amendments, Pairing(a, b)) { 0 } else { times_seen(examples, a, b) }
-    }
+  claim every pairing: Pairing {
+    times_seen(result, pairing)
+      == if is_struck(amendments, pairing) { 0 } else { times_seen(examples, pairing) }
   }
 
-  claim every a: Tile {
-    every b: Tile {
-      is_custom(result, a, b)
-        == (is_custom(examples, a, b) and not is_struck(amendments, Pairing(a, b)))
-    }
+  claim every pairing: Pairing {
+    is_custom(result, pairing)
+      == (is_custom(examples, pairing) and not is_struck(amendments, pairing))
   }
 
   examples.filter(example => not is_struck(amendments, example.pairing()))

@@ -6,17 +6,15 @@ import ./tile { Tile }
 import ./town { Generation }
 
 // If the line stands struck, `struck_in` is the generation to whom it was last struck.
-pub data Custom { first: Tile, second: Tile, times: Int, struck_in: Generation? }
-
-pub fn Custom.pairing(self) -> Pairing { Pairing(@first, @second) }
+pub data Custom { pairing: Pairing, times: Int, struck_in: Generation? }
 
 pub fn Custom.is_struck(self) -> Bool { @struck_in is not none }
 
 // Lists each pairing that has been seen or stands struck, with the most frequent first.
 pub fn customs_from(examples: [Example], amendments: [Amendment]) -> List<Custom> {
   claim every custom in result {
-    custom.times == times_seen(examples, custom.first, custom.second)
-      and custom.struck_in == struck_in(amendments, custom.pairing())
+    custom.times == times_seen(examples, custom.pairing)
+      and custom.struck_in == struck_in(amendments, custom.pairing)
       and (custom.times > 0 or custom.is_struck())
   }
 
@@ -31,22 +29,15 @@ pub fn customs_from(examples: [Example], amendments: [Amendment]) -> List<Custom
   var customs = List<Custom>()
   for at, first in Tile.all {
     for step, second in Tile.all[at..] {
-      invariant every pairing: Pairing {
-        (low, high) = (Int(pairing.first), Int(pairing.second))
-        is_due =
-          times_seen(examples, pairing.first, pairing.second) > 0 or is_struck(amendments, pairing)
-        lines_for(customs, pairing)
-          == Int(is_due and (low < at or (low == at and high < at + step)))
+      invariant every it: Pairing {
+        (low, high) = (Int(it.first), Int(it.second))
+        is_due = times_seen(examples, it) > 0 or is_struck(amendments, it)
+        lines_for(customs, it) == Int(is_due and (low < at or (low == at and high < at + step)))
       }
 
-      times = times_seen(examples, first, second)
-      custom = Custom {
-        first,
-        second,
-        times,
-        struck_in: struck_in(amendments, Pairing(first, second)),
-      }
-
+      pairing = Pairing(first, second)
+      times = times_seen(examples, pairing)
+      custom = Custom { pairing, times, struck_in: struck_in(amendments, pairing) }
       if times > 0 or custom.is_struck() { customs.push(custom) }
     }
   }
@@ -55,7 +46,7 @@ pub fn customs_from(examples: [Example], amendments: [Amendment]) -> List<Custom
 }
 
 spec fn lines_for(customs: [Custom], pairing: Pairing) -> Int {
-  customs.count(custom => custom.pairing() == pairing)
+  customs.count(custom => custom.pairing == pairing)
 }
 
 // A pairing that a correction would make, and how it stands on the card.
@@ -81,9 +72,9 @@ pub fn prospects(card: [Custom], tile: Tile, around: [Tile]) -> List<Prospect> {
 fn standing_on(card: [Custom], pairing: Pairing) -> Standing {
   claim (result == :new) == (lines_for(card, pairing) == 0)
   claim result == :new or any line in card {
-    line.pairing() == pairing and line.is_struck() == (result == :struck)
+    line.pairing == pairing and line.is_struck() == (result == :struck)
   }
 
-  found = card.first_where(custom => custom.pairing() == pairing) else return :new
+  found = card.first_where(custom => custom.pairing == pairing) else return :new
   if found.is_struck() { :struck } else { :listed }
 }

@@ -9,8 +9,9 @@ pub data Example { plot: Plot, tile: Tile, neighbor_plot: Plot, neighbor: Tile, 
 pub Example is Json
 
 // A pairing has no direction, so a lane beside a cottage is also a cottage beside a lane.
-pub fn Example.shows(self, a: Tile, b: Tile) -> Bool {
-  (@tile == a and @neighbor == b) or (@tile == b and @neighbor == a)
+pub fn Example.shows(self, pairing: Pairing) -> Bool {
+  (@tile == pairing.first and @neighbor == pairing.second)
+    or (@tile == pairing.second and @neighbor == pairing.first)
 }
 
 pub fn Example.pairing(self) -> Pairing { Pairing(@tile, @neighbor) }
@@ -32,16 +33,18 @@ pub fn Example.is_lesson_of(self, plot: Plot, generation: Int) -> Bool {
   @generation == generation and (@plot == plot or @neighbor_plot == plot)
 }
 
-pub fn times_seen(examples: [Example], a: Tile, b: Tile) -> Int {
+pub fn times_seen(examples: [Example], pairing: Pairing) -> Int {
   // The card's claims and the hat's both count by this, so it's spelled out without `shows`.
+  spec a = pairing.first
+  spec b = pairing.second
   claim result
     == examples.count(it => (it.tile, it.neighbor) == (a, b) or (it.neighbor, it.tile) == (a, b))
 
-  examples.count(example => example.shows(a, b))
+  examples.count(example => example.shows(pairing))
 }
 
-pub fn is_custom(examples: [Example], a: Tile, b: Tile) -> Bool {
-  examples.any(example => example.shows(a, b))
+pub fn is_custom(examples: [Example], pairing: Pairing) -> Bool {
+  examples.any(example => example.shows(pairing))
 }
 
 // A tile fits if the builders know of it, and have seen it beside each of the tiles around.
@@ -57,7 +60,7 @@ pub fn fits(examples: [Example], tile: Tile, around: [Tile]) -> Bool {
   }
 
   examples.any(example => example.has(tile))
-    and around.all(neighbor => is_custom(examples, tile, neighbor))
+    and around.all(neighbor => is_custom(examples, Pairing(tile, neighbor)))
 }
 
 // A tile that a builder might lay, and the example that suggested it.
@@ -100,11 +103,12 @@ pub fn fill_hat(examples: [Example], around: [Tile]) -> List<Idea> {
 // and has the better one if it has also been seen more often beside one of them.
 pub proof fn commoner_is_favored(examples: [Example], around: [Tile], common: Tile, rare: Tile) {
   require every neighbor in around {
-    times_seen(examples, common, neighbor) >= times_seen(examples, rare, neighbor) > 0
+    rare_times = times_seen(examples, Pairing(rare, neighbor))
+    times_seen(examples, Pairing(common, neighbor)) >= rare_times > 0
   }
 
   require any neighbor in around {
-    times_seen(examples, common, neighbor) > times_seen(examples, rare, neighbor)
+    times_seen(examples, Pairing(common, neighbor)) > times_seen(examples, Pairing(rare, neighbor))
   }
 
   claim if fill_hat(examples, around) returns hat {
@@ -120,18 +124,18 @@ proof fn fitting_tile_has_share(examples: [Example], tile: Tile, around: [Tile])
 
   // One prompt that has been seen beside the tile is enough to make the sum positive.
   prompt = around.first() else (if example.tile == tile { example.neighbor } else { example.tile })
-  prove prompts(around).has(prompt) and times_seen(examples, tile, prompt) > 0
+  prove prompts(around).has(prompt) and times_seen(examples, Pairing(tile, prompt)) > 0
 }
 
 pub spec fn is_sound(idea: Idea, examples: [Example], around: [Tile]) -> Bool {
   fits(examples, idea.tile, around)
     and examples.has(idea.example)
-    and prompts(around).any(prompt => idea.example.shows(idea.tile, prompt))
+    and prompts(around).any(prompt => idea.example.shows(Pairing(idea.tile, prompt)))
 }
 
 spec fn share(examples: [Example], tile: Tile, around: [Tile]) -> Int {
-  if around.any(neighbor => times_seen(examples, tile, neighbor) == 0) { return 0 }
-  prompts(around).sum(prompt => times_seen(examples, tile, prompt))
+  if around.any(neighbor => times_seen(examples, Pairing(tile, neighbor)) == 0) { return 0 }
+  prompts(around).sum(prompt => times_seen(examples, Pairing(tile, prompt)))
 }
 
 // With nothing standing beside a plot, any example may come to mind.
@@ -146,7 +150,8 @@ fn ideas_for(examples: [Example], tile: Tile, around: [Tile]) -> List<Idea> {
   var ideas = List<Idea>()
   if not fits(examples, tile, around) { return ideas }
   for prompt in prompts(around) {
-    sources = examples.filter(example => example.shows(tile, prompt))
+    pairing = Pairing(tile, prompt)
+    sources = examples.filter(example => example.shows(pairing))
     ideas += sources.map(example => Idea { tile, example })
   }
 

@@ -10,10 +10,10 @@ const village: List<Example> = [
 fn tiles_in_hat(around: [Tile]) -> List<Tile> { fill_hat(village, around).map(idea => idea.tile) }
 
 test "a pairing counts whichever way round it was seen" {
-  expect times_seen(village, :lane, :cottage) == 3
-  expect times_seen(village, :cottage, :lane) == 3
-  expect times_seen(village, :lane, :lane) == 1
-  expect times_seen(village, :cottage, :cottage) == 0
+  expect times_seen(village, Pairing(:lane, :cottage)) == 3
+  expect times_seen(village, Pairing(:cottage, :lane)) == 3
+  expect times_seen(village, Pairing(:lane, :lane)) == 1
+  expect times_seen(village, Pairing(:cottage, :cottage)) == 0
 }
 
 test "a pairing that was seen three times is in the hat three times" {

@@ -1,6 +1,7 @@
 // Reading the ground: what stands around a plot, and which examples the player has set.
 import ./customs { Example, is_custom }
 import ./land { Plot }
+import ./pairing { Pairing }
 import ./piece { Piece }
 import ./tile { Tile }
 
@@ -104,7 +105,7 @@ pub spec fn is_learned(examples: [Example], ground: Ground, generation: Int) -> 
           and plot.is_beside(other_plot)
           and piece.tile() is some(tile)
           and other.tile() is some(neighbor) {
-        is_custom(examples, tile, neighbor)
+        is_custom(examples, Pairing(tile, neighbor))
       }
     }
   }

@@ -87,7 +87,7 @@ test "whatever the player does, the builders agree with a plain model" (
     town.hand_on()
     for a in Tile.all {
       for b in Tile.all {
-        expect times_seen(town.examples, a, b) == (model.tally.get((a, b)) else 0)
+        expect times_seen(town.examples, Pairing(a, b)) == (model.tally.get((a, b)) else 0)
       }
     }
 

@@ -1,9 +1,10 @@
 // The family style is whatever the town has most of, and whatever its builders copied most.
 import ./amendments { Amendment, is_struck }
-import ./card { Custom, customs_from }
+import ./card { customs_from }
 import ./customs { times_seen }
 import ./ground { Ground }
 import ./land { Plot }
+import ./pairing { Pairing }
 import ./tile { Tile }
 import ./trace { all_threads, threads_of }
 
@@ -47,27 +48,31 @@ pub fn style_name(ground: Ground) -> Text {
   }
 }
 
-// Finds the unstruck custom that inspired the most tiles. Its `times` is how many.
-pub fn favorite_custom(ground: Ground, amendments: [Amendment]) -> Custom? {
+// A custom, and the number of tiles that it inspired.
+pub data Favorite { pairing: Pairing, copies: Int }
+
+// Finds the unstruck custom that inspired the most tiles.
+pub fn favorite_custom(ground: Ground, amendments: [Amendment]) -> Favorite? {
   spec copied = all_threads(ground).map(thread => thread.example)
   claim (result is none) == every example in copied { is_struck(amendments, example.pairing()) }
   claim if result is some(favorite) {
-    not is_struck(amendments, favorite.pairing())
-      and 0 < favorite.times == times_seen(copied, favorite.first, favorite.second)
+    not is_struck(amendments, favorite.pairing)
+      and 0 < favorite.copies == times_seen(copied, favorite.pairing)
       and every example in copied {
         is_struck(amendments, example.pairing())
-          or times_seen(copied, example.tile, example.neighbor) <= favorite.times
+          or times_seen(copied, example.pairing()) <= favorite.copies
       }
   }
 
+  // This tallies the copies as the card tallies examples.
   customs = customs_from(all_threads(ground).map(thread => thread.example), amendments)
   prove every example in copied {
-    any custom in customs { custom.pairing() == example.pairing() }
+    any custom in customs { custom.pairing == example.pairing() }
   }
 
   prove every example in copied {
     any custom in customs {
-      custom.times == times_seen(copied, example.tile, example.neighbor)
+      custom.times == times_seen(copied, example.pairing())
         and custom.is_struck() == is_struck(amendments, example.pairing())
     }
   }
@@ -76,7 +81,8 @@ pub fn favorite_custom(ground: Ground, amendments: [Amendment]) -> Custom? {
     every earlier in 0..later { customs[earlier].times >= customs[later].times }
   }
 
-  customs.first_where(custom => not custom.is_struck())
+  most_copied = try customs.first_where(custom => not custom.is_struck())
+  Favorite { pairing: most_copied.pairing, copies: most_copied.times }
 }
 
 // Finds the player's tile that inspired the most others.

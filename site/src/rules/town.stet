@@ -121,7 +121,7 @@ pub type Town {
         if plot.is_beside(other_plot)
             and other.generation <= piece.generation
             and other.tile() is some(neighbor) {
-          is_custom(@examples, tile, neighbor)
+          is_custom(@examples, Pairing(tile, neighbor))
         }
       }
     }
@@ -150,7 +150,7 @@ pub type Town {
       if plot.is_beside(other_plot)
           and piece.work is :built(idea)
           and other.tile() is some(neighbor) {
-        is_custom(@examples, idea.tile, neighbor)
+        is_custom(@examples, Pairing(idea.tile, neighbor))
           or (other.is_players() and other.generation >= piece.generation)
       }
     }
@@ -200,8 +200,9 @@ spec fn nothing_fits(
 
   every tile in Tile.all {
     any neighbor in around {
-      is_struck(amendments, Pairing(tile, neighbor)) or every example in examples {
-        example.generation >= generation or not example.shows(tile, neighbor)
+      pairing = Pairing(tile, neighbor)
+      is_struck(amendments, pairing) or every example in examples {
+        example.generation >= generation or not example.shows(pairing)
       }
     }
   }
@@ -314,7 +315,8 @@ pub fn Town.build(edit self, plot: Plot, luck: Size) {
   prove if work is :built(idea) {
     every other_plot, other in @ground {
       if other_plot.is_beside(plot) and other.tile() is some(neighbor) {
-        is_custom(@examples, idea.tile, neighbor) and is_custom(@examples, neighbor, idea.tile)
+        is_custom(@examples, Pairing(idea.tile, neighbor))
+          and is_custom(@examples, Pairing(neighbor, idea.tile))
       }
     }
   }
@@ -338,7 +340,7 @@ fn choose_work(examples: [Example], amendments: [Amendment], around: [Tile], luc
 
   claim if result is :built(idea) {
     every neighbor in around {
-      is_custom(examples, idea.tile, neighbor)
+      is_custom(examples, Pairing(idea.tile, neighbor))
         and not is_struck(amendments, Pairing(idea.tile, neighbor))
     }
   }
@@ -352,12 +354,13 @@ fn choose_work(examples: [Example], amendments: [Amendment], around: [Tile], luc
   if not hat.is_empty() { return :built(hat[luck % hat.size]) }
 
   prove around.is_empty() or every tile: Tile {
-    any neighbor in around { not is_custom(heeded, tile, neighbor) }
+    any neighbor in around { not is_custom(heeded, Pairing(tile, neighbor)) }
   }
 
   prove around.is_empty() or every tile: Tile {
     any neighbor in around {
-      is_struck(amendments, Pairing(tile, neighbor)) or not is_custom(examples, tile, neighbor)
+      is_struck(amendments, Pairing(tile, neighbor))
+        or not is_custom(examples, Pairing(tile, neighbor))
     }
   }
 
@@ -407,8 +410,7 @@ pub fn Town.correct(edit self, plot: Plot, tile: Tile) {
 // Strikes a line from the card, so that later generations don't follow it.
 pub fn Town.strike(edit self, pairing: Pairing) {
   spec is_our_turn = not (old @is_founding() or old @is_building() or old @is_finished())
-  spec is_listed = is_custom(old @examples, pairing.first, pairing.second)
-    or is_custom(old @new_examples(), pairing.first, pairing.second)
+  spec is_listed = is_custom(old @examples, pairing) or is_custom(old @new_examples(), pairing)
   claim succeeds == (is_our_turn and is_listed and not is_struck(old @amendments, pairing))
   claim if fails { identical(self, old self) } else { only_adds(self, old self, :strike(pairing)) }
   claim if succeeds { is_struck(@amendments, pairing) }
@@ -420,8 +422,7 @@ pub fn Town.strike(edit self, pairing: Pairing) {
 
   if @objection_to_stepping_in() is some(refusal) { fail refusal }
   if is_struck(@amendments, pairing) { fail Refusal.already_struck }
-  (a, b) = (pairing.first, pairing.second)
-  if not (is_custom(@examples, a, b) or is_custom(@new_examples(), a, b)) {
+  if not (is_custom(@examples, pairing) or is_custom(@new_examples(), pairing)) {
     fail Refusal.not_on_the_card
   }
 

@@ -20,9 +20,9 @@ test "the children count each shared side once" {
   var town = small_hamlet()
   town.hand_on()
   expect town.examples.size == 4
-  expect times_seen(town.examples, :cottage, :lane) == 2
-  expect times_seen(town.examples, :lane, :lane) == 1
-  expect times_seen(town.examples, :cottage, :garden) == 1
+  expect times_seen(town.examples, Pairing(:cottage, :lane)) == 2
+  expect times_seen(town.examples, Pairing(:lane, :lane)) == 1
+  expect times_seen(town.examples, Pairing(:cottage, :garden)) == 1
 }
 
 test "a tile that was replaced or cleared teaches nothing" {
@@ -31,7 +31,8 @@ test "a tile that was replaced or cleared teaches nothing" {
   town.lay_out(Plot(0, 1), none)
   town.hand_on()
   expect town.examples.size == 2
-  expect is_custom(town.examples, :cottage, :pond) and is_custom(town.examples, :cottage, :lane)
+  expect is_custom(town.examples, Pairing(:cottage, :pond))
+    and is_custom(town.examples, Pairing(:cottage, :lane))
 }
 
 test "a hamlet can't be handed on until two tiles touch" {
@@ -61,7 +62,7 @@ test "beside a lane, they build two cottages for each lane, and remember why" {
   town.build(Plot(0, 2), luck)
   some(:built(idea)) = town.ground.get(Plot(0, 2))?.work else panic("nothing was built")
   expect idea.tile == [Tile.cottage, Tile.cottage, Tile.lane][luck]
-  expect idea.example.shows(idea.tile, :lane)
+  expect idea.example.shows(Pairing(idea.tile, :lane))
 }
 
 test "a green doesn't limit what is built beside it" {
@@ -93,9 +94,10 @@ test "a correction is noted at once, and the next generation inherits it" {
   var town = first_district()
   town.correct(Plot(1, -1), :well)
   expect town.amendments == [corrected(Plot(1, -1), :well, none, 1)]
-  expect not is_custom(town.examples, :well, :garden)
+  expect not is_custom(town.examples, Pairing(:well, :garden))
   town.hand_on()
-  expect is_custom(town.examples, :well, :garden) and is_custom(town.examples, :well, :cottage)
+  expect is_custom(town.examples, Pairing(:well, :garden))
+    and is_custom(town.examples, Pairing(:well, :cottage))
 }
 
 test "not even the player can change a tile of their own once the hamlet is handed on" {

@@ -2,10 +2,10 @@
 import ./customs { Example, Idea }
 import ./ground { Ground, tile_at }
 import ./land { Plot }
-import ./tile { Tile }
+import ./pairing { Pairing }
 
 // What the player has asked about.
-pub type Subject = plot(Plot) | custom(Tile, Tile)
+pub type Subject = plot(Plot) | custom(Pairing)
 
 // A thread runs from a builder's tile to its example.
 pub data Thread { plot: Plot, example: Example }
@@ -36,7 +36,7 @@ pub fn threads_of(ground: Ground, subject: Subject) -> List<Thread> {
   claim result.all_distinct(thread => thread.plot)
 
   // A line of the card leads to all the pieces that copied that pairing, and to no others.
-  claim if subject is :custom(a, b) {
+  claim if subject is :custom(Pairing { first: a, second: b }) {
     every plot, piece in ground {
       if piece.work is :built(Idea { example, .. }) {
         result.has(Thread { plot, example })
@@ -58,7 +58,7 @@ pub fn threads_of(ground: Ground, subject: Subject) -> List<Thread> {
   }
 
   match subject {
-    :custom(first, second) => all_threads(ground).filter(it => it.example.shows(first, second))
+    :custom(pairing) => all_threads(ground).filter(it => it.example.shows(pairing))
     :plot(plot) => {
       if thread_from(ground, plot) is some(thread) { return [thread] }
       tile = tile_at(ground, plot) else return []
@@ -72,8 +72,8 @@ pub fn plots_concerned(ground: Ground, examples: [Example], subject: Subject) ->
   claim every plot: Plot {
     is_own = match subject {
       :plot(asked) => asked == plot
-      :custom(a, b) => any it in examples {
-        it.shows(a, b) and (it.plot == plot or it.neighbor_plot == plot)
+      :custom(pairing) => any it in examples {
+        it.shows(pairing) and (it.plot == plot or it.neighbor_plot == plot)
       }
     }
 
@@ -86,8 +86,7 @@ pub fn plots_concerned(ground: Ground, examples: [Example], subject: Subject) ->
 
   own: List<Plot> = match subject {
     :plot(plot) => [plot]
-    :custom(first, second) =>
-      examples.filter(it => it.shows(first, second)).flat_map(it => it.plots())
+    :custom(pairing) => examples.filter(it => it.shows(pairing)).flat_map(it => it.plots())
   }
 
   threaded = threads_of(ground, subject).flat_map(it => it.example.plots() + [it.plot])

@@ -31,7 +31,7 @@ pub view Amendments() {
 fn subject_of(amendment: Amendment) -> Subject {
   match amendment.change {
     :correction(correction) => :plot(correction.plot)
-    :strike(pairing) | :restoring(pairing) => :custom(pairing.first, pairing.second)
+    :strike(pairing) | :restoring(pairing) => :custom(pairing)
   }
 }
 

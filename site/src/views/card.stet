@@ -61,9 +61,9 @@ view Customs() {
     <p class="aside">"Nothing yet. Put two tiles side by side."</p>
   }
   <ul class="ruled">
-    for custom in game.customs key (custom.first, custom.second) {
+    for custom in game.customs key custom.pairing {
       <li class="line">
-        <Traceable subject={:custom(custom.first, custom.second)}>
+        <Traceable subject={:custom(custom.pairing)}>
           <CustomLine custom={custom}/>
         </Traceable>
         if game.phase is :building | :correcting { <StrikeButton custom={custom}/> }
@@ -73,12 +73,12 @@ view Customs() {
 }
 
 view CustomLine(custom: Custom) {
-  live is_in_use = game.latest_thread?.example.shows(custom.first, custom.second) == true
+  live is_in_use = game.latest_thread?.example.shows(custom.pairing) == true
 
   <span class="custom" class.in-use={@is_in_use} class.struck={custom.is_struck()}>
-    <TileIcon tile={custom.first}/>
-    <TileIcon tile={custom.second}/>
-    <span class="pairing">{words.pairing(custom.first, custom.second)}</span>
+    <TileIcon tile={custom.pairing.first}/>
+    <TileIcon tile={custom.pairing.second}/>
+    <span class="pairing">{words.pairing(custom.pairing)}</span>
     <svg class="tally" viewBox="0 0 66 20" aria-hidden="true">
       <path d={tally_marks(custom.times)}/>
     </svg>
@@ -100,12 +100,12 @@ pub view StrikeButton(custom: Custom) {
     // A key or a screen reader clicks without holding the button first.
     if not @is_held { game.begin_stroke() }
     @is_held = false
-    if custom.is_struck() { game.restore(custom.pairing()) } else { game.strike(custom.pairing()) }
+    if custom.is_struck() { game.restore(custom.pairing) } else { game.strike(custom.pairing) }
   }
 
   <button
     class="small strike"
-    aria-label="{@verb} {words.pairing(custom.first, custom.second).lower_ascii()}"
+    aria-label="{@verb} {words.pairing(custom.pairing).lower_ascii()}"
     disabled={game.phase != :correcting}
     on.pointerdown={hold()}
     on.pointerleave={@is_held = false}

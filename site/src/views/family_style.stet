@@ -23,11 +23,11 @@ table color_of(tile: Tile) -> Literal {
 
 pub view FamilyStyle() {
   <ul class="ruled">
-    if favorite_custom(game.town.ground, game.town.amendments) is some(custom) {
+    if favorite_custom(game.town.ground, game.town.amendments) is some(favorite) {
       <li class="motto">
-        <Traceable subject={:custom(custom.first, custom.second)}>
-          <small>"The family motto, followed {custom.times.with_noun("time", "times")}"</small>
-          <Handwriting text={words.motto(custom.first, custom.second)} is_wet={true}/>
+        <Traceable subject={:custom(favorite.pairing)}>
+          <small>"The family motto, followed {favorite.copies.with_noun("time", "times")}"</small>
+          <Handwriting text={words.motto(favorite.pairing)} is_wet={true}/>
         </Traceable>
       </li>
     }
@@ -47,12 +47,12 @@ pub view FamilyStyle() {
         }
       </p>
     </li>
-    for custom in game.customs key (custom.first, custom.second) {
+    for custom in game.customs key custom.pairing {
       generation = custom.struck_in else continue
       <li class="struck-custom">
-        <Traceable subject={:custom(custom.first, custom.second)}>
+        <Traceable subject={:custom(custom.pairing)}>
           <small>"Struck in {chapter_of(generation).title.lower_ascii()}’s time"</small>
-          <s>{words.pairing(custom.first, custom.second)}</s>
+          <s>{words.pairing(custom.pairing)}</s>
         </Traceable>
       </li>
     }

@@ -24,7 +24,7 @@ pub view Preview() {
         <ul>
           for prospect in prospects key prospect.pairing {
             <li class.struck={prospect.standing == :struck}>
-              <span>{words.pairing(prospect.pairing.first, prospect.pairing.second)}</span>
+              <span>{words.pairing(prospect.pairing)}</span>
               if prospect.standing != :listed { <strong>{prospect.standing.name}</strong> }
             </li>
           }
