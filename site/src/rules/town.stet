@@ -6,6 +6,7 @@ import ./ground { Ground, is_learned, study, tile_at, tiles_around }
 import ./land { Plot, all_plots }
 import ./pairing { Pairing }
 import ./piece { Piece, Work }
+import ./soundness { nothing_fits }
 import ./tile { Tile }
 
 pub const last_generation = 6
@@ -26,149 +27,53 @@ pub type Refusal =
   | not_struck
   | already_struck
 
-// A save is tested against these claims as it's read, in order.
+// soundness.stet spells out the claims on the town's parts. A save is tested against them as it's
+// read, in order. The ground has at most 259 plots, which limits the examples and the corrections
+// too, but nothing limits the strikes and restorings.
 pub type Town {
   pub readonly ground: Ground = Map(),
   pub readonly examples: List<Example> = [],
   pub readonly amendments: List<Amendment> = [],
   pub readonly generation: Generation = 0,
 }
-  // Every example was set by the player in an earlier generation, and the player's tile still
-  // stands.
-  claim every example in @examples {
-    0 <= example.generation < @generation
-      and example.plot.is_beside(example.neighbor_plot)
-      and @ground.get(example.plot)
-        == Piece { work: :placed(example.tile), generation: example.generation }
-  }
-  // The hamlet had something to teach.
-  claim @generation == 0 or any example in @examples { example.generation == 0 }
-  // Each piece was laid on land that was open at the time, and Grandmother had no builders.
-  claim every plot, piece in @ground {
-    0 <= piece.generation <= min(@generation, last_generation)
-      and plot.is_open_to(piece.generation)
-      and (piece.generation > 0 or piece.is_players())
-  }
-  // Each earlier generation finished its district.
-  claim @generation <= 1 or is_filled(@ground, @generation - 1)
-  // So after the children, builders have kept to their own.
-  claim every plot, piece in @ground {
-    piece.is_players() or piece.generation <= 1 or not plot.is_open_to(piece.generation - 1)
-  }
-  // The amendments are in the order made.
-  claim every amendment in @amendments {
-    0 < amendment.generation <= min(@generation, last_generation)
-  }
+  // These are about the ground.
+  claim soundness.is_on_open_land(@ground, @generation)
+  claim soundness.has_full_districts(@ground, @generation)
+  claim soundness.builders_kept_to_their_district(@ground)
+
+  // These are about the amendments.
+  claim soundness.were_written_in_play(@amendments, @generation)
   // allow(slow-guard): It compares two numbers, and each amendment takes a click.
-  claim every later, amendment in @amendments {
-    every earlier in 0..later { @amendments[earlier].generation <= amendment.generation }
-  }
-  // They note each of the player's corrections, once.
-  claim every amendment in @amendments {
-    if amendment.change is :correction(correction) {
-      correction.replaced != correction.tile
-        and @ground.get(correction.plot)
-          == Piece { work: :placed(correction.tile), generation: amendment.generation }
-    }
-  }
-  // allow(slow-guard): The land has only 259 plots.
-  claim every plot, piece in @ground {
-    if piece.is_players() and piece.generation > 0 {
-      any amendment in @amendments { amendment.corrects(plot) }
-    }
-  }
-  // allow(slow-guard): The land has only 259 plots.
-  claim every later, amendment in @amendments {
-    if amendment.change is :correction(correction) {
-      every earlier in 0..later { not @amendments[earlier].corrects(correction.plot) }
-    }
-  }
-  // Only what stood unstruck was struck, and only what stood struck was restored.
+  claim soundness.are_in_order(@amendments)
+  claim soundness.corrections_stand(@ground, @amendments)
+  // allow(slow-guard): It searches the amendments once for each plot.
+  claim soundness.corrections_are_noted(@ground, @amendments)
+  // allow(slow-guard): It searches the amendments once for each correction.
+  claim soundness.no_plot_is_corrected_twice(@amendments)
   // allow(slow-guard): Each search stops at the last amendment about that pairing.
-  claim every at, amendment in @amendments {
-    match amendment.change {
-      :correction(_) => true
-      :strike(pairing) => not is_struck(@amendments[..at], pairing)
-      :restoring(pairing) => is_struck(@amendments[..at], pairing)
-    }
-  }
-  // The other half of an example still stands too, unless a later correction replaced it.
-  // allow(slow-guard): The land has only 259 plots.
-  claim every example in @examples {
-    still_stands = @ground.get(example.neighbor_plot) is some(piece)
-      and piece.tile() == example.neighbor
-      and piece.generation <= example.generation
-    still_stands or any amendment in @amendments {
-      amendment.change is :correction(correction)
-        and correction.plot == example.neighbor_plot
-        and correction.replaced == example.neighbor
-        and amendment.generation > example.generation
-    }
-  }
-  // No generation counted a side twice.
-  // allow(slow-guard): The land has only 259 plots.
-  claim every later, example in @examples {
-    every earlier in 0..later {
-      @examples[earlier].generation != example.generation
-        or not @examples[earlier].is_between(example.plot, example.neighbor_plot)
-    }
-  }
-  // No pairing that the player has handed on was missed.
-  // allow(slow-guard): The land has only 259 plots.
-  claim every plot, piece in @ground {
-    if piece.work is :placed(tile) and piece.generation < @generation {
-      every other_plot, other in @ground {
-        if plot.is_beside(other_plot)
-            and other.generation <= piece.generation
-            and other.tile() is some(neighbor) {
-          is_custom(@examples, Pairing(tile, neighbor))
-        }
-      }
-    }
-  }
-  // Wherever the builders left a green, nothing fitted by the card that they inherited.
-  // allow(slow-guard): The land has only 259 plots.
-  claim every _, piece in @ground {
-    if piece.work is :green(around) {
-      nothing_fits(@examples, inherited_by(@amendments, piece.generation), piece.generation, around)
-    }
-  }
-  // Every tile that the builders laid can be traced to an earlier example that has a tile of its
-  // kind.
-  // allow(slow-guard): The land has only 259 plots.
-  claim every _, piece in @ground {
-    if piece.work is :built(idea) {
-      @examples.has(idea.example)
-        and idea.example.has(idea.tile)
-        and idea.example.generation < piece.generation
-    }
-  }
-  // Wherever a builder's tile meets one that was there no later, the pairing has an example.
-  // allow(slow-guard): The land has only 259 plots.
-  claim every plot, piece in @ground {
-    every other_plot, other in @ground {
-      if plot.is_beside(other_plot)
-          and piece.work is :built(idea)
-          and other.tile() is some(neighbor) {
-        is_custom(@examples, Pairing(idea.tile, neighbor))
-          or (other.is_players() and other.generation >= piece.generation)
-      }
-    }
-  }
-  // No builder copied an example, or made a pairing, that was struck when their generation began.
-  // allow(slow-guard): The land has only 259 plots.
-  claim every plot, piece in @ground {
-    if piece.work is :built(idea) {
-      inherited = inherited_by(@amendments, piece.generation)
-      not is_struck(inherited, idea.example.pairing()) and every other_plot, other in @ground {
-        if plot.is_beside(other_plot) and other.tile() is some(neighbor) {
-          other.generation > piece.generation
-            or other.is_lesson_of(piece.generation)
-            or not is_struck(inherited, Pairing(idea.tile, neighbor))
-        }
-      }
-    }
-  }
+  claim soundness.strikes_and_restorings_alternate(@amendments)
+
+  // These are about the examples.
+  claim soundness.were_set_by_the_player(@ground, @examples, @generation)
+  claim soundness.hamlet_taught_something(@examples, @generation)
+  // allow(slow-guard): It searches the amendments once for each example.
+  claim soundness.neighbors_are_accounted_for(@ground, @examples, @amendments)
+  // allow(slow-guard): It only searches the examples.
+  claim soundness.no_side_is_counted_twice(@examples)
+  // allow(slow-guard): It only searches the ground and the examples.
+  claim soundness.no_pairing_is_missed(@ground, @examples, @generation)
+
+  // These are about the builders' greens and tiles.
+  // allow(slow-guard): For each green, it searches the amendments once for each pairing it tries.
+  claim soundness.greens_were_needed(@ground, @examples, @amendments)
+  // allow(slow-guard): It only searches the ground and the examples.
+  claim soundness.tiles_can_be_traced(@ground, @examples)
+  // allow(slow-guard): It only searches the ground and the examples.
+  claim soundness.builders_followed_customs(@ground, @examples)
+  // allow(slow-guard): For each tile, it searches the amendments at most eight times.
+  claim soundness.builders_obeyed_strikes(@ground, @amendments)
+
+  // No change loses a tile of the player's, an example or an amendment.
   claim every pub method { carries_on(self, old self) }
   // Nothing changes the card that a generation goes by, so it's the same for each of their tries.
   claim every pub method {
@@ -179,34 +84,6 @@ pub type Town {
   }
 
 pub Town is Json { is_saved = true }
-
-spec fn is_filled(ground: Ground, generation: Int) -> Bool {
-  every plot in all_plots { ground.has(plot) or not plot.is_open_to(generation) }
-}
-
-// Whether no tile had an unstruck custom, from before this generation, with each of those around.
-// With none around, every custom has to be struck.
-spec fn nothing_fits(
-  examples: [Example],
-  amendments: [Amendment],
-  generation: Int,
-  around: [Tile],
-) -> Bool {
-  if around.is_empty() {
-    return every example in examples {
-      example.generation >= generation or is_struck(amendments, example.pairing())
-    }
-  }
-
-  every tile in Tile.all {
-    any neighbor in around {
-      pairing = Pairing(tile, neighbor)
-      is_struck(amendments, pairing) or every example in examples {
-        example.generation >= generation or not example.shows(pairing)
-      }
-    }
-  }
-}
 
 // Whether a town still has all the player's tiles, examples and amendments from an earlier one.
 // Only a hamlet that hasn't been handed on is free to change.
