@@ -244,10 +244,23 @@ fn choose_work(examples: [Example], amendments: [Amendment], around: [Tile], luc
   :green(around)
 }
 
+// This is "whenever you may correct": a generation has built its district, and hasn't handed the
+// town on. Corrections, strikes, restorings and tries all wait for it.
+spec fn is_players_turn(town: Town) -> Bool {
+  not (town.is_founding() or town.is_building() or town.is_finished())
+}
+
+// Says why it isn't the player's turn, or none if it is.
+fn Town.objection_to_stepping_in(self) -> Refusal? {
+  if @is_founding() { return :not_handed_on }
+  if @is_finished() { return :finished }
+  if @is_building() { :still_building } else { none }
+}
+
 // Says why the player can't put this tile in place of what's on the plot, or none if they can.
 pub fn Town.objection(self, plot: Plot, tile: Tile) -> Refusal? {
-  if @is_finished() { return :finished }
-  if @is_building() { return :still_building }
+  // Each plot of the hamlet is bare or the player's, so there the plot itself gives the reason.
+  if not @is_founding() and @objection_to_stepping_in() is some(refusal) { return refusal }
   piece = @ground.get(plot) else return :not_our_land
   if piece.is_players() { return :players_tile }
   if piece.tile() == tile { :already_so } else { none }
@@ -257,9 +270,8 @@ pub fn Town.objection(self, plot: Plot, tile: Tile) -> Refusal? {
 pub fn Town.correct(edit self, plot: Plot, tile: Tile) {
   spec before = (old @ground).get(plot)
   spec noted = Correction { plot, tile, replaced: tile_at(old @ground, plot) }
-  spec is_our_turn = not (old @is_building() or old @is_finished())
-  claim succeeds
-    == (is_our_turn and before is some(piece) and not piece.is_players() and piece.tile() != tile)
+  spec is_replaceable = before is some(piece) and not piece.is_players() and piece.tile() != tile
+  claim succeeds == (is_players_turn(old self) and is_replaceable)
   claim if fails { identical(self, old self) }
   claim if succeeds {
     @ground.get(plot) == Piece { work: :placed(tile), generation: @generation }
@@ -269,10 +281,6 @@ pub fn Town.correct(edit self, plot: Plot, tile: Tile) {
 
   claim every other: Plot {
     other == plot or @ground.get(other) == (old @ground).get(other)
-  }
-
-  claim every other, piece in old @ground {
-    if piece.is_players() { @ground.get(other) == piece }
   }
 
   claim @examples == old @examples and @generation == old @generation
@@ -286,9 +294,9 @@ pub fn Town.correct(edit self, plot: Plot, tile: Tile) {
 
 // Strikes a line from the card, so that later generations don't follow it.
 pub fn Town.strike(edit self, pairing: Pairing) {
-  spec is_our_turn = not (old @is_founding() or old @is_building() or old @is_finished())
   spec is_listed = is_custom(old @examples, pairing) or is_custom(old @new_examples(), pairing)
-  claim succeeds == (is_our_turn and is_listed and not is_struck(old @amendments, pairing))
+  claim succeeds
+    == (is_players_turn(old self) and is_listed and not is_struck(old @amendments, pairing))
   claim if fails { identical(self, old self) } else { only_adds(self, old self, :strike(pairing)) }
   claim if succeeds { is_struck(@amendments, pairing) }
   claim every other: Pairing {
@@ -308,8 +316,7 @@ pub fn Town.strike(edit self, pairing: Pairing) {
 
 // Takes back a strike, by a further amendment.
 pub fn Town.restore(edit self, pairing: Pairing) {
-  spec is_our_turn = not (old @is_founding() or old @is_building() or old @is_finished())
-  claim succeeds == (is_our_turn and is_struck(old @amendments, pairing))
+  claim succeeds == (is_players_turn(old self) and is_struck(old @amendments, pairing))
   claim if fails {
     identical(self, old self)
   } else {
@@ -330,8 +337,7 @@ pub fn Town.restore(edit self, pairing: Pairing) {
 
 // Clears all that this generation's builders have laid, so that they lay it out afresh.
 pub fn Town.try_again(edit self) {
-  spec is_our_turn = not (old @is_founding() or old @is_building() or old @is_finished())
-  claim succeeds == is_our_turn
+  claim succeeds == is_players_turn(old self)
   claim if fails { identical(self, old self) }
   claim identical(self, Town { ..old self, ground: @ground })
   claim if succeeds {
@@ -351,12 +357,6 @@ pub fn Town.try_again(edit self) {
   // The planner starts from the last pieces laid, so the rest have to keep their order.
   generation = @generation
   @ground.retain((_, piece) => piece.is_players() or piece.generation != generation)
-}
-
-fn Town.objection_to_stepping_in(self) -> Refusal? {
-  if @is_founding() { return :not_handed_on }
-  if @is_finished() { return :finished }
-  if @is_building() { :still_building } else { none }
 }
 
 // Whether a town has one more amendment than an earlier one, and is otherwise just the same.
