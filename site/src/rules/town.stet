@@ -173,40 +173,11 @@ pub fn Town.build(edit self, plot: Plot, luck: Size) {
   if @is_founding() or not plot.is_open_to(@generation) { fail Refusal.not_our_land }
   if @ground.has(plot) { fail Refusal.occupied }
 
-  // The earlier districts are full, so a bare plot is in their own.
-  prove @generation <= 1 or not plot.is_open_to(@generation - 1) by {
-    land.all_plots_are_listed(plot)
-  }
-
   // If they're trying again, the card may have amendments that wait for the next generation.
   in_force = inherited_by(@amendments, @generation)
   work = choose_work(@examples, in_force, tiles_around(@ground, plot), luck)
-  prove if work is :green(seen) { nothing_fits(@examples, inherited, @generation, seen) }
-  prove match work {
-    :built(idea) => is_sound(idea, heeded, around) and idea == hat[luck % hat.size]
-    :green(seen) => seen == around and every tile: Tile { not fits(heeded, tile, around) }
-    :placed(_) => false
-  }
-
-  // The town's claims look at each side from both of its plots, so these say it both ways round.
-  prove if work is :built(idea) {
-    every other_plot, other in @ground {
-      if other_plot.is_beside(plot) and other.tile() is some(neighbor) {
-        is_custom(@examples, Pairing(idea.tile, neighbor))
-          and is_custom(@examples, Pairing(neighbor, idea.tile))
-      }
-    }
-  }
-
-  prove if work is :built(idea) {
-    every other_plot, other in @ground {
-      if other_plot.is_beside(plot) and other.tile() is some(neighbor) {
-        not is_struck(inherited, Pairing(idea.tile, neighbor))
-          and not is_struck(inherited, Pairing(neighbor, idea.tile))
-      }
-    }
-  }
-
+  proof is_in_own_district(self, plot)
+  proof suits_both_ways(self, plot, work)
   @ground[plot] = Piece { work, generation: @generation }
 }
 
@@ -390,4 +361,40 @@ pub fn Town.hand_on(edit self) {
   if @is_founding() and lessons.is_empty() { fail Refusal.nothing_to_study }
   @examples += lessons
   @generation += 1
+}
+
+// The rest of this file is the proof that Town.build keeps the claims on Town.
+
+// The earlier districts are full, so a bare plot is in the builders' own.
+proof fn is_in_own_district(town: Town, plot: Plot) {
+  require not town.ground.has(plot)
+
+  claim town.generation <= 1 or not plot.is_open_to(town.generation - 1)
+
+  land.all_plots_are_listed(plot)
+}
+
+// The claims look at each side from both of its plots, so this says that a new tile suits its
+// neighbors both ways round.
+proof fn suits_both_ways(town: Town, plot: Plot, work: Work) {
+  spec inherited = inherited_by(town.amendments, town.generation)
+
+  require if work is :built(idea) {
+    every neighbor in tiles_around(town.ground, plot) {
+      is_allowed(town.examples, inherited, Pairing(idea.tile, neighbor))
+    }
+  }
+
+  claim if work is :built(idea) {
+    every other_plot, other in town.ground {
+      if other_plot.is_beside(plot) and other.tile() is some(neighbor) {
+        is_allowed(town.examples, inherited, Pairing(idea.tile, neighbor))
+          and is_allowed(town.examples, inherited, Pairing(neighbor, idea.tile))
+      }
+    }
+  }
+}
+
+spec fn is_allowed(examples: [Example], amendments: [Amendment], pairing: Pairing) -> Bool {
+  is_custom(examples, pairing) and not is_struck(amendments, pairing)
 }
