@@ -2,11 +2,11 @@ import widgets/dialog
 import widgets/toasts
 import widgets/tooltips
 import ./rules/town { Town, carries_on }
-import ./state/double_press
 import ./state/game
 import ./state/hand
 import ./state/keyboard
 import ./state/pointer
+import ./state/press
 import ./views/card { Card, StrikeButton }
 import ./views/map { TownMap }
 import ./views/masthead { Masthead }
@@ -28,12 +28,11 @@ claim never uses game.change except [
   game.build_district,
 ]
 
-// A correction is for good, so it takes a tap or a key on the map, and never a drag or a task.
-claim never uses Town.correct except [pointer.lift, keyboard.press_on_map]
-
-// It's made with the tile in hand, on the plot that's outlined.
-claim before game.correct(plot, tile) { hand.cursor == plot and hand.tool == :place(tile) }
+// A correction is for good, so there's just one way to make one. It takes a tap or a key on the
+// map, and never a drag or a task. It's made with the tile in hand, on the plot that's outlined.
 claim never uses Town.correct except [game.correct]
+claim never uses game.correct except [pointer.lift, keyboard.press_on_map]
+claim before game.correct(plot, tile) { hand.cursor == plot and hand.tool == :place(tile) }
 
 // Only a line's own button strikes or restores it, so tracing a line never does.
 claim never uses Town.strike except [StrikeButton]
@@ -60,8 +59,8 @@ view Page() {
   <main
     class="page light"
     on.keydown={keyboard.press_anywhere(event)}
-    on.pointerdown={double_press.press_anywhere(event)}
-    on.pointerup={double_press.lift_anywhere(event)}
+    on.pointerdown={press.notice_down(event)}
+    on.pointerup={press.notice_lift(event)}
   >
     <Masthead/>
     <div class="board">

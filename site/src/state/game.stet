@@ -11,6 +11,7 @@ import ../rules/sketch { Sketch, doorstep_plan, hamlet_from }
 import ../rules/tile { Tile }
 import ../rules/town { Town, carries_on }
 import ../rules/trace { Thread, thread_from }
+import ./press
 
 const time_to_study = 900ms
 const time_to_lay_a_piece = 200ms
@@ -23,12 +24,7 @@ const luck_range = 1_000_000_000
 
 pub type Phase = founding | building | correcting | finished
 
-// A stroke is one press on the map, or on Strike or Restore. It's meant for the town that it began
-// on, so it's cut off if another town takes that one's place.
-type Stroke = begun | recorded | cut_off
-
 var history = History<Town>.new(max_steps: 200)
-var stroke = Stroke.cut_off
 
 // Only the tab that saved last builds. If two did, they would save over each other's pieces.
 var is_watching = false
@@ -86,21 +82,38 @@ task report_lost_town {
   toasts.show(notice, kind: :error, duration: 0s)
 }
 
-// All that the player lays out from now until the next stroke is one step of Undo.
-pub fn begin_stroke() { @stroke = :begun }
+// These four are aimed at a plot or a line, and would mean something else in another town, where
+// Strike may even have become Restore. So they go by the stroke.
 
 pub fn lay_out(plot: Plot, tile: Tile?) {
-  if @stroke == :cut_off { return }
   if not (@town.is_founding() and plot.is_open_to(0)) or tile_at(@town.ground, plot) == tile {
     return
   }
 
-  change(it => {
-    if @stroke == :begun { @history.record(it) }
-    @stroke = :recorded
+  change_by_stroke(it => {
     it.lay_out(plot, tile)
+    press.notice_paint()
   })
 }
+
+pub fn correct(plot: Plot, tile: Tile) { change_by_stroke(it => it.correct(plot, tile)) }
+
+pub fn strike(pairing: Pairing) { change_by_stroke(it => it.strike(pairing)) }
+
+pub fn restore(pairing: Pairing) { change_by_stroke(it => it.restore(pairing)) }
+
+fn change_by_stroke<E>(make_change: fn(edit Town) fails E) fails E {
+  match (press.stroke, @phase) {
+    (:cut_off, _) => {}
+
+    // A drag across the hamlet is one step of Undo, however many plots it paints.
+    (:painting, :founding) => change(make_change)
+    else => take_step(make_change)
+  }
+}
+
+// The other moves are buttons that aim at nothing within the town. They begin no stroke, and act on
+// the town that's shown when they're clicked.
 
 pub fn start_from(start: Sketch) {
   take_step(it => {
@@ -110,18 +123,6 @@ pub fn start_from(start: Sketch) {
 
 pub fn start_again() {
   swap_town(it => @history.change(edit it, town => town = hamlet_from(doorstep_plan)))
-}
-
-pub fn correct(plot: Plot, tile: Tile) {
-  if @stroke != :cut_off { take_step(it => it.correct(plot, tile)) }
-}
-
-pub fn strike(pairing: Pairing) {
-  if @stroke != :cut_off { take_step(it => it.strike(pairing)) }
-}
-
-pub fn restore(pairing: Pairing) {
-  if @stroke != :cut_off { take_step(it => it.restore(pairing)) }
 }
 
 pub fn hand_on() {
@@ -161,13 +162,13 @@ fn swap_town(choose: fn(edit Town)) {
   choose(edit chosen)
   @saved.set(chosen)
   @is_watching = false
-  @stroke = :cut_off
+  press.cut_off_stroke()
 }
 
 fn follow_other_tab() {
   @history.clear()  // Undo would erase what that tab has built.
   @is_watching = true
-  @stroke = :cut_off
+  press.cut_off_stroke()
 }
 
 // A tab can miss another's save, as when the browser has frozen it. It then catches up and returns

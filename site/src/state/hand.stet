@@ -55,6 +55,10 @@ pub live foreseen: List<Prospect>? = match (@tile_to_place, @cursor) {
   else => none
 }
 
+pub fn shows_tile_away_from(pixel: Point) -> Bool {
+  @tile_to_place is not none and @cursor != viewport.plot_at(pixel)
+}
+
 pub fn pick_up(chosen: Tool) { @held = chosen }
 
 pub fn point_at(chosen: Aim) { @aim = chosen }

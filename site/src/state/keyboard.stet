@@ -5,6 +5,7 @@ import ../rules/tile { Tile }
 import ./game
 import ./hand { Tool }
 import ./inquiry
+import ./press
 import ./viewport
 
 pub type Shortcut = pick_up(Tool) | undo | redo | zoom_in | zoom_out | close_trace
@@ -43,8 +44,8 @@ pub fn press_anywhere(event: KeyEvent) {
 pub fn press_on_map(event: KeyEvent) {
   if event.ctrl or event.alt or event.meta { return }
   if event.key is "Enter" | " " {
-    game.begin_stroke()
-    if hand.cursor is some(plot) and not event.repeat {
+    press.begin_stroke()
+    if hand.cursor is some(plot) and press.is_fresh(event) {
       viewport.bring_into_view(plot)
       hand.use_tool()
     }

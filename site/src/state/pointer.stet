@@ -1,57 +1,39 @@
 // A tap on the map uses the tool. A drag paints while the hamlet is laid out, and later moves the
-// map.
-import browser
+// map. press.stet says which presses may use the tool.
 import extra/gestures { Motion, Pointers }
 import ../art/geometry { Point }
-import ./double_press
 import ./game
 import ./hand
+import ./press
 import ./viewport
 
 var pointers = Pointers.new()
 
-// Any press can move the map, but not every one may use the tool.
-var may_use_tool = false
-
-// This is on the screen, so it only changes when the mouse itself moves.
-var mouse: Point? = none
-
-pub fn press(event: PointerEvent) {
+pub fn go_down(event: PointerEvent) {
   if event.button != 0 { return }
   @pointers.press(event)
-  game.begin_stroke()
+  press.begin_on_map(
+    event,
+    is_alone: @pointers.count() == 1,
+    is_tile_elsewhere: hand.shows_tile_away_from(Point(event.x, event.y)),
+  )
 
-  // The fingers of a pinch don't lift together, and the last one mustn't paint.
-  @may_use_tool =
-    @pointers.count() == 1 and not double_press.is_stray(event) and not has_left_mouse(event)
-
-  // A finger can't hover, so it holds the tile over a plot by resting there, until it slides away.
+  // This brings the outline to the plot that's pressed, whether by a mouse or a finger.
   aim(event)
 }
 
 fn aim(event: PointerEvent) {
   hand.point_at(:pixel(Point(event.x, event.y)))
-  @mouse = mouse_of(event)
+  press.notice_aim(event)
 }
 
-// The arrow keys, or a scroll of the page, can take the held tile away from a mouse that lies
-// still. A click then only brings it back.
-fn has_left_mouse(event: PointerEvent) -> Bool {
-  not event.touch
-    and mouse_of(event) == @mouse
-    and hand.tile_to_place is not none
-    and hand.cursor != viewport.plot_at(Point(event.x, event.y))
-}
-
-fn mouse_of(event: PointerEvent) -> Point? {
-  browser.event_of(event.handle)?.as<MouseEvent>().map(it => Point(it.screen_x, it.screen_y))
-}
-
+// A finger can't hover, so it holds the tile over the plot where it came down, until it slides
+// away.
 pub fn move(event: PointerEvent) {
   if not event.touch { aim(event) }
   motion = @pointers.move(event) else return
   if event.touch { hand.point_at(:nowhere) }
-  if game.phase == :founding and @may_use_tool {
+  if game.phase == :founding and press.may_use_tool {
     paint_along(motion)
   } else {
     viewport.follow(motion)
@@ -64,7 +46,7 @@ pub fn turn_wheel(event: PointerEvent) {
 }
 
 pub fn lift(event: PointerEvent) {
-  if @pointers.lift(event) and @may_use_tool { hand.use_tool() }
+  if @pointers.lift(event) and press.may_use_tool { hand.use_tool() }
 }
 
 pub fn cancel(event: PointerEvent) { @pointers.cancel(event) }

@@ -1,6 +1,7 @@
 import widgets/tabs
 import ../rules/card { Custom }
 import ../state/game
+import ../state/press
 import ../words
 import ./amendments { Amendments }
 import ./family_style { FamilyStyle }
@@ -88,18 +89,11 @@ view CustomLine(custom: Custom) {
 }
 
 pub view StrikeButton(custom: Custom) {
-  var is_held = false
+  var button = press.ButtonPress()
   live verb = if custom.is_struck() { "Restore" } else { "Strike" }
 
-  fn hold() {
-    @is_held = true
-    game.begin_stroke()
-  }
-
   fn amend() {
-    // A key or a screen reader clicks without holding the button first.
-    if not @is_held { game.begin_stroke() }
-    @is_held = false
+    @button.click()
     if custom.is_struck() { game.restore(custom.pairing) } else { game.strike(custom.pairing) }
   }
 
@@ -107,9 +101,9 @@ pub view StrikeButton(custom: Custom) {
     class="small strike"
     aria-label="{@verb} {words.pairing(custom.pairing).lower_ascii()}"
     disabled={game.phase != :correcting}
-    on.pointerdown={hold()}
-    on.pointerleave={@is_held = false}
-    on.keydown.enter={if event.repeat { event.prevent_default() }}
+    on.pointerdown={@button.hold()}
+    on.pointerleave={@button.leave()}
+    on.keydown.enter={press.ignore_repeat(event)}
     on.click={amend()}
   >
     {@verb}

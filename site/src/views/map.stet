@@ -59,7 +59,7 @@ pub view TownMap() {
     tabindex="0"
     on.keydown={keyboard.press_on_map(event)}
     on.mount={follow_size(element)}
-    on.pointerdown={pointer.press(event)}
+    on.pointerdown={pointer.go_down(event)}
     on.pointermove={pointer.move(event)}
     on.pointerup={pointer.lift(event)}
     on.pointercancel={pointer.cancel(event)}

@@ -7,6 +7,7 @@ import ../rules/sketch { Sketch }
 import ../rules/style { style_name }
 import ../rules/town { last_generation }
 import ../state/game
+import ../state/press
 import ../state/viewport
 import ./masthead { start_again }
 
@@ -94,7 +95,7 @@ pub view TryAgainButton() {
   <button
     class="try-again"
     aria-disabled={game.phase != :correcting}
-    on.keydown.enter={if event.repeat { event.prevent_default() }}
+    on.keydown.enter={press.ignore_repeat(event)}
     on.click={try_again()}
   >
     "Try again"
