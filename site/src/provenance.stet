@@ -12,14 +12,14 @@ import ./words { capitalized, kinds, listed, pairing }
 
 pub data Provenance { title: Text, story: Text }
 
-pub fn provenance_of(town: Town, subject: Subject) -> Provenance? {
+pub fn provenance_of(town: Town, card_examples: [Example], subject: Subject) -> Provenance? {
   claim never panics
 
   legacy = legacy_of(threads_of(town.ground, subject).size)
   match subject {
     :plot(plot) => of_piece(town, plot, try town.ground.get(plot), legacy)
     :custom(asked) => {
-      times = times_seen(town.examples + town.new_examples(), asked)
+      times = times_seen(card_examples, asked)
       story = "You set {times.with_noun("example", "examples")} of this custom. {legacy}"
       Provenance { title: pairing(asked), story }
     }

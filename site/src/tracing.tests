@@ -205,17 +205,17 @@ test "a tile of Grandmother's counts the copies that came of a later correction 
   ]
 }
 
+fn story_of(town: Town, plot: Plot) -> Text {
+  (provenance_of(town, town.card_examples(), :plot(plot)) else panic("the plot is bare")).story
+}
+
 test "a green that only one kind of tile stumped names that kind plainly" {
   var town = hamlet_of_two_lanes()
   town.lay_out(Plot(-2, 0), :windmill)
   town.hand_on()
   town.build(Plot(-3, 0), 0)
-  expect provenance_of(town, :plot(Plot(-3, 0)))?.story
+  expect story_of(town, Plot(-3, 0))
     == "Ada, Bram and Clem knew of nothing that goes beside windmills."
-}
-
-fn story_of(town: Town, plot: Plot) -> Text {
-  (provenance_of(town, :plot(plot)) else panic("the plot is bare")).story
 }
 
 test "each green blames the strike, and goes on doing so once the line is restored" {

@@ -341,6 +341,14 @@ spec fn only_adds(town: Town, earlier: Town, change: Change) -> Bool {
 // Lists the examples that the player has set in this generation, which the next will inherit.
 pub fn Town.new_examples(self) -> List<Example> { study(@ground, @generation) }
 
+// Lists the examples that the card tallies. The builders go only by `examples`, but the card also
+// has those that the next generation is about to inherit.
+pub fn Town.card_examples(self) -> List<Example> {
+  claim never panics
+
+  @examples + @new_examples()
+}
+
 // Passes the town to the next generation. They study the player's new tiles as those stand now, so
 // a pairing that only lasted from one correction to the next teaches nothing.
 pub fn Town.hand_on(edit self) {

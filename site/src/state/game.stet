@@ -2,7 +2,6 @@
 import storage
 import extra/undo { History }
 import widgets/toasts
-import ../rules/card { customs_from }
 import ../rules/ground { tile_at }
 import ../rules/land { Plot }
 import ../rules/pairing { Pairing }
@@ -10,7 +9,7 @@ import ../rules/planner { next_plot }
 import ../rules/sketch { Sketch, doorstep_plan, hamlet_from }
 import ../rules/tile { Tile }
 import ../rules/town { Town, carries_on }
-import ../rules/trace { Thread, thread_from }
+import ./figures
 import ./press
 
 const time_to_study = 900ms
@@ -48,31 +47,6 @@ pub live phase: Phase = if @town.is_founding() {
   :building
 } else {
   :correcting
-}
-
-// The card also counts the examples that the next generation is about to inherit.
-pub live examples = @town.examples + @town.new_examples()
-pub live customs = customs_from(@examples, @town.amendments)
-
-pub live can_hand_on = @phase == :correcting or (@phase == :founding and not @examples.is_empty())
-
-pub live corrections = @town.amendments.count(it => it.change is :correction(_))
-pub live is_amended = @town.amendments.last()?.generation == @town.generation
-
-// These are the plots where this generation asks for help.
-pub live new_greens = @town.ground.keys().filter(plot => {
-  @town.ground.get(plot) is some(piece)
-    and piece.is_green()
-    and piece.generation == @town.generation
-})
-
-// While the builders are at work, this ties their last piece to its example.
-pub live latest_thread: Thread? = if @phase == :building
-    and @town.ground.keys().last() is some(plot)
-    and @town.ground[plot].generation == @town.generation {
-  thread_from(@town.ground, plot)
-} else {
-  none
 }
 
 task report_lost_town {
@@ -126,7 +100,7 @@ pub fn start_again() {
 }
 
 pub fn hand_on() {
-  if @can_hand_on { take_step(it => it.hand_on()) }
+  if figures.can_hand_on { take_step(it => it.hand_on()) }
 }
 
 pub fn try_again() { take_step(it => it.try_again()) }

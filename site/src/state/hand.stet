@@ -6,6 +6,7 @@ import ../rules/ground { tiles_around }
 import ../rules/land { Plot }
 import ../rules/tile { Tile }
 import ../words
+import ./figures
 import ./game
 import ./inquiry
 import ./viewport
@@ -51,7 +52,7 @@ pub live tile_to_place: Tile? = match (@tool, @cursor) {
 // These are the pairings that a click would make, or none if it wouldn't make a correction.
 pub live foreseen: List<Prospect>? = match (@tile_to_place, @cursor) {
   (some(tile), some(plot)) if game.phase == :correcting =>
-    prospects(game.customs, tile, tiles_around(game.town.ground, plot))
+    prospects(figures.customs, tile, tiles_around(game.town.ground, plot))
   else => none
 }
 

@@ -2,13 +2,14 @@
 import ../provenance { Provenance, provenance_of }
 import ../rules/land { Plot }
 import ../rules/trace { Subject, Thread, plots_concerned, threads_of }
+import ./figures
 import ./game
 
 pub var subject: Subject? = none
 var last_seen = game.town.ground
 
 pub live answer: Provenance? = if @subject is some(it) {
-  provenance_of(game.town, it)
+  provenance_of(game.town, figures.card_examples, it)
 } else {
   none
 }
@@ -16,7 +17,7 @@ pub live answer: Provenance? = if @subject is some(it) {
 pub live threads: List<Thread> = @subject.map(it => threads_of(game.town.ground, it)) else []
 
 pub live plots: List<Plot> =
-  @subject.map(it => plots_concerned(game.town.ground, game.examples, it)) else []
+  @subject.map(it => plots_concerned(game.town.ground, figures.card_examples, it)) else []
 
 // Asking about the same thing again puts it away.
 pub fn ask(chosen: Subject) {
@@ -27,7 +28,7 @@ pub fn close() { @subject = none }
 
 // A trace fades the town, which would hide the next generation's work or a new tile.
 task close_when_moving_on {
-  restart on game.town.generation, game.town.amendments.size, game.examples
+  restart on game.town.generation, game.town.amendments.size, figures.card_examples
 
   close()
 }

@@ -3,6 +3,7 @@ import icons { Icon }
 import ../chapters { chapter_of }
 import ../rules/amendments { Amendment }
 import ../rules/trace { Subject }
+import ../state/figures
 import ../state/game
 import ../words
 import ./handwriting { Handwriting }
@@ -45,7 +46,7 @@ view AmendmentLine(amendment: Amendment, number: Int, is_newest: Bool) {
     <span>
       <small>"No. {number}, to {chapter_of(amendment.generation).builders}"</small>
       <Handwriting
-        text={words.amendment(amendment, game.examples, game.town.amendments)}
+        text={words.amendment(amendment, figures.card_examples, game.town.amendments)}
         is_wet={is_newest}
       />
     </span>

@@ -1,5 +1,6 @@
 import widgets/tabs
 import ../rules/card { Custom }
+import ../state/figures
 import ../state/game
 import ../state/press
 import ../words
@@ -20,11 +21,11 @@ pub view Card() {
   // The card turns over to show a new correction, and back again when it's handed down. A strike
   // leaves it as it lies, so that the player sees the line ruled through and can go on to the next.
   task turn_over {
-    restart on game.corrections, game.town.generation
+    restart on figures.corrections, game.town.generation
 
     @side = if game.phase == :finished {
       :style
-    } else if game.is_amended {
+    } else if figures.is_amended {
       :amendments
     } else {
       :customs
@@ -41,13 +42,13 @@ pub view Card() {
     >
       view label(choice) {
         match choice {
-          :customs => "Customs ({game.customs.size})"
+          :customs => "Customs ({figures.customs.size})"
           :amendments => "Amendments ({game.town.amendments.size})"
           :style => "Style"
         }
       }
     </tabs.Tabs>
-    <tabs.Panel id="card" class="lines" key={(@side, game.corrections)}>
+    <tabs.Panel id="card" class="lines" key={(@side, figures.corrections)}>
       match @side {
         :customs => <Customs/>
         :amendments => <Amendments/>
@@ -58,11 +59,11 @@ pub view Card() {
 }
 
 view Customs() {
-  if game.customs.is_empty() {
+  if figures.customs.is_empty() {
     <p class="aside">"Nothing yet. Put two tiles side by side."</p>
   }
   <ul class="ruled">
-    for custom in game.customs key custom.pairing {
+    for custom in figures.customs key custom.pairing {
       <li class="line">
         <Traceable subject={:custom(custom.pairing)}>
           <CustomLine custom={custom}/>
@@ -74,7 +75,7 @@ view Customs() {
 }
 
 view CustomLine(custom: Custom) {
-  live is_in_use = game.latest_thread?.example.shows(custom.pairing) == true
+  live is_in_use = figures.latest_thread?.example.shows(custom.pairing) == true
 
   <span class="custom" class.in-use={@is_in_use} class.struck={custom.is_struck()}>
     <TileIcon tile={custom.pairing.first}/>

@@ -4,6 +4,7 @@ import ../provenance { plot_name }
 import ../rules/style { census, favorite_custom, heirloom }
 import ../rules/tile { Tile }
 import ../rules/town { Generation, last_generation }
+import ../state/figures
 import ../state/game
 import ../words
 import ./handwriting { Handwriting }
@@ -47,7 +48,7 @@ pub view FamilyStyle() {
         }
       </p>
     </li>
-    for custom in game.customs key custom.pairing {
+    for custom in figures.customs key custom.pairing {
       generation = custom.struck_in else continue
       <li class="struck-custom">
         <Traceable subject={:custom(custom.pairing)}>

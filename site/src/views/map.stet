@@ -5,6 +5,7 @@ import ../art/arrivals { Arrivals }
 import ../art/crew { Crew }
 import ../art/scene { draw_arrivals, draw_town, repaint }
 import ../provenance { plot_name }
+import ../state/figures
 import ../state/game
 import ../state/hand
 import ../state/keyboard
@@ -26,7 +27,7 @@ pub view TownMap() {
     restart on game.town
 
     @arrivals.notice(game.town.ground)
-    @crew.send(game.town, if game.phase == :correcting { game.new_greens } else { [] })
+    @crew.send(game.town, if game.phase == :correcting { figures.new_greens } else { [] })
   }
 
   task paint_town {

@@ -10,6 +10,7 @@ import ../art/people { draw_question }
 import ../art/scene { draw_sample }
 import ../art/threads
 import ../rules/land { Plot }
+import ../state/figures
 import ../state/game
 import ../state/hand
 import ../state/inquiry
@@ -22,10 +23,10 @@ pub fn draw_overlay(pen: Pen, crew: Crew, seconds: F64) {
 
 fn draw_bustle(pen: Pen, crew: Crew, seconds: F64) {
   life.draw_life(pen, game.town.ground, viewport.camera, seconds)
-  if game.latest_thread is some(thread) { threads.draw_thread(pen, thread, 2.8) }
+  if figures.latest_thread is some(thread) { threads.draw_thread(pen, thread, 2.8) }
   crew.draw(pen, game.town.generation, seconds)
   if game.phase == :finished { draw_geese(pen, seconds) }
-  for plot in game.new_greens {
+  for plot in figures.new_greens {
     bob = Point(0.0, (seconds * 3.0 + F64(plot.q)).sin() * 2.5)
     stamp(pen, center_of(plot) + bob, () => draw_question(pen), size: 1.2)
   }

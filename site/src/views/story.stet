@@ -6,6 +6,7 @@ import ../chapters { Chapter, chapter_of }
 import ../rules/sketch { Sketch }
 import ../rules/style { style_name }
 import ../rules/town { last_generation }
+import ../state/figures
 import ../state/game
 import ../state/press
 import ../state/viewport
@@ -30,14 +31,14 @@ fn narration(chapter: Chapter) -> Text {
     :founding => "You are Grandmother. Pick a tile, then click or drag on the land, and build however you please. The children are noting what you put beside what, and six generations will copy you."
     :building => "{chapter.builders} have studied the card. Now they are laying out {chapter.district}, one piece at a time. The red thread leads to the example that they have in mind."
     :correcting =>
-      "{chapter.builders} have finished {chapter.district}. {plea(game.new_greens.size)}"
+      "{chapter.builders} have finished {chapter.district}. {plea(figures.new_greens.size)}"
     :finished => "Six generations have built the way you did. Click any corner of the town to trace it to the example that inspired it, or click one of your own stitched tiles to see all that came of it."
   }
 }
 
 fn plea(greens: Int) -> Text {
   match greens {
-    0 if game.is_amended => "They have copied your advice onto the card, and have no questions. Correct a tile or strike a custom if you like, or move on."
+    0 if figures.is_amended => "They have copied your advice onto the card, and have no questions. Correct a tile or strike a custom if you like, or move on."
     0 => "They found something for every plot. Put a tile of your own over any that you’d have done differently, or strike a custom from the card."
     1 => "Nothing fitted on one plot, so they left a green and ask for your help. Put a tile there or over anything you dislike, or strike a custom."
     else => "Nothing fitted on {greens} plots, so they left greens and ask for your help. Put tiles there or over anything you dislike, or strike a custom."
@@ -67,7 +68,7 @@ view Onward() {
   }
 
   <div class="onward">
-    <button class="primary" disabled={not game.can_hand_on} on.click={hand_on()}>
+    <button class="primary" disabled={not figures.can_hand_on} on.click={hand_on()}>
       if game.phase == :founding {
         "Let the children build"
       } else if game.town.generation == last_generation {
