@@ -2,9 +2,12 @@ import widgets/dialog
 import widgets/toasts
 import widgets/tooltips
 import ./rules/town { Town, carries_on }
+import ./state/builders
 import ./state/game
 import ./state/hand
+import ./state/history
 import ./state/keyboard
+import ./state/moves
 import ./state/pointer
 import ./state/press
 import ./views/card { Card, StrikeButton }
@@ -15,7 +18,7 @@ import ./views/story { Story, TryAgainButton }
 import ./views/toolbox { Toolbox }
 
 // The builders lay nothing but by a fair draw.
-claim never uses Town.build except [game.draw_from_hat]
+claim never uses Town.build except [builders.draw_from_hat]
 
 // Even in the hamlet, the town changes only by the map, the story's buttons, Strike and Restore,
 // and the builders' turns.
@@ -25,14 +28,14 @@ claim never uses game.change except [
   keyboard.press_on_map,
   Story,
   StrikeButton,
-  game.build_district,
+  builders.take_turns,
 ]
 
 // A correction is for good, so there's just one way to make one. It takes a tap or a key on the
 // map, and never a drag or a task. It's made with the tile in hand, on the plot that's outlined.
-claim never uses Town.correct except [game.correct]
-claim never uses game.correct except [pointer.lift, keyboard.press_on_map]
-claim before game.correct(plot, tile) { hand.cursor == plot and hand.tool == :place(tile) }
+claim never uses Town.correct except [moves.correct]
+claim never uses moves.correct except [pointer.lift, keyboard.press_on_map]
+claim before moves.correct(plot, tile) { hand.cursor == plot and hand.tool == :place(tile) }
 
 // Only a line's own button strikes or restores it, so tracing a line never does.
 claim never uses Town.strike except [StrikeButton]
@@ -50,10 +53,15 @@ claim never uses Storage.set except [game.save_change, game.swap_town]
 claim never uses game.save_change except [game.change]
 
 // The exceptions are Undo and Redo, by their buttons and keys, and New town, once it's confirmed.
-claim never uses game.swap_town except [game.step_back, game.step_forward, game.start_again]
-claim never uses game.step_back except [Masthead, keyboard.press_anywhere]
-claim never uses game.step_forward except [Masthead, keyboard.press_anywhere]
-claim before game.start_again() { dialog.confirm returned true }
+claim never uses game.swap_town except [
+  history.step_back,
+  history.step_forward,
+  history.start_again,
+]
+
+claim never uses history.step_back except [Masthead, keyboard.press_anywhere]
+claim never uses history.step_forward except [Masthead, keyboard.press_anywhere]
+claim before history.start_again() { dialog.confirm returned true }
 
 view Page() {
   <main

@@ -9,6 +9,7 @@ import ../words
 import ./figures
 import ./game
 import ./inquiry
+import ./moves
 import ./viewport
 
 pub type Tool = place(Tile) | clear | trace
@@ -68,7 +69,7 @@ pub fn use_tool() {
   plot = @cursor else return inquiry.close()
   if game.phase == :founding { return paint(plot) }
   match @tool {
-    :place(tile) => game.correct(plot, tile) catch reason {
+    :place(tile) => moves.correct(plot, tile) catch reason {
       toasts.show(words.refusal(reason, tile))
     }
     :trace if game.town.ground.has(plot) => inquiry.ask(:plot(plot))
@@ -79,8 +80,8 @@ pub fn use_tool() {
 // This changes only a hamlet that hasn't been handed on.
 pub fn paint(plot: Plot) {
   match @tool {
-    :place(tile) => game.lay_out(plot, tile)
-    :clear => game.lay_out(plot, none)
+    :place(tile) => moves.lay_out(plot, tile)
+    :clear => moves.lay_out(plot, none)
     :trace => {}
   }
 }

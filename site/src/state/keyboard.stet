@@ -4,6 +4,7 @@ import ../rules/land { Plot, district_centers }
 import ../rules/tile { Tile }
 import ./game
 import ./hand { Tool }
+import ./history
 import ./inquiry
 import ./press
 import ./viewport
@@ -33,8 +34,8 @@ pub fn press_anywhere(event: KeyEvent) {
   shortcut = @listener.press(event, @heard_commands) else return
   match shortcut {
     :pick_up(tool) => hand.pick_up(tool)
-    :undo => game.step_back()
-    :redo => game.step_forward()
+    :undo => history.step_back()
+    :redo => history.step_forward()
     :zoom_in => viewport.zoom(1.5)
     :zoom_out => viewport.zoom(1.0 / 1.5)
     :close_trace => inquiry.close()

@@ -2,6 +2,7 @@ import widgets/tabs
 import ../rules/card { Custom }
 import ../state/figures
 import ../state/game
+import ../state/moves
 import ../state/press
 import ../words
 import ./amendments { Amendments }
@@ -95,7 +96,7 @@ pub view StrikeButton(custom: Custom) {
 
   fn amend() {
     @button.click()
-    if custom.is_struck() { game.restore(custom.pairing) } else { game.strike(custom.pairing) }
+    if custom.is_struck() { moves.restore(custom.pairing) } else { moves.strike(custom.pairing) }
   }
 
   <button

@@ -1,6 +1,6 @@
 import icons { Icon }
 import widgets/dialog
-import ../state/game
+import ../state/history
 import ./help { Help }
 
 pub view Masthead() {
@@ -8,10 +8,10 @@ pub view Masthead() {
 
   <header class="masthead">
     <h1>"The Way Grandmother Built"</h1>
-    <IconButton label="Undo" disabled={not game.can_undo} on.click={game.step_back()}>
+    <IconButton label="Undo" disabled={not history.can_undo} on.click={history.step_back()}>
       <Icon name={icons.undo_2}/>
     </IconButton>
-    <IconButton label="Redo" disabled={not game.can_redo} on.click={game.step_forward()}>
+    <IconButton label="Redo" disabled={not history.can_redo} on.click={history.step_forward()}>
       <Icon name={icons.redo_2}/>
     </IconButton>
     <IconButton label="New town" on.click={await start_again()}>
@@ -32,6 +32,6 @@ pub fn start_again() {
   detail =
     "This town and its card will be lost. Undo can bring them back, until you leave the page."
   if await dialog.confirm("Start a new town?", detail: detail, accept: "Start again") {
-    game.start_again()
+    history.start_again()
   }
 }

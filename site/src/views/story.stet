@@ -6,8 +6,10 @@ import ../chapters { Chapter, chapter_of }
 import ../rules/sketch { Sketch }
 import ../rules/style { style_name }
 import ../rules/town { last_generation }
+import ../state/builders
 import ../state/figures
 import ../state/game
+import ../state/moves
 import ../state/press
 import ../state/viewport
 import ./masthead { start_again }
@@ -61,7 +63,7 @@ view Progress() {
 // Hurrying has a button of its own, so that a late or double click can't skip a generation.
 view Onward() {
   fn hand_on() {
-    game.hand_on()
+    moves.hand_on()
 
     // On a phone, the map is above this button and may be out of sight.
     Window.scroll_into_view("map")
@@ -78,7 +80,7 @@ view Onward() {
       }
     </button>
     if game.phase != :founding {
-      <button disabled={game.phase != :building} on.click={game.hurry()}>"Hurry them"</button>
+      <button disabled={game.phase != :building} on.click={builders.hurry()}>"Hurry them"</button>
       <TryAgainButton/>
     }
   </div>
@@ -88,7 +90,7 @@ view Onward() {
 pub view TryAgainButton() {
   fn try_again() {
     if game.phase != :correcting { return }
-    game.try_again()
+    moves.try_again()
     viewport.return_to_story()
     Window.scroll_into_view("map")
   }
@@ -122,7 +124,7 @@ view Sketches() {
   <div class="sketches" role="group" aria-label="Hamlets to start from">
     <span>"Or start from"</span>
     for start in Sketch.all {
-      <button class="small" on.click={game.start_from(start)}>{start.label}</button>
+      <button class="small" on.click={moves.start_from(start)}>{start.label}</button>
     }
   </div>
 }
