@@ -81,6 +81,9 @@ pub view TownMap() {
   />
 }
 
+// On a phone, the map is above the story and the card, and may be out of sight.
+pub fn scroll_to_map() { Window.scroll_into_view("map") }
+
 fn follow_size(element: HTMLElement) {
   measure(element)
   viewport.skip_glide()

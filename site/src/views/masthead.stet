@@ -1,7 +1,7 @@
 import icons { Icon }
-import widgets/dialog
 import ../state/history
 import ./help { Help }
+import ./new_town { ask_to_start_again }
 
 pub view Masthead() {
   var shows_help = false
@@ -14,7 +14,7 @@ pub view Masthead() {
     <IconButton label="Redo" disabled={not history.can_redo} on.click={history.step_forward()}>
       <Icon name={icons.redo_2}/>
     </IconButton>
-    <IconButton label="New town" on.click={await start_again()}>
+    <IconButton label="New town" on.click={await ask_to_start_again()}>
       <Icon name={icons.sprout}/>
     </IconButton>
     <IconButton label="Help" on.click={@shows_help = true}>
@@ -26,12 +26,4 @@ pub view Masthead() {
 
 view IconButton(label: Str, children: view(), ...button) {
   <button class="ghost icon" aria-label={label} data-tip={label} ...>children()</button>
-}
-
-pub fn start_again() {
-  detail =
-    "This town and its card will be lost. Undo can bring them back, until you leave the page."
-  if await dialog.confirm("Start a new town?", detail: detail, accept: "Start again") {
-    history.start_again()
-  }
 }

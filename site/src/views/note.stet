@@ -1,6 +1,7 @@
 import icons { Icon }
 import ../rules/trace { Subject }
 import ../state/inquiry
+import ./map { scroll_to_map }
 
 // A slip of paper that tells the story of what's being traced.
 pub view Note() {
@@ -21,9 +22,7 @@ pub view Note() {
 pub view Traceable(subject: Subject, children: view()) {
   fn show() {
     inquiry.ask(subject)
-
-    // On a phone, the map is above the card and may be out of sight.
-    Window.scroll_into_view("map")
+    scroll_to_map()
   }
 
   <button class="plain traceable" aria-pressed={inquiry.subject == subject} on.click={show()}>

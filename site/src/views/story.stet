@@ -12,7 +12,8 @@ import ../state/game
 import ../state/moves
 import ../state/press
 import ../state/viewport
-import ./masthead { start_again }
+import ./map { scroll_to_map }
+import ./new_town { ask_to_start_again }
 
 pub view Story() {
   live chapter = chapter_of(game.town.generation)
@@ -64,9 +65,7 @@ view Progress() {
 view Onward() {
   fn hand_on() {
     moves.hand_on()
-
-    // On a phone, the map is above this button and may be out of sight.
-    Window.scroll_into_view("map")
+    scroll_to_map()
   }
 
   <div class="onward">
@@ -92,7 +91,7 @@ pub view TryAgainButton() {
     if game.phase != :correcting { return }
     moves.try_again()
     viewport.return_to_story()
-    Window.scroll_into_view("map")
+    scroll_to_map()
   }
 
   <button
@@ -108,7 +107,7 @@ pub view TryAgainButton() {
 view Keepsakes() {
   <div class="onward">
     <button class="primary" on.click={await save_postcard()}>"Save a postcard"</button>
-    <button on.click={await start_again()}>"Build another"</button>
+    <button on.click={await ask_to_start_again()}>"Build another"</button>
   </div>
 }
 
