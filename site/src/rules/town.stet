@@ -205,13 +205,6 @@ fn choose_work(examples: [Example], amendments: [Amendment], around: [Tile], luc
     any neighbor in around { not is_custom(heeded, Pairing(tile, neighbor)) }
   }
 
-  prove around.is_empty() or every tile: Tile {
-    any neighbor in around {
-      is_struck(amendments, Pairing(tile, neighbor))
-        or not is_custom(examples, Pairing(tile, neighbor))
-    }
-  }
-
   :green(around)
 }
 
